@@ -1,0 +1,56 @@
+// Reads a cast from CSV.
+import csv
+import ./samples { Fixed, Number, Row, Sensor }
+
+pub type Problem =
+  | missing_column(Text)
+  | bad_time(line: Int)
+  | time_not_rising(line: Int)
+  | no_samples
+
+pub fn Problem.message(self) -> Text {
+  match self {
+    :missing_column(name) => "there's no column named {name}"
+    :bad_time(line) => "line {line}: the time isn't a number of seconds"
+    :time_not_rising(line) => "line {line}: the time isn't later than the one before it"
+    :no_samples => "there are no samples"
+  }
+}
+
+// Rounds to six places. Returns none for a blank, a word, NaN, or a fill value such as 1e36.
+fn parse_number(cell: Str) -> Number? {
+  text = cell.trim()
+  Number.of(Fixed.read(text) else try Fixed.from_float(try text.to_float(), :half_even))
+}
+
+fn number_in(reader: csv.Reader, column: Str) -> Number? {
+  parse_number(reader.get(column) else panic("the header was checked for every column"))
+}
+
+// A damaged reading costs only its own sample. A damaged time fails the whole file, since the order
+// of the samples is then in doubt.
+pub fn parse(text: Str) -> List<Row> {
+  var reader = csv.named_reader(text, ',')
+  reader.rename_columns(name => name.trim().lower_ascii())
+  if not reader.names.has("time") { fail Problem.missing_column("time") }
+  for sensor in Sensor.all {
+    if not reader.names.has(sensor.name) { fail Problem.missing_column(sensor.name) }
+  }
+
+  var rows = List<Row>()
+  while reader.next() {
+    time = number_in(reader, "time") else fail Problem.bad_time(reader.line)
+    if rows.last() is some(last) and time <= last.time { fail Problem.time_not_rising(reader.line) }
+    rows.push(Row {
+      time,
+      pressure: number_in(reader, Sensor.pressure.name),
+      temperature_1: number_in(reader, Sensor.temperature_1.name),
+      temperature_2: number_in(reader, Sensor.temperature_2.name),
+      salinity_1: number_in(reader, Sensor.salinity_1.name),
+      salinity_2: number_in(reader, Sensor.salinity_2.name),
+    })
+  }
+
+  if rows.is_empty() { fail Problem.no_samples }
+  rows
+}

@@ -1,0 +1,30 @@
+// What the probe records.
+
+// Numbers are exact, so a reading that's right on a limit is never pushed over it by rounding.
+pub type Fixed = Decimal(6)
+
+// The range leaves room for sums and differences, and is far beyond any time or reading.
+pub type Number = Fixed where -1_000_000_000_000 <= it <= 1_000_000_000_000
+
+// The names are also those of the columns in a cast's file.
+pub type Sensor = pressure | temperature_1 | temperature_2 | salinity_1 | salinity_2
+
+// One line of a cast. A reading is none if its cell held no number.
+pub data Row {
+  time: Number,
+  pressure: Number?,
+  temperature_1: Number?,
+  temperature_2: Number?,
+  salinity_1: Number?,
+  salinity_2: Number?,
+}
+
+pub fn Row.reading(self, sensor: Sensor) -> Number? {
+  match sensor {
+    :pressure => @pressure
+    :temperature_1 => @temperature_1
+    :temperature_2 => @temperature_2
+    :salinity_1 => @salinity_1
+    :salinity_2 => @salinity_2
+  }
+}

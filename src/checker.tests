@@ -1,0 +1,15 @@
+import ./fixtures { clean_rows, example_limits }
+
+test "a faultless drop is good throughout" {
+  expect check(clean_rows(60), example_limits()).all(graded => graded.assessment.grade == :good)
+}
+
+test "a sample with two faults has both findings and one grade" {
+  var rows = clean_rows(60)
+  rows[30].temperature_1 = 99
+  rows[30].salinity_2 = none
+  cast = check(rows, example_limits())
+  expect cast[30].assessment.findings == [:out_of_range(:temperature_1), :missing(:salinity_2)]
+  expect cast[30].assessment.grade == :rejected
+  expect cast.count(graded => graded.assessment.grade == :good) == 60
+}

@@ -1,0 +1,25 @@
+// Casts and limits that the tests share.
+import ./limits { Limits }
+import ./samples { Fixed, Number, Row }
+
+pub const example_limits_json: Str = embed "../examples/limits.json"
+
+pub fn example_limits() -> Limits {
+  limits.parse(example_limits_json) catch _ { panic("the example is valid") }
+}
+
+// A faultless drop at a decibar a second, through water that slowly cools and gets saltier.
+pub fn clean_rows(bottom: Int) -> List<Row> {
+  List.filled_by(bottom + 1, at => {
+    temperature: Number = Fixed(2) - Fixed.units(5000 * at)
+    salinity: Number = Fixed(32) + Fixed.units(5000 * at)
+    Row {
+      time: Fixed(at),
+      pressure: Fixed(at),
+      temperature_1: temperature,
+      temperature_2: temperature,
+      salinity_1: salinity,
+      salinity_2: salinity,
+    }
+  })
+}

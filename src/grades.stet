@@ -12,6 +12,13 @@ pub fn Finding.grade(self) -> Grade {
   }
 }
 
+pub fn Finding.label(self) -> Text {
+  match self {
+    :missing(sensor) => "missing {sensor.name}"
+    :out_of_range(sensor) => "out-of-range {sensor.name}"
+  }
+}
+
 // All that's been found about one sample.
 pub type Assessment { pub readonly findings: List<Finding> = [], pub readonly grade: Grade = :good }
   // The grade is the worst that any test gave, and is good if none found anything.

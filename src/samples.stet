@@ -6,6 +6,8 @@ pub type Fixed = Decimal(6)
 // The range leaves room for sums and differences, and is far beyond any time or reading.
 pub type Number = Fixed where -1_000_000_000_000 <= it <= 1_000_000_000_000
 
+pub fn number_text(number: Fixed) -> Text { number.text().without_trailing_zeros() }
+
 // The names are also those of the columns in a cast's file.
 pub type Sensor = pressure | temperature_1 | temperature_2 | salinity_1 | salinity_2
 

@@ -1,0 +1,25 @@
+// Writes every sample with its grade, as CSV.
+import csv
+import ./checker { Graded }
+import ./samples { Sensor, number_text }
+
+pub fn text(cast: [Graded]) -> Text {
+  var writer = csv.Writer.for_programs(',', line_ending: :lf)
+  writer.write_cell("time")
+  for sensor in Sensor.all { writer.write_cell(sensor.name) }
+  for column in ["grade", "findings"] { writer.write_cell(column) }
+  writer.end_row()
+
+  for graded in cast {
+    writer.write_cell(number_text(graded.row.time))
+    for sensor in Sensor.all {
+      writer.write_cell(graded.row.reading(sensor).map(value => number_text(value)) else "")
+    }
+
+    writer.write_cell(graded.assessment.grade.name)
+    writer.write_cell(graded.assessment.findings.map(finding => finding.label()).join("; "))
+    writer.end_row()
+  }
+
+  writer.take_text()
+}

@@ -1,8 +1,10 @@
-// Runs the tests on a cast.
-import ./grades { Assessment }
+// Runs the tests on a cast, in order. A test never sees the cast itself, but only a list of the
+// samples that the earlier tests left, so it can't use a rejected sample as evidence.
+import ./grades { Assessment, Grade, Mark }
 import ./limits { Limits }
+import ./motion
 import ./ranges
-import ./samples { Row }
+import ./samples { Row, Sample }
 
 pub data Graded { row: Row, assessment: Assessment }
 
@@ -12,10 +14,50 @@ fn check_ranges(row: Row, limits: Limits) -> Graded {
   Graded { row, assessment }
 }
 
+// The samples that a test may look at, and the place of each in the cast.
+data Evidence { samples: List<Sample>, places: List<Size> }
+
+fn evidence(cast: [Graded], worst: Grade) -> Evidence {
+  proved require worst != :rejected
+
+  claim result.samples.size == result.places.size
+  claim every at, place in result.places {
+    place < cast.size
+      and cast[place].assessment.grade != :rejected
+      and cast[place].row.sample() == result.samples[at]
+  }
+
+  var samples = List<Sample>(), places = List<Size>()
+  for place, graded in cast {
+    if Int(graded.assessment.grade) > Int(worst) { continue }
+    samples.push(graded.row.sample() else panic("a row with a missing reading is rejected"))
+    places.push(place)
+  }
+
+  Evidence { samples, places }
+}
+
+// Runs a test on the samples whose grade so far is no worse than `worst`.
+fn run_test(edit cast: [Graded], worst: Grade, find: fn([Sample]) -> List<Mark>) {
+  proved require worst != :rejected
+
+  claim every at in 0..cast.size { cast[at].row == (old cast)[at].row }
+
+  // Once a sample is rejected, it's not blamed for anything else.
+  claim every at in 0..cast.size {
+    if (old cast)[at].assessment.grade == :rejected { cast[at] == (old cast)[at] }
+  }
+
+  given = evidence(cast, worst)
+  for mark in find(given.samples) { cast[given.places[mark.at]].assessment.add(mark.finding) }
+}
+
 pub fn check(rows: [Row], limits: Limits) -> List<Graded> {
   // Every sample comes back once, in its place and unchanged.
   claim result.size == rows.size
   claim every at in 0..rows.size { result[at].row == rows[at] }
 
-  rows.map(row => check_ranges(row, limits))
+  var cast = rows.map(row => check_ranges(row, limits))
+  run_test(edit cast, :suspect, samples => motion.find(samples, limits.soak))
+  cast
 }

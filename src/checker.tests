@@ -13,3 +13,19 @@ test "a sample with two faults has both findings and one grade" {
   expect cast[30].assessment.grade == :rejected
   expect cast.count(graded => graded.assessment.grade == :good) == 60
 }
+
+test "a reversal is rejected as motion, and not as a fault" {
+  var rows = clean_rows(60)
+  rows[30].pressure = 28
+  cast = check(rows, example_limits())
+  expect cast[30].assessment.findings == [:motion(:reversal)]
+  expect cast[30].assessment.grade == :rejected
+  expect cast.count(graded => graded.assessment.grade == :good) == 60
+}
+
+test "the pressure of a rejected sample doesn't turn the next ones into a reversal" {
+  var rows = clean_rows(60)
+  rows[30].pressure = 33
+  rows[30].salinity_1 = 0
+  expect check(rows, example_limits()).count(graded => graded.assessment.grade == :good) == 60
+}

@@ -1,6 +1,6 @@
 // Casts and limits that the tests share.
 import ./limits { Limits }
-import ./samples { Fixed, Number, Row }
+import ./samples { Fixed, Number, Pair, Row, Sample }
 
 pub const example_limits_json: Str = embed "../examples/limits.json"
 
@@ -21,5 +21,13 @@ pub fn clean_rows(bottom: Int) -> List<Row> {
       salinity_1: salinity,
       salinity_2: salinity,
     }
+  })
+}
+
+// Samples a second apart, in uniform water.
+pub fn at_pressures(pressures: [Int]) -> List<Sample> {
+  water = Pair { first: 0, second: 0 }
+  List.filled_by(pressures.size, at => {
+    Sample { time: Fixed(at), pressure: Fixed(pressures[at]), temperature: water, salinity: water }
   })
 }

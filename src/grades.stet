@@ -4,16 +4,27 @@ import ./samples { Sensor }
 // From best to worst.
 pub type Grade = good | suspect | rejected
 
-pub type Finding = missing(Sensor) | out_of_range(Sensor)
+// What the probe was doing. Only in the descent do its sensors meet water that it hasn't stirred.
+pub type Phase = soak | descent | pause | reversal | ascent
+
+pub type Finding =
+  | motion(Phase)
+  | missing(Sensor)       // The cell held no number.
+  | out_of_range(Sensor)  // The reading is outside the supplied range.
+
+// A test's finding about the sample at this position in the list that it was given.
+pub data Mark { at: Size, finding: Finding }
 
 pub fn Finding.grade(self) -> Grade {
   match self {
+    :motion(phase) => if phase == :descent { :good } else { :rejected }
     :missing(_) | :out_of_range(_) => :rejected
   }
 }
 
 pub fn Finding.label(self) -> Text {
   match self {
+    :motion(phase) => phase.name
     :missing(sensor) => "missing {sensor.name}"
     :out_of_range(sensor) => "out-of-range {sensor.name}"
   }
@@ -39,4 +50,18 @@ pub fn Assessment.add(edit self, finding: Finding) {
 
   @findings.push(finding)
   if Int(finding.grade()) > Int(@grade) { @grade = finding.grade() }
+}
+
+// Returns none for a sample that was rejected before the probe's motion was worked out.
+pub fn Assessment.phase(self) -> Phase? {
+  for finding in @findings {
+    if finding is :motion(phase) { return phase }
+  }
+
+  none
+}
+
+// Returns the findings other than the phase.
+pub fn Assessment.flags(self) -> List<Finding> {
+  @findings.filter(finding => finding is not :motion(_))
 }

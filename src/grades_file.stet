@@ -7,7 +7,7 @@ pub fn text(cast: [Graded]) -> Text {
   var writer = csv.Writer.for_programs(',', line_ending: :lf)
   writer.write_cell("time")
   for sensor in Sensor.all { writer.write_cell(sensor.name) }
-  for column in ["grade", "findings"] { writer.write_cell(column) }
+  for column in ["phase", "grade", "flags"] { writer.write_cell(column) }
   writer.end_row()
 
   for graded in cast {
@@ -16,8 +16,9 @@ pub fn text(cast: [Graded]) -> Text {
       writer.write_cell(graded.row.reading(sensor).map(value => number_text(value)) else "")
     }
 
+    writer.write_cell(graded.assessment.phase()?.name else "unknown")
     writer.write_cell(graded.assessment.grade.name)
-    writer.write_cell(graded.assessment.findings.map(finding => finding.label()).join("; "))
+    writer.write_cell(graded.assessment.flags().map(finding => finding.label()).join("; "))
     writer.end_row()
   }
 

@@ -19,9 +19,9 @@ test "every sample is saved with its grade" with scenarios {
     result = run_command("cast.csv --limits limits.json --grades out.csv")
     expect result.stdout.contains("2 samples: 1 good, 0 suspect, 1 rejected\n")
     expect read_file("out.csv") == """
-      {header},grade,findings
-      0,20,1.5,1.5,33,33,good,
-      1,21,99,1.5,33,,rejected,out-of-range temperature_1; missing salinity_2
+      {header},phase,grade,flags
+      0,20,1.5,1.5,33,33,descent,good,
+      1,21,99,1.5,33,,unknown,rejected,out-of-range temperature_1; missing salinity_2
 
       """
   })

@@ -30,3 +30,18 @@ pub fn Row.reading(self, sensor: Sensor) -> Number? {
     :salinity_2 => @salinity_2
   }
 }
+
+// The readings of two sensors that measure the same thing.
+pub data Pair { first: Number, second: Number }
+
+// A row that has all its readings.
+pub data Sample { time: Number, pressure: Number, temperature: Pair, salinity: Pair }
+
+pub fn Row.sample(self) -> Sample? {
+  Sample {
+    time: @time,
+    pressure: try @pressure,
+    temperature: Pair { first: try @temperature_1, second: try @temperature_2 },
+    salinity: Pair { first: try @salinity_1, second: try @salinity_2 },
+  }
+}

@@ -3,6 +3,7 @@
 import ./grades { Assessment, Grade, Mark }
 import ./limits { Limits }
 import ./motion
+import ./pressure
 import ./ranges
 import ./samples { Row, Sample }
 
@@ -58,6 +59,7 @@ pub fn check(rows: [Row], limits: Limits) -> List<Graded> {
   claim every at in 0..rows.size { result[at].row == rows[at] }
 
   var cast = rows.map(row => check_ranges(row, limits))
+  run_test(edit cast, :suspect, samples => pressure.find(samples, limits))
   run_test(edit cast, :suspect, samples => motion.find(samples, limits.soak))
   cast
 }

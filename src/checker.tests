@@ -29,3 +29,12 @@ test "the pressure of a rejected sample doesn't turn the next ones into a revers
   rows[30].salinity_1 = 0
   expect check(rows, example_limits()).count(graded => graded.assessment.grade == :good) == 60
 }
+
+test "a false deep pressure costs one sample, and not the rest of the cast" {
+  var rows = clean_rows(60)
+  at = each(0, 1, 30, 60)
+  rows[at].pressure = 3000
+  cast = check(rows, example_limits())
+  expect cast[at].assessment.findings == [:spike(:pressure)]
+  expect cast.count(graded => graded.assessment.grade == :good) == 60
+}

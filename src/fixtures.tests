@@ -1,4 +1,5 @@
 // Casts and limits that the tests share.
+import ./grades { Mark }
 import ./limits { Limits }
 import ./samples { Fixed, Number, Pair, Row, Sample }
 
@@ -30,4 +31,11 @@ pub fn at_pressures(pressures: [Int]) -> List<Sample> {
   List.filled_by(pressures.size, at => {
     Sample { time: Fixed(at), pressure: Fixed(pressures[at]), temperature: water, salinity: water }
   })
+}
+
+// Draws each sample as a dot, or as the first letter of what was found there.
+pub fn picture(size: Size, marks: [Mark]) -> Text {
+  var letters = List.filled(size, Text("."))
+  for mark in marks { letters[mark.at] = mark.finding.label()[..1] }
+  letters.join("")
 }

@@ -11,6 +11,8 @@ pub type Finding =
   | motion(Phase)
   | missing(Sensor)       // The cell held no number.
   | out_of_range(Sensor)  // The reading is outside the supplied range.
+  | spike(Sensor)         // One sensor jumped away and came back.
+  | frozen(Sensor)        // One sensor kept its reading while the truth moved on.
 
 // A test's finding about the sample at this position in the list that it was given.
 pub data Mark { at: Size, finding: Finding }
@@ -18,7 +20,7 @@ pub data Mark { at: Size, finding: Finding }
 pub fn Finding.grade(self) -> Grade {
   match self {
     :motion(phase) => if phase == :descent { :good } else { :rejected }
-    :missing(_) | :out_of_range(_) => :rejected
+    :missing(_) | :out_of_range(_) | :spike(_) | :frozen(_) => :rejected
   }
 }
 
@@ -27,6 +29,8 @@ pub fn Finding.label(self) -> Text {
     :motion(phase) => phase.name
     :missing(sensor) => "missing {sensor.name}"
     :out_of_range(sensor) => "out-of-range {sensor.name}"
+    :spike(sensor) => "spike in {sensor.name}"
+    :frozen(sensor) => "frozen {sensor.name}"
   }
 }
 

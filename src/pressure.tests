@@ -1,0 +1,46 @@
+import ./fixtures { at_pressures, example_limits, picture }
+
+// The limits allow 4 dbar a second. A spike lasts up to 3 samples, and a freeze at least 8.
+fn faults(pressures: [Int]) -> Text {
+  picture(pressures.size, find(at_pressures(pressures), example_limits()))
+}
+
+test "swell and the fastest allowed motion aren't faults" {
+  expect faults([10, 14, 18, 14, 10, 11, 15]) == "......."
+}
+
+test "a reading that the probe couldn't have reached is a spike" {
+  expect faults([10, 11, 12, 13, each(18, 900, 8), 15, 16, 17, 18]) == "....s...."
+}
+
+test "a spike isn't evidence against the readings between or after spikes" {
+  expect faults([10, 11, 12, 13, 900, 15, 900, 17, 900, 19]) == "....s.s.s."
+}
+
+test "a long burst is rejected whole, since the probe still can't have got there" {
+  expect faults([10, 11, 12, 13, 900, 900, 900, 900, 900, 19, 20]) == "....sssss.."
+}
+
+test "the first and last readings can be spikes" {
+  expect faults([900, 11, 12, 13, 14, 900]) == "s....s"
+  expect faults([10, 900, 12, 13, 14, 15]) == ".s...."
+}
+
+test "a small spike is blamed, and not the reading after it" {
+  expect faults([10, 11, 12, 13, 10, 15, 16, 17, 18]) == "....s...."
+}
+
+test "a reading that sticks and then catches up was frozen" {
+  expect faults([9, 10, 10, 10, 10, 10, 10, 10, 10, 18, 19, 20, 21]) == ".ffffffff...."
+  expect faults([9, 10, 10, 10, 10, 10, 10, 10, 17, 18, 19, 20]) == "............"
+}
+
+test "a probe that hangs still isn't frozen, even if a spike follows" {
+  expect faults([10, 10, 10, 10, 10, 10, 10, 10, 11, 12, 13, 14]) == "............"
+  expect faults([10, 10, 10, 10, 10, 10, 10, 10, 20, 10, 10, 10, 10]) == "........s...."
+}
+
+test "a record that's too short to judge has no faults" {
+  expect faults([]) == ""
+  expect faults([10, 900]) == ".."
+}

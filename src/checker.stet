@@ -6,6 +6,7 @@ import ./motion
 import ./pressure
 import ./ranges
 import ./samples { Row, Sample }
+import ./spikes
 
 pub data Graded { row: Row, assessment: Assessment }
 
@@ -61,5 +62,6 @@ pub fn check(rows: [Row], limits: Limits) -> List<Graded> {
   var cast = rows.map(row => check_ranges(row, limits))
   run_test(edit cast, :suspect, samples => pressure.find(samples, limits))
   run_test(edit cast, :suspect, samples => motion.find(samples, limits.soak))
+  run_test(edit cast, :suspect, samples => spikes.find(samples, limits))
   cast
 }

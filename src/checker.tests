@@ -38,3 +38,16 @@ test "a false deep pressure costs one sample, and not the rest of the cast" {
   expect cast[at].assessment.findings == [:spike(:pressure)]
   expect cast.count(graded => graded.assessment.grade == :good) == 60
 }
+
+test "odd water in a reversal is neither a spike nor evidence of one" {
+  var rows = clean_rows(60)
+  for at in [29, 31] {
+    rows[at].pressure = 28
+    rows[at].temperature_1 = 9
+    rows[at].temperature_2 = 9
+  }
+
+  cast = check(rows, example_limits())
+  expect cast.all(graded => graded.assessment.flags().is_empty())
+  expect cast[30].assessment.grade == :good
+}

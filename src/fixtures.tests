@@ -1,7 +1,7 @@
 // Casts and limits that the tests share.
 import ./grades { Mark }
 import ./limits { Limits }
-import ./samples { Fixed, Number, Pair, Row, Sample }
+import ./samples { Fixed, Number, Pair, Quantity, Row, Sample }
 
 pub const example_limits_json: Str = embed "../examples/limits.json"
 
@@ -31,6 +31,25 @@ pub fn at_pressures(pressures: [Int]) -> List<Sample> {
   List.filled_by(pressures.size, at => {
     Sample { time: Fixed(at), pressure: Fixed(pressures[at]), temperature: water, salinity: water }
   })
+}
+
+// Samples a decibar apart, with these readings of one quantity. They count in `unit`.
+pub fn with_pairs(
+  quantity: Quantity,
+  first: [Int],
+  second: [Int],
+  unit: Fixed = 0.1,
+) -> List<Sample> {
+  var made = at_pressures(List.filled_by(first.size, at => at))
+  for at in 0..made.size {
+    pair = Pair { first: unit * first[at], second: unit * second[at] }
+    match quantity {
+      :temperature => made[at].temperature = pair
+      :salinity => made[at].salinity = pair
+    }
+  }
+
+  made
 }
 
 // Draws each sample as a dot, or as the first letter of what was found there.

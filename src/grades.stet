@@ -1,5 +1,5 @@
 // What the tests can find, and the grade that follows from it.
-import ./samples { Sensor }
+import ./samples { Quantity, Sensor }
 
 // From best to worst.
 pub type Grade = good | suspect | rejected
@@ -13,6 +13,7 @@ pub type Finding =
   | out_of_range(Sensor)  // The reading is outside the supplied range.
   | spike(Sensor)         // One sensor jumped away and came back.
   | frozen(Sensor)        // One sensor kept its reading while the truth moved on.
+  | blip(Quantity)        // Both sensors jumped and came back: a thin layer, or a shared glitch.
 
 // A test's finding about the sample at this position in the list that it was given.
 pub data Mark { at: Size, finding: Finding }
@@ -21,6 +22,7 @@ pub fn Finding.grade(self) -> Grade {
   match self {
     :motion(phase) => if phase == :descent { :good } else { :rejected }
     :missing(_) | :out_of_range(_) | :spike(_) | :frozen(_) => :rejected
+    :blip(_) => :suspect
   }
 }
 
@@ -31,6 +33,7 @@ pub fn Finding.label(self) -> Text {
     :out_of_range(sensor) => "out-of-range {sensor.name}"
     :spike(sensor) => "spike in {sensor.name}"
     :frozen(sensor) => "frozen {sensor.name}"
+    :blip(quantity) => "blip in {quantity.name}"
   }
 }
 

@@ -1,7 +1,7 @@
 // The limits that the scientists supply. None has a default, since they all depend on the
 // instrument and the sea. README.md explains each.
 import json { Json }
-import ./samples { Number }
+import ./samples { Number, Quantity }
 
 pub type Margin = Number where it >= 0, "can't be negative"
 pub type Count = Int where it >= 1, "must be at least 1"
@@ -38,6 +38,13 @@ pub data DensityLimits { per_degree: Number, per_salinity: Margin, inversion: Ma
 
 pub data CoverageLimits { top: Number, bottom: Number, max_spacing: Margin, max_lost: Margin }
   where top < bottom, "top must be shallower than bottom"
+
+pub fn Limits.of(self, quantity: Quantity) -> PairLimits {
+  match quantity {
+    :temperature => @temperature
+    :salinity => @salinity
+  }
+}
 
 // An unknown name is refused, so that nobody thinks they've set a limit that's being ignored.
 pub fn parse(text: [u8]) -> Limits { json.decode_strict<Limits>(text) }

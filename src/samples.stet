@@ -45,3 +45,27 @@ pub fn Row.sample(self) -> Sample? {
     salinity: Pair { first: try @salinity_1, second: try @salinity_2 },
   }
 }
+
+// What's measured by a pair of sensors, and which one of the pair.
+pub type Quantity = temperature | salinity
+pub type Side = first | second
+
+pub fn Side.other(self) -> Side {
+  if self == :first { :second } else { :first }
+}
+
+pub fn Quantity.sensor(self, side: Side) -> Sensor {
+  match self {
+    :temperature => if side == :first { :temperature_1 } else { :temperature_2 }
+    :salinity => if side == :first { :salinity_1 } else { :salinity_2 }
+  }
+}
+
+pub fn Sample.reading(self, quantity: Quantity, side: Side) -> Number {
+  pair = match quantity {
+    :temperature => @temperature
+    :salinity => @salinity
+  }
+
+  if side == :first { pair.first } else { pair.second }
+}

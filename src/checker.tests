@@ -51,3 +51,25 @@ test "odd water in a reversal is neither a spike nor evidence of one" {
   expect cast.all(graded => graded.assessment.flags().is_empty())
   expect cast[30].assessment.grade == :good
 }
+
+test "a spike in one sensor isn't evidence that its twin is frozen" {
+  var rows = clean_rows(60)
+  for at, edit row in rows {
+    row.temperature_1 = -1.8
+    row.temperature_2 = if at % 2 == 0 { -1.8 } else { -1.801 }
+  }
+
+  rows[30].temperature_2 = 5
+  cast = check(rows, example_limits())
+  expect cast[30].assessment.flags() == [:spike(:temperature_2)]
+  expect cast.count(graded => graded.assessment.grade == :good) == 60
+}
+
+test "a freeze is followed across rejected samples" {
+  var rows = clean_rows(60)
+  for at in 30..39 { rows[at].salinity_1 = 32.15 }
+  rows[34].salinity_1 = none
+  cast = check(rows, example_limits())
+  expect cast.count(graded => graded.assessment.flags() == [:frozen(:salinity_1)]) == 8
+  expect cast.count(graded => graded.assessment.grade == :good) == 52
+}

@@ -1,5 +1,5 @@
 // What the tests can find, and the grade that follows from it.
-import ./samples { Quantity, Sensor }
+import ./samples { Quantity, Sample, Sensor }
 
 // From best to worst.
 pub type Grade = good | suspect | rejected
@@ -14,15 +14,34 @@ pub type Finding =
   | spike(Sensor)         // One sensor jumped away and came back.
   | frozen(Sensor)        // One sensor kept its reading while the truth moved on.
   | blip(Quantity)        // Both sensors jumped and came back: a thin layer, or a shared glitch.
+  | flat(Quantity)        // Both sensors kept their readings: uniform water, or a shared freeze.
 
 // A test's finding about the sample at this position in the list that it was given.
 pub data Mark { at: Size, finding: Finding }
+
+// Splits the samples into runs that have the same key, and gives each run's finding to all of it.
+pub fn mark_runs<K: Equal + Plain>(
+  samples: [Sample],
+  key: fn(Sample) -> K,
+  judge: fn([Sample]) -> Finding?,
+) -> List<Mark> {
+  var marks = List<Mark>(), start = 0
+  for run in samples.chunks_by(key) {
+    if judge(run) is some(finding) {
+      for at in start..start + run.size { marks.push(Mark { at, finding }) }
+    }
+
+    start += run.size
+  }
+
+  marks
+}
 
 pub fn Finding.grade(self) -> Grade {
   match self {
     :motion(phase) => if phase == :descent { :good } else { :rejected }
     :missing(_) | :out_of_range(_) | :spike(_) | :frozen(_) => :rejected
-    :blip(_) => :suspect
+    :blip(_) | :flat(_) => :suspect
   }
 }
 
@@ -34,6 +53,7 @@ pub fn Finding.label(self) -> Text {
     :spike(sensor) => "spike in {sensor.name}"
     :frozen(sensor) => "frozen {sensor.name}"
     :blip(quantity) => "blip in {quantity.name}"
+    :flat(quantity) => "flat {quantity.name}"
   }
 }
 

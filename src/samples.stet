@@ -61,11 +61,13 @@ pub fn Quantity.sensor(self, side: Side) -> Sensor {
   }
 }
 
-pub fn Sample.reading(self, quantity: Quantity, side: Side) -> Number {
-  pair = match quantity {
+pub fn Sample.pair(self, quantity: Quantity) -> Pair {
+  match quantity {
     :temperature => @temperature
     :salinity => @salinity
   }
+}
 
-  if side == :first { pair.first } else { pair.second }
+pub fn Sample.reading(self, quantity: Quantity, side: Side) -> Number {
+  if side == :first { @pair(quantity).first } else { @pair(quantity).second }
 }

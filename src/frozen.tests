@@ -1,0 +1,36 @@
+import ./fixtures { example_limits, with_pairs }
+
+// Readings are in hundredths, and the noise is one hundredth. A freeze lasts at least 8 samples.
+fn marks_in(first: [Int], second: [Int], quantity: Quantity = :temperature) -> List<Mark> {
+  samples = with_pairs(quantity, first, second, unit: 0.01)
+
+  // The other quantity is the same throughout, which is beside the point here.
+  find(samples, example_limits()).filter(mark => mark.finding.label().contains(quantity.name))
+}
+
+fn run_of(finding: Finding, start: Size, size: Size) -> List<Mark> {
+  List.filled_by(size, at => Mark { at: start + at, finding })
+}
+
+const moving = [0, 1, 2, 3, 4, 5, 6, 7, 8, 9]
+
+test "a sensor that holds still while its twin moves is frozen" {
+  stuck = [0, 1, 1, 1, 1, 1, 1, 1, 1, 9]
+  expect marks_in(stuck, moving) == run_of(:frozen(:temperature_1), 1, 8)
+  expect marks_in(moving, stuck, :salinity) == run_of(:frozen(:salinity_2), 1, 8)
+  expect marks_in([1; 10], moving) == run_of(:frozen(:temperature_1), 0, 10)
+}
+
+test "a shorter run isn't" {
+  expect marks_in([0, 1, 1, 1, 1, 1, 1, 1, 8, 9], moving) == []
+}
+
+test "a live twin vouches for a well-mixed layer" {
+  expect marks_in([1; 8], [1, 2, 1, 1, 2, 2, 1, 2]) == []
+  expect marks_in([1; 8], [1, 2, 1, 1, 3, 2, 1, 2]) == run_of(:frozen(:temperature_1), 0, 8)
+}
+
+test "two sensors that both hold still are flat" {
+  expect marks_in([1; 8], [2; 8], :salinity) == run_of(:flat(:salinity), 0, 8)
+  expect marks_in([1; 7], [2; 7]) == []
+}

@@ -1,5 +1,6 @@
 // Runs the tests on a cast, in order. A test never sees the cast itself, but only a list of the
 // samples that the earlier tests left, so it can't use a rejected sample as evidence.
+import ./divergence
 import ./frozen
 import ./grades { Assessment, Grade, Mark }
 import ./limits { Limits }
@@ -65,5 +66,6 @@ pub fn check(rows: [Row], limits: Limits) -> List<Graded> {
   run_test(edit cast, :suspect, samples => motion.find(samples, limits.soak))
   run_test(edit cast, :suspect, samples => spikes.find(samples, limits))
   run_test(edit cast, :suspect, samples => frozen.find(samples, limits))
+  run_test(edit cast, :suspect, samples => divergence.find(samples, limits))
   cast
 }

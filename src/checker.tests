@@ -73,3 +73,13 @@ test "a freeze is followed across rejected samples" {
   expect cast.count(graded => graded.assessment.flags() == [:frozen(:salinity_1)]) == 8
   expect cast.count(graded => graded.assessment.grade == :good) == 52
 }
+
+test "a suspect sample is still tested, and keeps the worse grade" {
+  var rows = clean_rows(60)
+  for at in 28..33 { rows[at].salinity_1 = 32.25 }
+  rows[30].temperature_1 = 3
+  rows[30].temperature_2 = 3
+  assessment = check(rows, example_limits())[30].assessment
+  expect assessment.flags() == [:blip(:temperature), :diverging(:salinity)]
+  expect assessment.grade == :rejected
+}

@@ -15,6 +15,8 @@ pub type Finding =
   | frozen(Sensor)        // One sensor kept its reading while the truth moved on.
   | blip(Quantity)        // Both sensors jumped and came back: a thin layer, or a shared glitch.
   | flat(Quantity)        // Both sensors kept their readings: uniform water, or a shared freeze.
+  | diverging(Quantity)   // The twins disagreed for a long time.
+  | mismatch(Quantity)    // The twins disagreed briefly.
 
 // A test's finding about the sample at this position in the list that it was given.
 pub data Mark { at: Size, finding: Finding }
@@ -40,8 +42,8 @@ pub fn mark_runs<K: Equal + Plain>(
 pub fn Finding.grade(self) -> Grade {
   match self {
     :motion(phase) => if phase == :descent { :good } else { :rejected }
-    :missing(_) | :out_of_range(_) | :spike(_) | :frozen(_) => :rejected
-    :blip(_) | :flat(_) => :suspect
+    :missing(_) | :out_of_range(_) | :spike(_) | :frozen(_) | :diverging(_) => :rejected
+    :blip(_) | :flat(_) | :mismatch(_) => :suspect
   }
 }
 
@@ -54,6 +56,8 @@ pub fn Finding.label(self) -> Text {
     :frozen(sensor) => "frozen {sensor.name}"
     :blip(quantity) => "blip in {quantity.name}"
     :flat(quantity) => "flat {quantity.name}"
+    :diverging(quantity) => "diverging {quantity.name}"
+    :mismatch(quantity) => "mismatched {quantity.name}"
   }
 }
 

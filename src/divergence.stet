@@ -1,0 +1,25 @@
+// The test for twins that disagree. A short disagreement is often one sensor lagging behind the
+// other in a sharp layer, so only a long one is called a fault.
+import ./grades { Finding, Mark, mark_runs }
+import ./limits { Limits }
+import ./samples { Quantity, Sample }
+
+fn disagrees(sample: Sample, quantity: Quantity, limits: Limits) -> Bool {
+  pair = sample.pair(quantity)
+  (pair.first - pair.second).abs() > limits.of(quantity).difference
+}
+
+fn judge(run: [Sample], quantity: Quantity, limits: Limits) -> Finding? {
+  if not disagrees(run[0], quantity, limits) { return none }
+  if run.size >= limits.samples.diverging { :diverging(quantity) } else { :mismatch(quantity) }
+}
+
+pub fn find(samples: [Sample], limits: Limits) -> List<Mark> {
+  Quantity.all.flat_map(quantity => {
+    mark_runs(
+      samples,
+      sample => disagrees(sample, quantity, limits),
+      run => judge(run, quantity, limits),
+    )
+  })
+}

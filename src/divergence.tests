@@ -1,0 +1,19 @@
+import ./fixtures { example_limits, picture, with_pairs }
+
+// Readings are in hundredths, and may differ by 5. A divergence lasts at least 5 samples.
+fn against_zero(readings: [Int], quantity: Quantity = :temperature) -> List<Mark> {
+  find(with_pairs(quantity, readings, List.filled(readings.size, 0), unit: 0.01), example_limits())
+}
+
+test "twins may differ by the limit, either way" {
+  expect picture(5, against_zero([5, 6, 0, -5, -6])) == ".m..m"
+}
+
+test "a long disagreement is a divergence, and a short one is a mismatch" {
+  expect picture(11, against_zero([9, 9, 9, 9, 0, 6, 7, 8, 9, 9, 0])) == "mmmm.ddddd."
+}
+
+test "the finding names what they disagree on" {
+  expect against_zero([9], :salinity) == [Mark { at: 0, finding: :mismatch(:salinity) }]
+  expect against_zero([9; 5])[0].finding == :diverging(:temperature)
+}

@@ -1,5 +1,6 @@
 // Runs the tests on a cast, in order. A test never sees the cast itself, but only a list of the
 // samples that the earlier tests left, so it can't use a rejected sample as evidence.
+import ./density
 import ./divergence
 import ./frozen
 import ./grades { Assessment, Grade, Mark }
@@ -67,5 +68,9 @@ pub fn check(rows: [Row], limits: Limits) -> List<Graded> {
   run_test(edit cast, :suspect, samples => spikes.find(samples, limits))
   run_test(edit cast, :suspect, samples => frozen.find(samples, limits))
   run_test(edit cast, :suspect, samples => divergence.find(samples, limits))
+
+  // An inversion only makes a sample suspect, so one that's suspect already has no grade to lose.
+  // Leaving it out keeps it from casting doubt on the water around it.
+  run_test(edit cast, :good, samples => density.find(samples, limits.density))
   cast
 }

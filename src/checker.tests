@@ -83,3 +83,11 @@ test "a suspect sample is still tested, and keeps the worse grade" {
   expect assessment.flags() == [:blip(:temperature), :diverging(:salinity)]
   expect assessment.grade == :rejected
 }
+
+test "a salty spike or blip doesn't make an inversion of its neighbors" {
+  var rows = clean_rows(60)
+  rows[20].salinity_1 = 35
+  rows[40].salinity_1 = 35
+  rows[40].salinity_2 = 35
+  expect check(rows, example_limits()).count(graded => graded.assessment.grade == :good) == 59
+}

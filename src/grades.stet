@@ -1,5 +1,5 @@
 // What the tests can find, and the grade that follows from it.
-import ./samples { Quantity, Sample, Sensor }
+import ./samples { Quantity, Sample, Sensor, Side }
 
 // From best to worst.
 pub type Grade = good | suspect | rejected
@@ -17,6 +17,8 @@ pub type Finding =
   | flat(Quantity)        // Both sensors kept their readings: uniform water, or a shared freeze.
   | diverging(Quantity)   // The twins disagreed for a long time.
   | mismatch(Quantity)    // The twins disagreed briefly.
+  | inversion             // Both pairs saw heavy water over light.
+  | lone_inversion(Side)  // Only one pair did.
 
 // A test's finding about the sample at this position in the list that it was given.
 pub data Mark { at: Size, finding: Finding }
@@ -43,7 +45,7 @@ pub fn Finding.grade(self) -> Grade {
   match self {
     :motion(phase) => if phase == :descent { :good } else { :rejected }
     :missing(_) | :out_of_range(_) | :spike(_) | :frozen(_) | :diverging(_) => :rejected
-    :blip(_) | :flat(_) | :mismatch(_) => :suspect
+    :blip(_) | :flat(_) | :mismatch(_) | :inversion | :lone_inversion(_) => :suspect
   }
 }
 
@@ -58,6 +60,8 @@ pub fn Finding.label(self) -> Text {
     :flat(quantity) => "flat {quantity.name}"
     :diverging(quantity) => "diverging {quantity.name}"
     :mismatch(quantity) => "mismatched {quantity.name}"
+    :inversion => "inversion in both pairs"
+    :lone_inversion(side) => "inversion in the {side.name} pair only"
   }
 }
 

@@ -1,0 +1,69 @@
+// The test for heavy water lying over light. Each pair of a temperature and a salinity sensor gives
+// its own density. Nothing says whether the heavy or the light reading is wrong, so both are
+// marked.
+import ./grades { Finding, Mark }
+import ./limits { DensityLimits }
+import ./samples { Fixed, Sample, Side }
+
+// Densities are exact products of two six-place numbers, so they count in units of 10^-12 kg/m³.
+fn product(a: Fixed, b: Fixed) -> i128 { i128(a.units) * b.units }
+
+data Parcel { pressure: Fixed, density: i128 }
+
+fn parcel(sample: Sample, side: Side, limits: DensityLimits) -> Parcel {
+  density = product(limits.per_degree, sample.reading(:temperature, side))
+    + product(limits.per_salinity, sample.reading(:salinity, side))
+  Parcel { pressure: sample.pressure, density }
+}
+
+// For each parcel, whether it's lighter by more than the limit than one before it: either the one
+// just before, or any within the span. The span catches an inversion that builds up gradually, and
+// stops one heavy patch from condemning all the water below.
+fn lighter_than_earlier(parcels: [Parcel], limits: DensityLimits) -> List<Bool> {
+  tolerance = product(limits.inversion, 1)
+
+  // The parcels within the span that are heavier than all after them, so the first is the heaviest.
+  var heaviest = Deque<Parcel>(), found = List<Bool>()
+  for next in parcels {
+    while heaviest.size > 1 and (next.pressure - heaviest[0].pressure).abs() > limits.span {
+      _ = heaviest.pop_front()
+    }
+
+    found.push(heaviest.first() is some(first) and first.density - next.density > tolerance)
+    while heaviest.last() is some(last) and last.density <= next.density { _ = heaviest.pop_back() }
+    heaviest.push_back(next)
+  }
+
+  found
+}
+
+fn inverted(samples: [Sample], side: Side, limits: DensityLimits) -> List<Bool> {
+  downward = samples.map(sample => parcel(sample, side, limits))
+  is_under_heavy = lighter_than_earlier(downward, limits)
+
+  // Lying over lighter water is the same thing upside down.
+  upward = downward.reversed().map(each => Parcel { ..each, density: -each.density })
+  is_over_light = lighter_than_earlier(upward, limits).reversed()
+  List.filled_by(samples.size, at => is_under_heavy[at] or is_over_light[at])
+}
+
+table finding_for(in_first: Bool, in_second: Bool) -> Finding? {
+  true  | true  => :inversion
+  true  | false => :lone_inversion(:first)
+  false | true  => :lone_inversion(:second)
+  false | false => none
+}
+
+// The samples are those of the descent, so each is deeper than the one before.
+pub fn find(samples: [Sample], limits: DensityLimits) -> List<Mark> {
+  in_first = inverted(samples, :first, limits)
+  in_second = inverted(samples, :second, limits)
+  var marks = List<Mark>()
+  for at in 0..samples.size {
+    if finding_for(in_first[at], in_second[at]) is some(finding) {
+      marks.push(Mark { at, finding })
+    }
+  }
+
+  marks
+}

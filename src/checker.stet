@@ -4,6 +4,7 @@ import ./density
 import ./divergence
 import ./frozen
 import ./grades { Assessment, Grade, Mark }
+import ./layers
 import ./limits { Limits }
 import ./motion
 import ./pressure
@@ -68,6 +69,7 @@ pub fn check(rows: [Row], limits: Limits) -> List<Graded> {
   run_test(edit cast, :suspect, samples => spikes.find(samples, limits))
   run_test(edit cast, :suspect, samples => frozen.find(samples, limits))
   run_test(edit cast, :suspect, samples => divergence.find(samples, limits))
+  run_test(edit cast, :good, samples => layers.find(samples, limits))
 
   // An inversion only makes a sample suspect, so one that's suspect already has no grade to lose.
   // Leaving it out keeps it from casting doubt on the water around it.

@@ -91,3 +91,16 @@ test "a salty spike or blip doesn't make an inversion of its neighbors" {
   rows[40].salinity_2 = 35
   expect check(rows, example_limits()).count(graded => graded.assessment.grade == :good) == 59
 }
+
+test "a sharp layer is reported, and stays good" {
+  var rows = clean_rows(60)
+  for edit row in rows[30..] {
+    row.salinity_1 = row.salinity_1.map(value => value + 1)
+    row.salinity_2 = row.salinity_1
+  }
+
+  cast = check(rows, example_limits())
+  expect cast.flat_map(graded => graded.assessment.flags()) == [:step(:salinity)]
+  expect cast[30].assessment.flags() == [:step(:salinity)]
+  expect cast.all(graded => graded.assessment.grade == :good)
+}

@@ -19,6 +19,7 @@ pub type Finding =
   | mismatch(Quantity)    // The twins disagreed briefly.
   | inversion             // Both pairs saw heavy water over light.
   | lone_inversion(Side)  // Only one pair did.
+  | step(Quantity)        // Both sensors entered a new layer.
 
 // A test's finding about the sample at this position in the list that it was given.
 pub data Mark { at: Size, finding: Finding }
@@ -46,6 +47,7 @@ pub fn Finding.grade(self) -> Grade {
     :motion(phase) => if phase == :descent { :good } else { :rejected }
     :missing(_) | :out_of_range(_) | :spike(_) | :frozen(_) | :diverging(_) => :rejected
     :blip(_) | :flat(_) | :mismatch(_) | :inversion | :lone_inversion(_) => :suspect
+    :step(_) => :good
   }
 }
 
@@ -62,6 +64,7 @@ pub fn Finding.label(self) -> Text {
     :mismatch(quantity) => "mismatched {quantity.name}"
     :inversion => "inversion in both pairs"
     :lone_inversion(side) => "inversion in the {side.name} pair only"
+    :step(quantity) => "step in {quantity.name}"
   }
 }
 

@@ -1,0 +1,31 @@
+// Finds the edges of real layers: sharp, lasting changes that both sensors see. They cost a sample
+// nothing, and are reported so that nobody takes them for faults that were missed.
+import ./grades { Mark }
+import ./limits { Limits }
+import ./samples { Quantity, Sample, Side }
+
+// Whether both sensors stay on the same side of `above` throughout, by more than a spike's size.
+fn has_changed(above: Sample, below: [Sample], quantity: Quantity, limits: Limits) -> Bool {
+  [1, -1].any(direction => below.all(sample => Side.all.all(side => {
+    change = sample.reading(quantity, side) - above.reading(quantity, side)
+    change * direction > limits.of(quantity).spike
+  })))
+}
+
+pub fn find(samples: [Sample], limits: Limits) -> List<Mark> {
+  var marks = List<Mark>()
+  for at in 1..samples.size - limits.samples.spike {
+    // Across a gap in the data, a gentle gradient would look sharp.
+    above = samples[at - 1]
+    if samples[at].pressure - above.pressure > limits.coverage.max_spacing { continue }
+
+    below = samples[at..at + limits.samples.spike + 1]
+    for quantity in Quantity.all {
+      if has_changed(above, below, quantity, limits) {
+        marks.push(Mark { at, finding: :step(quantity) })
+      }
+    }
+  }
+
+  marks
+}

@@ -1,0 +1,25 @@
+import ./fixtures { example_limits, picture, with_pairs }
+
+// Readings are in tenths. A step is over two tenths, and lasts for more than 3 samples.
+fn steps(first: [Int], second: [Int]) -> Text {
+  picture(first.size, find(with_pairs(:salinity, first, second), example_limits()))
+}
+
+test "a step is marked at its first sample" {
+  expect steps([0, 0, 3, 3, 3, 3], [0, 0, 3, 4, 3, 3]) == "..s..."
+  expect steps([5, 0, 0, 0, 0], [5, 0, 0, 0, 0]) == ".s..."
+}
+
+test "it has to be sharp, lasting and seen by both" {
+  expect steps([0, 2, 4, 6, 8, 10], [0, 2, 4, 6, 8, 10]) == "......"
+  expect steps([0, 3, 3, 3, 0], [0, 3, 3, 3, 0]) == "....."
+  expect steps([0, 3, 3, 3], [0, 3, 3, 3]) == "...."
+  expect steps([0, 3, 3, 3, 3], [0; 5]) == "....."
+  expect steps([0, 3, 3, 3, 3], [0, -3, -3, -3, -3]) == "....."
+}
+
+test "a change across a gap isn't known to be sharp" {
+  var samples = with_pairs(:salinity, [0, 3, 3, 3, 3], [0, 3, 3, 3, 3])
+  samples[0].pressure = -3
+  expect find(samples, example_limits()) == []
+}

@@ -1,0 +1,54 @@
+import ./grades { Assessment, Finding }
+import ./samples { Row }
+
+const plan = CoverageLimits { top: 2, bottom: 20, max_spacing: 3, max_lost: 8 }
+
+fn at_depth(depth: Int, finding: Finding = :motion(:descent)) -> Graded {
+  var assessment = Assessment.new()
+  assessment.add(finding)
+  row = Row {
+    time: 0,
+    pressure: Fixed(depth),
+    temperature_1: 0,
+    temperature_2: 0,
+    salinity_1: 0,
+    salinity_2: 0,
+  }
+
+  Graded { row, assessment }
+}
+
+fn with_good(depths: [Int]) -> Coverage { assess(depths.map(depth => at_depth(depth)), plan) }
+
+test "samples as far apart as the spacing allows leave no gap" {
+  expect with_good([5, 8, 11, 14, 17]) == Coverage { gaps: [], lost: 0, verdict: :keep }
+}
+
+test "gaps are found at the top, in the middle and at the bottom" {
+  expect with_good([6, 7, 12, 15]) == Coverage {
+    gaps: [Gap { top: 2, bottom: 6 }, Gap { top: 7, bottom: 12 }, Gap { top: 15, bottom: 20 }],
+    lost: 14,
+    verdict: :too_much_lost,
+  }
+}
+
+test "just the allowance may be lost" {
+  expect with_good([3, 6, 9, 12]).verdict == :keep
+  expect with_good([3, 6, 9, 11]).verdict == :too_much_lost
+}
+
+test "depths outside the plan aren't lost, and their order doesn't matter" {
+  expect with_good([90, 17, 14, 14, 11, 8, 5, -9]).gaps == []
+}
+
+test "suspect and rejected samples cover nothing" {
+  cast = [at_depth(5), at_depth(8, :inversion), at_depth(11, :motion(:ascent)), at_depth(17)]
+  expect assess(cast, plan).gaps == [Gap { top: 5, bottom: 17 }]
+}
+
+test "a drop with nothing trustworthy is repeated, whatever the allowance" {
+  coverage =
+    assess([at_depth(1), at_depth(5, :inversion)], CoverageLimits { ..plan, max_lost: 999 })
+  expect coverage
+    == Coverage { gaps: [Gap { top: 2, bottom: 20 }], lost: 18, verdict: :nothing_trustworthy }
+}

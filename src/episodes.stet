@@ -1,0 +1,74 @@
+// Gathers neighboring samples that have the same finding, so that a report needs one line for them.
+import ./checker { Graded }
+import ./grades { Finding }
+import ./samples { Number }
+
+pub data Span { low: Number, high: Number }
+
+pub data Episode {
+  finding: Finding,
+  count: Size,
+  times: Span,
+  depths: Span?,  // This is none if the pressure itself was at fault throughout.
+}
+
+fn widened(span: Span?, value: Number) -> Span {
+  known = span else return Span { low: value, high: value }
+  Span { low: min(known.low, value), high: max(known.high, value) }
+}
+
+fn known_depth(graded: Graded) -> Number? {
+  is_faulty = graded.assessment.findings.any(finding => {
+    finding is :out_of_range(:pressure) | :spike(:pressure) | :frozen(:pressure)
+  })
+
+  if is_faulty { none } else { graded.row.pressure }
+}
+
+fn extended(episode: Episode?, finding: Finding, graded: Graded) -> Episode {
+  depths = episode?.depths
+  Episode {
+    finding,
+    count: (episode?.count else 0) + 1,
+    times: widened(episode?.times, graded.row.time),
+    depths: if known_depth(graded) is some(depth) { widened(depths, depth) } else { depths },
+  }
+}
+
+// Returns one episode for all the samples that have this finding, however far apart they are.
+pub fn overall(cast: [Graded], finding: Finding) -> Episode? {
+  var episode: Episode? = none
+  for graded in cast {
+    if graded.assessment.findings.has(finding) { episode = extended(episode, finding, graded) }
+  }
+
+  episode
+}
+
+// Once the motion is known, only a sample of the descent ends an episode, so that swell doesn't cut
+// one fault into many.
+pub fn of_finding(cast: [Graded], finding: Finding) -> List<Episode> {
+  var found = List<Episode>(), open: Episode? = none, has_phase = false
+  for graded in cast {
+    phase = graded.assessment.phase()
+    if graded.assessment.findings.has(finding) {
+      open = extended(open, finding, graded)
+      has_phase = phase is not none
+    } else if phase == :descent or not has_phase {
+      if open.take() is some(ended) { found.push(ended) }
+    }
+  }
+
+  if open is some(ended) { found.push(ended) }
+  found
+}
+
+// Returns the episodes of everything but motion, in the order that they began.
+pub fn flagged(cast: [Graded]) -> List<Episode> {
+  var kinds = List<Finding>()
+  for graded in cast {
+    for finding in graded.assessment.flags() { _ = kinds.push_unique(finding) }
+  }
+
+  kinds.flat_map(finding => of_finding(cast, finding)).sorted_by(episode => episode.times.low)
+}

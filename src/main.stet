@@ -6,12 +6,13 @@ import io
 import system
 import ./cast_file
 import ./checker { Graded }
+import ./coverage { Verdict }
 import ./grades_file
 import ./limits { Limits }
 import ./report
 import ./samples { Row }
 
-// Checks a probe's drop for sensor faults and ship motion.
+// Checks a probe's drop. Exits with 0 if it can be kept, and with 1 if it should be repeated.
 data Options {
   cast: cli.File,     // the samples, as CSV
   limits: cli.File,   // the limits and the density formula, as JSON
@@ -60,13 +61,16 @@ fn save_grades(file: cli.File, cast: [Graded], options: Options) {
   }
 }
 
-fn run(options: Options) {
+fn run(options: Options) -> Verdict {
   supplied = read_limits(options.limits)
   cast = checker.check(read_cast(options.cast), supplied)
+  found = coverage.assess(cast, supplied.coverage)
   if options.grades is some(file) { save_grades(file, cast, options) }
-  io.with_stdout(add => add(report.text(cast))) catch e {
+  io.with_stdout(add => add(report.text(cast, found, supplied.coverage))) catch e {
     fail Failure.write_failed("the report is incomplete: {e.text()}")
   }
+
+  found.verdict
 }
 
 fn report_error(exit_code: u8, message: Str) -> u8 {
@@ -75,12 +79,12 @@ fn report_error(exit_code: u8, message: Str) -> u8 {
 
 fn main() -> u8 {
   options = cli.read<Options>("castcheck") catch e { return cli.report(e) }
-  run(options) catch failure {
+  verdict = run(options) catch failure {
     return match failure {
       :bad_input(message) => report_error(2, message)
       :write_failed(message) => report_error(3, message)
     }
   }
 
-  0
+  if verdict == :keep { 0 } else { 1 }
 }

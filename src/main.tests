@@ -4,6 +4,8 @@ import ./fixtures { example_limits_json }
 
 const header = "time,pressure,temperature_1,temperature_2,salinity_1,salinity_2"
 const short_cast = "{header}\n0,20,1.50,1.5,33,33\n1,21,99,1.5,33,\n"
+const example_cast: Str = embed "../examples/cast.csv"
+const example_report: Str = embed "../examples/report.txt"
 
 fn with_tool(scene: fn()) {
   files: [(Str, [u8])] = [("cast.csv", short_cast), ("limits.json", example_limits_json)]
@@ -12,6 +14,46 @@ fn with_tool(scene: fn()) {
 
 fn refusal(message: Str) -> CommandResult {
   CommandResult { exit_code: 2, stderr: "castcheck: {message}\n" }
+}
+
+test "the example has one of each fault, and has to be repeated" with scenarios {
+  with_tool(() => {
+    write_file("example.csv", example_cast)
+    expect run_command("example.csv --limits limits.json")
+      == CommandResult { exit_code: 1, stdout: example_report }
+  })
+}
+
+test "a drop is kept if its gaps are allowed, and they're still listed" with scenarios {
+  with_tool(() => {
+    write_file("example.csv", example_cast)
+    write_file("loose.json", example_limits_json.replace(`"max_lost": 10`, `"max_lost": 36`))
+    result = run_command("example.csv --limits loose.json")
+    expect result.exit_code == 0
+    expect result.stdout.starts_with(
+      "KEEP THE DROP: 35.92 dbar lost from 4 to 200 dbar, with 36 allowed\n"
+    )
+    expect result.stdout.lines()[1..] == example_report.lines()[1..]
+  })
+}
+
+test "a sensor that's dead throughout leaves nothing, and is named" with scenarios {
+  with_tool(() => {
+    write_file("dead.csv", "{header}\n0,20,1,,33,33\n1,21,1,,33,33\n")
+    report = """
+      REPEAT THE DROP: no trustworthy data from 4 to 200 dbar
+      2 samples: 0 good, 0 suspect, 2 rejected
+
+      Depths without trustworthy data
+        4 to 200 dbar
+
+      Likely sensor faults
+        missing temperature_2  20 to 21 dbar  0 to 1 s  2 samples  rejected
+
+      """
+    expect run_command("dead.csv --limits limits.json")
+      == CommandResult { exit_code: 1, stdout: report }
+  })
 }
 
 test "every sample is saved with its grade" with scenarios {

@@ -20,10 +20,10 @@ expect_text() {
 
 examples=$(dirname "$0")/../examples
 
-echo time,pressure,temperature_1,temperature_2,salinity_1,salinity_2 > cast.csv
-echo 0,20,99,1,33,33 >> cast.csv
-expect_exit 0 "$PROGRAM" cast.csv --limits "$examples/limits.json" --grades grades.csv
-expect_text grades.csv 'rejected,out-of-range temperature_1'
+expect_exit 1 "$PROGRAM" "$examples/cast.csv" --limits "$examples/limits.json" --grades grades.csv
+diff "$examples/report.txt" out
+expect_text grades.csv 'descent,rejected,spike in temperature_1'
+[ "$(wc -l < grades.csv)" = "$(wc -l < "$examples/cast.csv")" ]
 
 expect_exit 2 "$PROGRAM" missing --limits "$examples/limits.json"
 expect_text err 'no such file or folder'

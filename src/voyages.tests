@@ -1,0 +1,203 @@
+// Tests of the whole checker, on simulated casts.
+import math { tau }
+import random
+import ./cast_file
+import ./checker { Graded, check }
+import ./coverage
+import ./fixtures { example_limits }
+import ./grades_file
+import ./limits { Count, Limits, Margin, RunLengths }
+import ./report
+import ./samples { Fixed, Number, Row, Sensor }
+
+fn number(value: F64) -> Number { Fixed.from_float(value, :half_even) else panic("it's small") }
+
+// The length of wire that's out: a soak at 10 dbar, up to 2, down to 92, and part of the way back.
+fn wire(seconds: F64) -> F64 {
+  if seconds < 40 { return min(1 + seconds, 10) }
+  if seconds < 50 { return 10 - 0.8 * (seconds - 40) }
+  if seconds < 150 { 2 + 0.9 * (seconds - 50) } else { 92 - (seconds - 150) }
+}
+
+// Healthy sensors, sampled twice a second in a swell, through a mixed layer and a sharp step.
+fn healthy_rows(seed: u16) -> List<Row> {
+  var rng = random.new(seed), rows = List<Row>()
+  swell = 2 * rng.float()
+  period = 8 + 4 * rng.float()
+  step_depth = 20 + 50 * rng.float()
+  for tick in 0..330 {
+    time = F64(tick) / 2
+    depth = wire(time) + min(time / 100, 1) * swell * (tau * time / period).sin()
+    below = depth - step_depth
+    temperature = if below < 0 { -1.7 } else { -1 + below / 100 }
+    salinity = if below < 0 { 31.0 } else { 32.5 + below / 100 }
+    rows.push(Row {
+      time: number(time),
+      pressure: number(depth),
+      temperature_1: number(temperature + rng.float() / 200),
+      temperature_2: number(temperature + rng.float() / 200),
+      salinity_1: number(salinity + rng.float() / 200),
+      salinity_2: number(salinity + rng.float() / 200),
+    })
+  }
+
+  rows
+}
+
+type Place = Int where 0 <= it < 330
+type Length = Int where 1 <= it <= 12
+type Offset = Int where -30 <= it <= 30
+type Damage = blank | stick | shift(Offset)
+data Fault { sensor: Sensor, start: Place, length: Length, damage: Damage }
+
+fn set_reading(edit row: Row, sensor: Sensor, value: Number?) {
+  match sensor {
+    :pressure => row.pressure = value
+    :temperature_1 => row.temperature_1 = value
+    :temperature_2 => row.temperature_2 = value
+    :salinity_1 => row.salinity_1 = value
+    :salinity_2 => row.salinity_2 = value
+  }
+}
+
+fn faulty_rows(seed: u16, faults: [Fault]) -> List<Row> {
+  var rows = healthy_rows(seed)
+  for fault in faults {
+    first = rows[fault.start].reading(fault.sensor)
+    for edit row in rows[fault.start..min(fault.start + fault.length, rows.size)] {
+      value: Number? = match fault.damage {
+        :blank => none
+        :stick => first
+        :shift(offset) => row.reading(fault.sensor).map(reading => reading + Fixed(offset))
+      }
+
+      set_reading(edit row, fault.sensor, value)
+    }
+  }
+
+  rows
+}
+
+test "swell and a real layer are never blamed on healthy sensors" (seed: u16) {
+  cast = check(healthy_rows(seed), example_limits())
+  expect cast.flat_map(graded => graded.assessment.flags())
+    == [:step(:temperature), :step(:salinity)]
+
+  // The descent begins near the turn at the surface, which is 50 s in.
+  start = cast.first_where(graded => graded.assessment.phase() == :descent) else panic("no descent")
+  expect 45 <= start.row.time <= 55
+
+  plan = limits.CoverageLimits { top: 4, bottom: 88, max_spacing: 3, max_lost: 0 }
+  expect coverage.assess(cast, plan).verdict == :keep
+}
+
+test "whatever fails, good samples get deeper and their twins agree" (
+  seed: u16,
+  faults: List<Fault>,
+) {
+  good = check(faulty_rows(seed, faults), example_limits())
+    .filter(graded => graded.assessment.grade == :good)
+    .map(graded => graded.row.sample() else panic("a good sample has every reading"))
+  for at, sample in good {
+    expect at == 0 or good[at - 1].pressure < sample.pressure
+    expect (sample.temperature.first - sample.temperature.second).abs() <= 0.05
+    expect (sample.salinity.first - sample.salinity.second).abs() <= 0.05
+  }
+}
+
+test "a sample with an impossible reading might as well not be there" (
+  seed: u16,
+  faults: List<Fault>,
+) {
+  cast = check(faulty_rows(seed, faults), example_limits())
+  rest = cast.filter(graded => not graded.assessment.findings.any(finding => {
+    finding is :missing(_) | :out_of_range(_)
+  }))
+
+  expect check(rest.map(graded => graded.row), example_limits()) == rest
+}
+
+test "the water read outside the descent changes nothing" (seed: u16, faults: List<Fault>) {
+  cast = check(faulty_rows(seed, faults), example_limits())
+  changed = cast.map(graded => {
+    if graded.assessment.phase() is none | some(:descent) { return graded.row }
+    Row { ..graded.row, temperature_1: 30, temperature_2: 30, salinity_1: 40, salinity_2: 5 }
+  })
+
+  expect check(changed, example_limits()).map(graded => graded.assessment)
+    == cast.map(graded => graded.assessment)
+}
+
+fn run_all(rows: [Row], supplied: Limits) {
+  cast = check(rows, supplied)
+  expect grades_file.text(cast).lines().size == rows.size + 1
+  expect report.text(cast, coverage.assess(cast, supplied.coverage), supplied.coverage)
+    .contains("THE DROP")
+}
+
+test "any limits at all give a report" (seed: u16, faults: List<Fault>, supplied: Limits) {
+  run_all(faulty_rows(seed, faults), supplied)
+}
+
+const largest: Number = 1_000_000_000_000
+
+table Extreme | value: Number {
+  lowest      | -largest
+  zero        | 0
+  highest     | largest
+}
+
+test "the largest numbers don't overflow" (readings: List<[Extreme; 4]>, margin: Margin) {
+  wide = limits.PairLimits {
+    min: -largest,
+    max: largest,
+    spike: margin,
+    difference: largest,
+    noise: margin,
+  }
+
+  supplied = Limits {
+    pressure: limits.PressureLimits { min: -largest, max: largest, max_speed: largest },
+    temperature: wide,
+    salinity: wide,
+    samples: RunLengths { spike: each(1, Int.max_value()), frozen: 2, diverging: Int.max_value() },
+    soak: limits.SoakLimits { max_pressure: -largest, swell_height: margin, swell_period: margin },
+    density: limits.DensityLimits {
+      per_degree: -largest,
+      per_salinity: largest,
+      inversion: margin,
+      span: margin,
+    },
+    coverage: limits.CoverageLimits {
+      top: -largest,
+      bottom: largest,
+      max_spacing: margin,
+      max_lost: margin,
+    },
+  }
+
+  rows = List.filled_by(readings.size, at => {
+    place = -largest + largest.div(readings.size, :down) * (2 * at)
+    [a, b, c, d] = readings[at]
+    Row {
+      time: place,
+      pressure: place,
+      temperature_1: a.value,
+      temperature_2: b.value,
+      salinity_1: c.value,
+      salinity_2: d.value,
+    }
+  })
+
+  run_all(rows, supplied)
+}
+
+const example_cast: [u8] = embed "../examples/cast.csv"
+
+test "a damaged file is refused or graded" (position: u16, new_byte: u8?) {
+  var input = copy example_cast
+  at = Int(position) % input.size
+  if new_byte is some(byte) { input[at] = byte } else { input.truncate(at) }
+  rows = cast_file.parse(input.utf8_lossy()) catch _ { return }
+  run_all(rows, example_limits())
+}

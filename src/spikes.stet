@@ -7,7 +7,7 @@ import ./samples { Fixed, Quantity, Sample, Side }
 data Window {
   before: Sample,  // The latest sample that this test found nothing wrong with.
   now: Sample,
-  after: [Sample],  // A change that's still there through all of these has lasted.
+  after: [Sample],  // A change that keeps over half its size through all of these has lasted.
 }
 
 fn window(samples: [Sample], before: Size, at: Size, limits: Limits) -> Window {
@@ -28,9 +28,11 @@ fn Window.lead(self, quantity: Quantity, side: Side, other: Fixed) -> Fixed {
   if @jump(quantity, side) > 0 { value - other } else { other - value }
 }
 
+// Whether the reading jumped, and had come at least halfway back by the later sample.
 fn Window.stands_out(self, quantity: Quantity, side: Side, later: Sample, limit: Fixed) -> Bool {
-  @jump(quantity, side).abs() > limit
-    and @lead(quantity, side, later.reading(quantity, side)) > limit
+  size = @jump(quantity, side).abs()
+  way_back = @lead(quantity, side, later.reading(quantity, side))
+  size > limit and way_back > limit and way_back * 2 >= size
 }
 
 // The twins respond at different speeds, so half of the same jump counts as seeing it.
@@ -80,58 +82,74 @@ fn Window.findings(self, limits: Limits) -> List<Finding> {
   found
 }
 
-// Both sensors moved the same way from `before` to `now`, and neither over twice as far as the
-// other.
-spec fn both_changed(before: Sample, now: Sample, quantity: Quantity) -> Bool {
-  first = now.reading(quantity, :first).units - before.reading(quantity, :first).units
-  second = now.reading(quantity, :second).units - before.reading(quantity, :second).units
-  (first <= 2 * second and second <= 2 * first) or (first >= 2 * second and second >= 2 * first)
+spec fn change(from: Sample, to: Sample, quantity: Quantity, side: Side) -> Int {
+  to.reading(quantity, side).units - from.reading(quantity, side).units
 }
 
-spec fn jumps_alone(samples: [Sample], mark: Mark, limits: Limits) -> Bool {
-  0 < mark.at < samples.size and every quantity: Quantity, side: Side {
+// From `before` to `at`, the reading changed by more than the limit, its twin by less than half as
+// much in that direction, and one of the next few samples had lost half of the change or more.
+spec fn is_sharp_lone_and_brief(
+  samples: [Sample],
+  before: Int,
+  at: Int,
+  quantity: Quantity,
+  side: Side,
+  limits: Limits,
+) -> Bool {
+  if not (0 <= before < at < samples.size) { return false }
+  own = change(samples[before], samples[at], quantity, side)
+  twin = change(samples[before], samples[at], quantity, side.other())
+  limit = limits.of(quantity).spike.units
+  (if own > 0 { own > limit and 2 * twin < own } else { own < -limit and 2 * twin > own })
+    and any later in at + 1..min(at + 1 + limits.samples.spike, samples.size) {
+      left = change(samples[before], samples[later], quantity, side)
+      if own > 0 {
+        2 * left <= own and own - left > limit
+      } else {
+        2 * left >= own and left - own > limit
+      }
+    }
+}
+
+spec fn is_fair(samples: [Sample], before: Int, mark: Mark, limits: Limits) -> Bool {
+  every quantity: Quantity, side: Side {
     if mark.finding == :spike(quantity.sensor(side)) {
-      jump = samples[mark.at].reading(quantity, side) - samples[mark.at - 1].reading(quantity, side)
-      jump.abs() > limits.of(quantity).spike
-        and not both_changed(samples[mark.at - 1], samples[mark.at], quantity)
+      is_sharp_lone_and_brief(samples, before, mark.at, quantity, side, limits)
     }
   }
 }
 
-// The reading stays within the spike limit of this one for longer than a spike can last.
-spec fn lasts(samples: [Sample], at: Int, quantity: Quantity, side: Side, limits: Limits) -> Bool {
-  0 <= at < samples.size
-    and every later in at + 1..min(at + 1 + limits.samples.spike, samples.size) {
-      (samples[later].reading(quantity, side) - samples[at].reading(quantity, side)).abs()
-        <= limits.of(quantity).spike
-    }
+spec fn is_marked(marks: [Mark], at: Int) -> Bool {
+  any mark in marks { mark.at == at }
+}
+
+spec fn is_last_unmarked(marks: [Mark], before: Int, at: Int) -> Bool {
+  not is_marked(marks, before) and every between in before + 1..at { is_marked(marks, between) }
 }
 
 // The first and last samples have evidence on only one side, so they're never marked.
 pub fn find(samples: [Sample], limits: Limits) -> List<Mark> {
-  // A change that lasts is never a spike.
-  claim every mark in result, quantity: Quantity, side: Side {
-    if mark.finding == :spike(quantity.sensor(side)) {
-      not lasts(samples, mark.at, quantity, side, limits)
-    }
-  }
-
-  // After a sample with no mark, a spike takes a jump that the twin didn't share.
+  // A change that lasts, or that the twin saw, is never a spike. The change is measured from a
+  // sample that has no mark, so one spike isn't evidence of the next.
   claim every mark in result {
-    jumps_alone(samples, mark, limits) or any other in result { other.at == mark.at - 1 }
+    any before in 0..mark.at {
+      is_last_unmarked(result, before, mark.at) and is_fair(samples, before, mark, limits)
+    }
   }
 
   var marks = List<Mark>(), before: Size = 0
   for at in 1..samples.size {
-    // A sample that's been marked is never the one that the next is compared with.
-    invariant before < at and every mark in marks { 0 < mark.at < at and mark.at != before }
-    invariant before == at - 1 or any mark in marks { mark.at == at - 1 }
+    invariant before < at and is_last_unmarked(marks, before, at)
+    invariant every mark in marks { mark.at < at }
     invariant every mark in marks {
-      jumps_alone(samples, mark, limits) or any other in marks { other.at == mark.at - 1 }
+      any earlier in 0..mark.at {
+        is_last_unmarked(marks, earlier, mark.at) and is_fair(samples, earlier, mark, limits)
+      }
     }
 
     found = window(samples, before, at, limits).findings(limits)
-    for finding in found { marks.push(Mark { at, finding }) }
+    prove every finding in found { is_fair(samples, before, Mark { at, finding }, limits) }
+    marks += found.map(finding => Mark { at, finding })
     if found.is_empty() { before = at }
   }
 

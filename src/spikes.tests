@@ -44,6 +44,13 @@ test "a step is no spike, though one sensor lags, overshoots or sees less of it"
   expect spikes([0, 0, 9, 9, 9, 9], [0, 0, 3, 3, 3, 3]) == "......"
 }
 
+test "a step that eases back a little has still lasted" {
+  expect spikes([0, 20, 19, 18, 17, 16], [0, 0, 20, 19, 18, 17]) == "......"
+  expect spikes([0, 20, 19, 18, 17, 16], [0, 20, 19, 18, 17, 16]) == "......"
+  expect spikes([0, 20, 11, 11, 11, 11], [0, 0, 11, 11, 11, 11]) == "......"
+  expect spikes([0, 20, 10, 10, 10, 10], [0, 0, 10, 10, 10, 10]) == ".s...."
+}
+
 test "a spike just after a step doesn't make a spike of the step" {
   expect spikes([0, 9, 9, 0, 9, 9], [0, 9, 9, 9, 9, 9]) == "...s.."
 }

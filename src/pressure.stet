@@ -3,7 +3,7 @@
 // make a reversal of everything after it.
 import ./grades { Mark }
 import ./limits { Limits }
-import ./samples { Fixed, Sample }
+import ./samples { Fixed, Quantity, Sample, Side }
 
 // A fraction, so that speeds compare exactly.
 data Speed { distance: Fixed, seconds: Fixed }
@@ -39,6 +39,18 @@ fn is_detour(samples: [Sample], from: Sample, at: Size, limits: Limits) -> Bool 
     and speed(from, samples[at]).exceeds(speed(from, next))
 }
 
+// A sensor that never recovers has no jump to give it away, but the water does.
+fn is_other_water(first: Sample, last: Sample, limits: Limits) -> Bool {
+  Quantity.all.any(quantity => Side.all.all(side => {
+    (last.reading(quantity, side) - first.reading(quantity, side)).abs() > limits.of(quantity).spike
+  }))
+}
+
+fn frozen_marks(level: [Size], limits: Limits) -> List<Mark> {
+  if level.size < limits.samples.frozen { return [] }
+  level.map(at => Mark { at, finding: :frozen(:pressure) })
+}
+
 fn first_steady(samples: [Sample], limits: Limits) -> Size? {
   for at in 0..samples.size {
     if is_steady(samples, at, limits) { return at }
@@ -72,12 +84,16 @@ pub fn find(samples: [Sample], limits: Limits) -> List<Mark> {
       continue
     }
 
-    if is_catching_up and level.size >= limits.samples.frozen {
-      for stuck in level { marks.push(Mark { at: stuck, finding: :frozen(:pressure) }) }
-    }
-
+    if is_catching_up { marks += frozen_marks(level, limits) }
     if sample.pressure != latest.pressure { level.clear() }
     level.push(at)
+  }
+
+  // In the soak zone, the probe may be lying on deck while the air warms it.
+  stopped = samples[level[0]]
+  if stopped.pressure > limits.soak.max_pressure
+      and is_other_water(stopped, samples[level[level.size - 1]], limits) {
+    marks += frozen_marks(level, limits)
   }
 
   marks

@@ -1,4 +1,5 @@
 import ./fixtures { at_pressures, example_limits, picture }
+import ./samples { Pair }
 
 // The limits allow 4 dbar a second. A spike lasts up to 3 samples, and a freeze at least 8.
 fn faults(pressures: [Int]) -> Text {
@@ -38,6 +39,18 @@ test "a reading that sticks and then catches up was frozen" {
 test "a probe that hangs still isn't frozen, even if a spike follows" {
   expect faults([10, 10, 10, 10, 10, 10, 10, 10, 11, 12, 13, 14]) == "............"
   expect faults([10, 10, 10, 10, 10, 10, 10, 10, 20, 10, 10, 10, 10]) == "........s...."
+}
+
+fn ending_in(temperature: Pair, pressure: Int) -> Text {
+  var record = at_pressures([pressure - 1] + List.filled(8, pressure))
+  record[8].temperature = temperature
+  picture(record.size, find(record, example_limits()))
+}
+
+test "a reading that sticks to the end is frozen if both twins show that the water changed" {
+  expect ending_in(Pair { first: 1, second: 1 }, 50) == ".ffffffff"
+  expect ending_in(Pair { first: 1, second: 0 }, 50) == "........."
+  expect ending_in(Pair { first: 1, second: 1 }, 0) == "........."
 }
 
 test "a record that's too short to judge has no faults" {

@@ -14,7 +14,7 @@ pub data Limits {
   soak: SoakLimits,
   density: DensityLimits,
   coverage: CoverageLimits,
-}
+} where soak.max_pressure < coverage.bottom, "the soak zone must end above the planned bottom"
 
 pub Limits is Json
 

@@ -19,6 +19,7 @@ test "limits that make no sense are refused, by name" {
   expect refusal(`"spike": 3`, `"spike": 0`) == `"samples.spike": must be at least 1`
   expect refusal(`"frozen": 8`, `"frozen": 1`) == `"samples": frozen must be at least 2`
   expect refusal(`"top": 4`, `"top": 200`) == `"coverage": top must be shallower than bottom`
+  expect refusal(`"bottom": 200`, `"bottom": 15`).contains("the soak zone must end above")
   expect refusal(`, "span": 3`, "").contains("density.span")
   expect refusal(`"span": 3`, `"span": 3, "spam": 3`).contains("spam isn't allowed here")
 }

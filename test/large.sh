@@ -1,0 +1,30 @@
+#!/bin/sh
+# Checks a cast to 6,000 dbar and back at 24 samples a second, which is as long as real ones get.
+set -eu
+
+# There's a swell, a spike every 20,000 samples, and a salinity sensor that sticks for 50 dbar.
+awk 'BEGIN {
+  print "time,pressure,temperature_1,temperature_2,salinity_1,salinity_2"
+  for (tick = 0; tick < 24 * 12200; tick++) {
+    t = tick / 24
+    wire = t < 180 ? 10 : t < 190 ? 10 - 0.8 * (t - 180) : t < 6180 ? t - 188 : 12172 - t
+    if (wire < 2) wire = 2
+    p = wire + (wire > 100 ? 2 : wire / 50) * sin(t * 0.6)
+    temperature = 3 - p / 2000 + (tick * 7 % 11) / 10000
+    salinity = 32 + p / 1000 + (tick * 5 % 13) / 10000
+    first = temperature + (tick % 20000 == 19999 ? 2 : 0)
+    second = p > 3000 && p < 3050 ? 35 : salinity
+    printf "%.4f,%.3f,%.4f,%.4f,%.4f,%.4f\n", t, p, first, temperature, salinity, second
+  }
+}' > cast.csv
+sed 's/"bottom": 200/"bottom": 5990/' "$(dirname "$0")/../examples/limits.json" > limits.json
+
+code=0
+"$PROGRAM" cast.csv --limits limits.json --grades grades.csv > report || code=$?
+cat report
+[ "$code" = 1 ]
+[ "$(wc -l < grades.csv)" = "$(wc -l < cast.csv)" ]
+grep -q '^REPEAT THE DROP: 50\.[0-9]* dbar lost' report
+grep -q 'spike in temperature_1' report
+[ "$(grep -c 'frozen salinity_2 .* rejected' report)" = 1 ]
+[ "$(grep -c 'pressure\|diverging\|inversion' report)" = 0 ]

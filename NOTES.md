@@ -17,3 +17,18 @@ The brief leaves these open. Each says what the program does today.
 4. Water that the probe has already stirred is never trusted: a descent sample is deeper than all of the descent before it.
 5. Every planned depth range that's left without trustworthy data is listed, and no listed range has any inside it.
 6. We're never told to sail on when more of the profile is lost than we allowed, or when none of it is trustworthy.
+
+## Other rules
+- Numbers in a cast are rounded to six places. A reading that isn't a number, or is beyond ±10¹², is missing, and is left blank in the saved grades.
+- A bad or repeated time, a row with the wrong number of cells, or a cast with no samples refuses the whole file.
+- Column names may be in any case. Limits with an unknown name, or whose soak zone reaches the planned bottom, are refused.
+- A value that's exactly on a limit passes. A run of exactly `samples.frozen` or `samples.diverging` samples is long enough to be flagged.
+- Runs and neighbors are counted among the samples that are left, so a freeze carries on across a reversal.
+- A sample that's rejected by the range or pressure test has the phase "unknown". So readings taken in air may be listed as out of range, though they cost no depth.
+- Temperature and salinity are tested only for range outside the descent.
+- The first and last samples of the descent can't be spikes or blips. A lone jump there is a mismatch, and a shared one is found only if it makes an inversion.
+- Steps and inversions are looked for only among samples that are still good. A step isn't reported across a gap wider than `max_spacing`.
+- Pressure is called frozen if it then jumps to catch up, or if it stays stuck to the end of the file, below the soak zone, while both twins change by more than `spike`. Otherwise it's a pause.
+- A short or missing soak isn't a fault. A cast that never leaves the soak zone is all soak.
+- A file holds one drop. If the probe goes down twice, only water deeper than the first drop counts as descent.
+- `--grades` replaces an existing file, unless it's one of the inputs.

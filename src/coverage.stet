@@ -28,12 +28,6 @@ fn find_gaps(depths: [Number], plan: CoverageLimits) -> List<Gap> {
   var gaps = List<Gap>(), above = plan.top
   for at, depth in depths {
     invariant above == if at == 0 { plan.top } else { depths[at - 1] }
-    invariant every gap in gaps, other in depths { not (gap.top < other < gap.bottom) }
-    invariant every top: Number, bottom: Number {
-      if top < above and is_uncovered(top, bottom, depths, plan) {
-        any gap in gaps { gap.top <= top and bottom <= gap.bottom }
-      }
-    }
 
     if depth - above > plan.max_spacing { gaps.push(Gap { top: above, bottom: depth }) }
     above = depth

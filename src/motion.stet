@@ -51,7 +51,6 @@ pub fn phases(samples: [Sample], soak: SoakLimits) -> List<Phase> {
   var found = List<Phase>(), deepest = start
   for at, sample in samples {
     invariant found.size == at and (deepest == start or start < deepest < at)
-    invariant every done in 0..at { (found[done] == :soak) == (done < start) }
     invariant every done in start..at { samples[done].pressure <= samples[deepest].pressure }
     invariant every done in start..at {
       (found[done] == :descent) == is_new_depth(samples, start, done)

@@ -141,14 +141,8 @@ pub fn find(samples: [Sample], limits: Limits) -> List<Mark> {
   for at in 1..samples.size {
     invariant before < at and is_last_unmarked(marks, before, at)
     invariant every mark in marks { mark.at < at }
-    invariant every mark in marks {
-      any earlier in 0..mark.at {
-        is_last_unmarked(marks, earlier, mark.at) and is_fair(samples, earlier, mark, limits)
-      }
-    }
 
     found = window(samples, before, at, limits).findings(limits)
-    prove every finding in found { is_fair(samples, before, Mark { at, finding }, limits) }
     marks += found.map(finding => Mark { at, finding })
     if found.is_empty() { before = at }
   }

@@ -5,6 +5,7 @@ The brief leaves these open. Each says what the program does today.
 
 - **Is a sample lost when only one of its sensors is at fault?** Yes, since a sample has one grade. The report names the sensor, so that a scientist can choose to rely on its twin.
 - **Is a brief change that both sensors see a spike?** No. It could be a thin layer or a glitch that they share, so it's suspect, under the name "blip".
+- **Have both sensors seen a change if one of them is late?** Yes, if it follows within `samples.spike` samples. But a sensor that's halfway back before its twin has moved has spiked, even if both change just afterward. The same readings could come from a layer's edge and a glitch, and nothing tells the two apart.
 - **When is a sample "already rejected"?** The tests run in a fixed order, and each sees only what the earlier ones left. A later rejection doesn't reopen an earlier test: a sample with a temperature spike still shows how deep the probe had been.
 - **Is suspect data trustworthy?** No. Only good samples cover a depth.
 - **Is depth in metres?** No. It's given as pressure, in decibars, and a decibar is about a metre of seawater.
@@ -26,6 +27,8 @@ The brief leaves these open. Each says what the program does today.
 - Runs and neighbors are counted among the samples that are left, so a freeze carries on across a reversal.
 - A sample that's rejected by the range or pressure test has the phase "unknown". So readings taken in air may be listed as out of range, though they cost no depth.
 - Temperature and salinity are tested only for range outside the descent.
+- A jump isn't a spike if the twin then stays nearer to the new reading than to the old. So a jump toward a twin that's far off, or one just before a step in the same direction, may only be a mismatch.
+- Where the twin follows a jump, a lone swing past the old level doesn't count as coming back.
 - The first and last samples of the descent can't be spikes or blips. A lone jump there is a mismatch, and a shared one is found only if it makes an inversion.
 - Steps and inversions are looked for only among samples that are still good. A step isn't reported across a gap wider than `max_spacing`.
 - Pressure is called frozen if it then jumps to catch up, or if it stays stuck to the end of the file, below the soak zone, while both twins change by more than `spike`. Otherwise it's a pause.

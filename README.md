@@ -38,8 +38,8 @@ values suit the example, which has one sample a second, so set your own.
 | Motion | The **soak**: all before the top of the run down that first passes `soak.max_pressure`. A rise of up to `swell_height` dbar, or a delay of up to `swell_period` seconds, is part of that run | rejected |
 | | The **descent**: each sample that's deeper than all the others since the soak | good |
 | | A **pause** at the deepest point so far, a **reversal** above it, and the **ascent** after the bottom | rejected |
-| Spikes | A **spike**: one sensor jumps by more than `spike`, without its twin, and is at least halfway back within `samples.spike` samples | rejected |
-| | A **blip**: both do, so it may be a thin layer | suspect |
+| Spikes | A **spike**: one sensor jumps by more than `spike`, without its twin, and within `samples.spike` samples there's one where both are at least halfway back | rejected |
+| | A **blip**: both jump and come back, even if one is late, so it may be a thin layer | suspect |
 | Freezes | A **frozen** sensor: the same for `samples.frozen` samples, while its twin varies by more than `noise` | rejected |
 | | A **flat** pair: both are unchanged for that long | suspect |
 | Twins | **Diverging**: they're more than `difference` apart for `samples.diverging` samples | rejected |

@@ -1,4 +1,5 @@
 import ./fixtures { clean_rows, example_limits }
+import ./samples { Fixed }
 
 test "a faultless drop is good throughout" {
   expect check(clean_rows(60), example_limits()).all(graded => graded.assessment.grade == :good)
@@ -103,4 +104,19 @@ test "a sharp layer is reported, and stays good" {
   expect cast.flat_map(graded => graded.assessment.flags()) == [:step(:salinity)]
   expect cast[30].assessment.flags() == [:step(:salinity)]
   expect cast.all(graded => graded.assessment.grade == :good)
+}
+
+test "the edge of a layer is no spike, though one twin lags and a spike follows" {
+  var rows = clean_rows(60)
+  for at, edit row in rows {
+    flicker = Fixed.units(1000 * (at % 2))
+    row.temperature_1 = flicker + if at < 10 or at == 13 { 5 } else { 4 }
+    row.temperature_2 = flicker + if at < 11 { 5 } else { 4 }
+  }
+
+  cast = check(rows, example_limits())
+  expect cast[10].assessment.flags() == [:mismatch(:temperature)]
+  expect cast[11].assessment.flags() == [:step(:temperature)]
+  expect cast[13].assessment.flags() == [:spike(:temperature_1)]
+  expect cast.count(graded => graded.assessment.grade == :good) == 59
 }

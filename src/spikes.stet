@@ -28,10 +28,10 @@ fn Window.lead(self, quantity: Quantity, side: Side, other: Fixed) -> Fixed {
   if @jump(quantity, side) > 0 { value - other } else { other - value }
 }
 
-// Whether the reading jumped, and had come at least halfway back by the later sample.
-fn Window.stands_out(self, quantity: Quantity, side: Side, later: Sample, limit: Fixed) -> Bool {
+// Whether the reading jumped, and the later reading is at least halfway back.
+fn Window.stands_out(self, quantity: Quantity, side: Side, later: Fixed, limit: Fixed) -> Bool {
   size = @jump(quantity, side).abs()
-  way_back = @lead(quantity, side, later.reading(quantity, side))
+  way_back = @lead(quantity, side, later)
   size > limit and way_back > limit and way_back * 2 >= size
 }
 
@@ -42,19 +42,62 @@ fn Window.twin_saw(self, quantity: Quantity, side: Side) -> Bool {
   if own > 0 { twin * 2 >= own } else { twin * 2 <= own }
 }
 
-fn Window.is_spike(self, quantity: Quantity, side: Side, limit: Fixed) -> Bool {
-  @lead(quantity, side, @now.reading(quantity, side.other())) > limit
+fn Window.jumps_alone(self, quantity: Quantity, side: Side, limit: Fixed) -> Bool {
+  @jump(quantity, side).abs() > limit
+    and @lead(quantity, side, @now.reading(quantity, side.other())) > limit
     and not @twin_saw(quantity, side)
-    and @after.any(later => @stands_out(quantity, side, later, limit))
+}
+
+// Whether the twin is in the new water at the later sample. One that lags has made over half of the
+// jump by then. One that got there first needn't have moved, but it's near the new reading.
+fn Window.twin_agrees(self, quantity: Quantity, side: Side, later: Sample, limit: Fixed) -> Bool {
+  own = @jump(quantity, side)
+  twin = later.reading(quantity, side.other())
+  moved = twin - @before.reading(quantity, side.other())
+  (if own > 0 { moved * 2 > own } else { moved * 2 < own })
+    or not @stands_out(quantity, side, twin, limit)
+}
+
+// Whether the later reading jumps alone the other way, and so is no better than this one.
+fn Window.overshoots(self, quantity: Quantity, side: Side, later: Sample, limit: Fixed) -> Bool {
+  other = Window { ..self, now: later }
+  (other.jump(quantity, side) > 0) != (@jump(quantity, side) > 0)
+    and other.jumps_alone(quantity, side, limit)
+}
+
+// A jump that one sensor makes by itself is `joined` if its twin follows before it's over.
+type BriefJump = alone | joined
+
+// A sensor that comes back may just be spiking again, so it takes both twins to end a jump.
+fn Window.brief_jump(self, quantity: Quantity, side: Side, limit: Fixed) -> BriefJump? {
+  if not @jumps_alone(quantity, side, limit) { return none }
+
+  is_followed = @after.any(later => @twin_agrees(quantity, side, later, limit))
+  var kind: BriefJump = :alone
+  for later in @after {
+    is_back = @stands_out(quantity, side, later.reading(quantity, side), limit)
+    if @twin_agrees(quantity, side, later, limit) {
+      if not is_back { kind = :joined }
+    } else if is_back and not (is_followed and @overshoots(quantity, side, later, limit)) {
+      return kind
+    }
+  }
+
+  none
+}
+
+fn Window.is_spike(self, quantity: Quantity, side: Side, limit: Fixed) -> Bool {
+  @brief_jump(quantity, side, limit) == :alone
 }
 
 // The later sample has to be nearer the old level than this one is. Otherwise, in a steep gradient,
 // a glitch would make a blip of each sample that leads up to it.
 fn Window.is_blip(self, quantity: Quantity, limit: Fixed) -> Bool {
+  if Side.all.any(side => @brief_jump(quantity, side, limit) == :joined) { return true }
   @after.any(later => Side.all.all(side => {
     remaining = later.reading(quantity, side) - @before.reading(quantity, side)
     @twin_saw(quantity, side)
-      and @stands_out(quantity, side, later, limit)
+      and @stands_out(quantity, side, later.reading(quantity, side), limit)
       and remaining.abs() < @jump(quantity, side).abs()
   }))
 }

@@ -55,6 +55,58 @@ test "a spike just after a step doesn't make a spike of the step" {
   expect spikes([0, 9, 9, 0, 9, 9], [0, 9, 9, 9, 9, 9]) == "...s.."
 }
 
+test "nor does it when one twin reaches the step first" {
+  expect spikes([0, 9, 9, 9, 0, 9, 9], [0, 0, 9, 9, 9, 9, 9]) == "....s.."
+  expect spikes([0, 9, 0, 9, 9, 9, 9], [0, 0, 9, 9, 9, 9, 9]) == "..s...."
+  expect spikes([0, 9, -30, 9, 9, 9, 9], [0, 0, 0, 9, 9, 9, 9]) == "..s...."
+
+  // Here the twins differ as well. A dip that lands near the twin is left to the test of twins.
+  expect spikes([0, 9, 9, 9, 0, 9, 9], [-6, -6, 3, 3, 3, 3, 3]) == "......."
+  expect spikes([0, 0, 14, 14, 0, 14, 14], [0, 9, 9, 9, 9, 9, 9]) == "....s.."
+}
+
+test "a jump that's over before the twin moves is a spike, though a step or a spike follows" {
+  expect spikes([0, 9, 0, 9, 9, 9, 9], [0, 0, 0, 9, 9, 9, 9]) == ".s....."
+  expect spikes([0, 9, 0, 0], [0, 0, 9, 0]) == ".ss."
+}
+
+test "a sensor that swings wildly by itself spikes each time" {
+  expect spikes([0, 9, -9, 9, -9, 9, 0], [0; 7]) == ".sssss."
+}
+
+test "a spike is found though the twins differ, even in a gradient" {
+  expect spikes([0, each(30, -30), 0], [5, 5, 5]) == ".s."
+  expect spikes([0, 5, -30, 15, 20, 25], [-5, 0, 5, 10, 15, 20]) == "..s..."
+}
+
+test "a brief change that the twin joins late is a blip" {
+  expect spikes([0, 9, 9, 0], [0, 0, 9, 0]) == ".bb."
+  expect spikes([0, 9, 9, 9, 0, 9, 9, 9, 9], [0, 0, 9, 9, 0, 9, 9, 9, 9]) == ".bbb....."
+}
+
+test "one false reading near a step is the only spike, wherever that can be told" {
+  lag = each(0..=3)
+  false_at = each(1..11)
+  is_in_leader = each(true, false)
+  value = each(-30, -3, 0, 4, 9, 12, 30)
+  var leader = List.filled_by(16, at => if at < 5 { 0 } else { 9 })
+  var follower = List.filled_by(16, at => if at < 5 + lag { 0 } else { 9 })
+  if is_in_leader { leader[false_at] = value } else { follower[false_at] = value }
+
+  blamed = marks_in(leader, follower).filter(mark => mark.finding is :spike(_)).map(mark => mark.at)
+  if is_in_leader and 5 < false_at < 5 + lag and 0 <= value <= 4 {
+    // These are also the readings of a leader that spiked, and then met the step.
+    expect blamed == List.filled_by(false_at - 5, at => 5 + at)
+  } else if not is_in_leader and 4 <= false_at < 4 + lag and 4 <= value <= 12 {
+    // These are also the readings of a follower that met the step, and then spiked back.
+    expect blamed == List.filled_by(4 + lag - false_at, at => false_at + 1 + at)
+  } else if value.abs() == 30 {
+    expect blamed == [false_at]
+  } else {
+    expect blamed.all(at => at == false_at)
+  }
+}
+
 test "a brief change in both sensors is a blip, and one that lasts is a layer" {
   expect spikes([0, 9, 9, 9, 0], [0, 7, 7, 7, 0]) == ".bbb."
   expect spikes([0, 9, 9, 9, 9, 0], [0, 7, 7, 7, 7, 0]) == "......"

@@ -59,9 +59,13 @@ Proved, for every input:
 - Every sample comes back once and unchanged, and its grade is the worst of its findings.
 - The list of samples that's made for each test holds no rejected one, and a rejected sample is never
   blamed for anything more.
-- A change in temperature or salinity is never called a spike if the twin saw at least half of it, or
-  if over half of it lasts for `samples.spike` more samples. The change is measured from the latest
-  sample that the spike test didn't mark.
+- A change in temperature or salinity is never called a spike if the twin saw at least half of it at
+  once, or if one twin or the other keeps over half of it for `samples.spike` more samples. The change
+  is measured from the latest sample that the spike test didn't mark.
+- Nor is a reading a spike if one twin or the other stays within `spike` of it until both are, or for
+  `samples.spike` more samples.
+- A lone reading that's over four times `spike` from steady water is always a spike, unless the spike
+  test marked the sample before it.
 - Of the samples that the motion test is given, one is in the descent just if it's deeper than all
   the others since the soak, and none below `soak.max_pressure` is called soak.
 - No listed range has a good sample inside it, and every planned range wider than `max_spacing` that

@@ -65,16 +65,47 @@ fn Window.overshoots(self, quantity: Quantity, side: Side, later: Sample, limit:
     and other.jumps_alone(quantity, side, limit)
 }
 
+spec fn Window.is_shared(
+  self,
+  quantity: Quantity,
+  side: Side,
+  later: Sample,
+  limit: Fixed,
+) -> Bool {
+  @twin_agrees(quantity, side, later, limit)
+    and not @stands_out(quantity, side, later.reading(quantity, side), limit)
+}
+
 // A jump that one sensor makes by itself is `joined` if its twin follows before it's over.
 type BriefJump = alone | joined
 
 // A sensor that comes back may just be spiking again, so it takes both twins to end a jump.
 fn Window.brief_jump(self, quantity: Quantity, side: Side, limit: Fixed) -> BriefJump? {
+  claim if result == :alone {
+    @jumps_alone(quantity, side, limit) and any end, later in @after {
+      @stands_out(quantity, side, later.reading(quantity, side), limit)
+        and not @twin_agrees(quantity, side, later, limit)
+        and every held in 0..end { not @is_shared(quantity, side, @after[held], limit) }
+    }
+  }
+
+  claim if @jumps_alone(quantity, side, limit)
+      and @after.size > 0
+      and @stands_out(quantity, side, @after[0].reading(quantity, side), limit)
+      and not @twin_agrees(quantity, side, @after[0], limit)
+      and not @overshoots(quantity, side, @after[0], limit) {
+    result == :alone
+  }
+
   if not @jumps_alone(quantity, side, limit) { return none }
 
   is_followed = @after.any(later => @twin_agrees(quantity, side, later, limit))
   var kind: BriefJump = :alone
-  for later in @after {
+  for at, later in @after {
+    invariant if kind == :alone {
+      every held in 0..at { not @is_shared(quantity, side, @after[held], limit) }
+    }
+
     is_back = @stands_out(quantity, side, later.reading(quantity, side), limit)
     if @twin_agrees(quantity, side, later, limit) {
       if not is_back { kind = :joined }
@@ -102,16 +133,11 @@ fn Window.is_blip(self, quantity: Quantity, limit: Fixed) -> Bool {
   }))
 }
 
-spec fn Window.shows(self, finding: Finding, limits: Limits) -> Bool {
-  every quantity: Quantity, side: Side {
-    if finding == :spike(quantity.sensor(side)) {
-      @is_spike(quantity, side, limits.of(quantity).spike)
-    }
-  }
-}
-
 fn Window.findings(self, limits: Limits) -> List<Finding> {
-  claim every finding in result { @shows(finding, limits) }
+  claim every quantity: Quantity, side: Side {
+    result.has(:spike(quantity.sensor(side)))
+      == @is_spike(quantity, side, limits.of(quantity).spike)
+  }
 
   var found = List<Finding>()
   for quantity in Quantity.all {
@@ -129,8 +155,13 @@ spec fn change(from: Sample, to: Sample, quantity: Quantity, side: Side) -> Int 
   to.reading(quantity, side).units - from.reading(quantity, side).units
 }
 
-// From `before` to `at`, the reading changed by more than the limit, its twin by less than half as
-// much in that direction, and one of the next few samples had lost half of the change or more.
+// Whether `part` is over half of `whole`, in the same direction.
+spec fn is_most_of(part: Int, whole: Int) -> Bool {
+  if whole > 0 { 2 * part > whole } else { 2 * part < whole }
+}
+
+// From `before` to `at`, the reading changed by more than the limit, and its twin by less than half
+// as much in that direction. At one of the next few samples, neither had over half of the change.
 spec fn is_sharp_lone_and_brief(
   samples: [Sample],
   before: Int,
@@ -146,12 +177,51 @@ spec fn is_sharp_lone_and_brief(
   (if own > 0 { own > limit and 2 * twin < own } else { own < -limit and 2 * twin > own })
     and any later in at + 1..min(at + 1 + limits.samples.spike, samples.size) {
       left = change(samples[before], samples[later], quantity, side)
-      if own > 0 {
-        2 * left <= own and own - left > limit
-      } else {
-        2 * left >= own and left - own > limit
-      }
+      not is_most_of(left, own)
+        and (own - left).abs() > limit
+        and not is_most_of(change(samples[before], samples[later], quantity, side.other()), own)
     }
+}
+
+// How many of the twins read within `spike` of this value.
+spec fn twins_near(sample: Sample, quantity: Quantity, value: Fixed, limits: Limits) -> Int {
+  pair = sample.pair(quantity)
+  limit = limits.of(quantity).spike.units
+  (if (pair.first.units - value.units).abs() <= limit { 1 } else { 0 })
+    + (if (pair.second.units - value.units).abs() <= limit { 1 } else { 0 })
+}
+
+// One twin or the other keeps this reading until both have it, or for as long as a spike can last.
+spec fn is_borne_out(
+  samples: [Sample],
+  at: Int,
+  quantity: Quantity,
+  side: Side,
+  limits: Limits,
+) -> Bool {
+  if not (0 <= at < samples.size) { return false }
+  value = samples[at].reading(quantity, side)
+  last = min(at + limits.samples.spike, samples.size - 1)
+  any until in at..last + 1 {
+    (until == last or twins_near(samples[until], quantity, value, limits) == 2)
+      and every held in at..until + 1 { twins_near(samples[held], quantity, value, limits) > 0 }
+  }
+}
+
+// Both twins are steady through three samples, but for one reading that's far off in the middle.
+spec fn is_plain_spike(
+  samples: [Sample],
+  at: Int,
+  quantity: Quantity,
+  side: Side,
+  limits: Limits,
+) -> Bool {
+  if not (0 < at < samples.size - 1) { return false }
+  level = samples[at - 1].reading(quantity, side)
+  change(samples[at - 1], samples[at], quantity, side).abs() > 4 * limits.of(quantity).spike.units
+    and twins_near(samples[at - 1], quantity, level, limits) == 2
+    and twins_near(samples[at], quantity, level, limits) == 1
+    and twins_near(samples[at + 1], quantity, level, limits) == 2
 }
 
 spec fn is_fair(samples: [Sample], before: Int, mark: Mark, limits: Limits) -> Bool {
@@ -170,13 +240,52 @@ spec fn is_last_unmarked(marks: [Mark], before: Int, at: Int) -> Bool {
   not is_marked(marks, before) and every between in before + 1..at { is_marked(marks, between) }
 }
 
+// Every spike among these findings is a fair one, and no obvious one is left out.
+spec fn is_judged(
+  samples: [Sample],
+  before: Int,
+  at: Int,
+  found: [Finding],
+  limits: Limits,
+) -> Bool {
+  every quantity: Quantity, side: Side {
+    if found.has(:spike(quantity.sensor(side))) {
+      is_sharp_lone_and_brief(samples, before, at, quantity, side, limits)
+        and not is_borne_out(samples, at, quantity, side, limits)
+    } else {
+      not (before == at - 1 and is_plain_spike(samples, at, quantity, side, limits))
+    }
+  }
+}
+
+fn findings_at(samples: [Sample], before: Size, at: Size, limits: Limits) -> List<Finding> {
+  proved require before < at < samples.size
+  claim is_judged(samples, before, at, result, limits)
+
+  window(samples, before, at, limits).findings(limits)
+}
+
 // The first and last samples have evidence on only one side, so they're never marked.
 pub fn find(samples: [Sample], limits: Limits) -> List<Mark> {
-  // A change that lasts, or that the twin saw, is never a spike. The change is measured from a
-  // sample that has no mark, so one spike isn't evidence of the next.
+  // A change that lasts in either twin, or that both saw at once, is never a spike. The change is
+  // measured from a sample that has no mark, so one spike isn't evidence of the next.
   claim every mark in result {
     any before in 0..mark.at {
       is_last_unmarked(result, before, mark.at) and is_fair(samples, before, mark, limits)
+    }
+  }
+
+  // Water that the twins bear out is never blamed on a sensor, whatever came before it or after.
+  claim every mark in result, quantity: Quantity, side: Side {
+    if mark.finding == :spike(quantity.sensor(side)) {
+      not is_borne_out(samples, mark.at, quantity, side, limits)
+    }
+  }
+
+  // Sparing those doesn't spare an obvious spike.
+  claim every at in 1..samples.size, quantity: Quantity, side: Side {
+    if is_plain_spike(samples, at, quantity, side, limits) and not is_marked(result, at - 1) {
+      result.has(Mark { at, finding: :spike(quantity.sensor(side)) })
     }
   }
 
@@ -185,7 +294,7 @@ pub fn find(samples: [Sample], limits: Limits) -> List<Mark> {
     invariant before < at and is_last_unmarked(marks, before, at)
     invariant every mark in marks { mark.at < at }
 
-    found = window(samples, before, at, limits).findings(limits)
+    found = findings_at(samples, before, at, limits)
     marks += found.map(finding => Mark { at, finding })
     if found.is_empty() { before = at }
   }

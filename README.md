@@ -66,6 +66,9 @@ Proved, for every input:
   `samples.spike` more samples.
 - A lone reading that's over four times `spike` from steady water is always a spike, unless the spike
   test marked the sample before it.
+- The pressure test rejects no sample twice, and each spike or freeze that it finds is shown by samples
+  that it hadn't already rejected. After the first smooth run of readings, each one that it doesn't
+  call a spike is within reach of the last such reading, from some time when the sensor gave that.
 - Of the samples that the motion test is given, one is in the descent just if it's deeper than all
   the others since the soak, and none below `soak.max_pressure` is called soak.
 - No listed range has a good sample inside it, and every planned range wider than `max_spacing` that

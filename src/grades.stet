@@ -24,6 +24,14 @@ pub type Finding =
 // A test's finding about the sample at this position in the list that it was given.
 pub data Mark { at: Size, finding: Finding }
 
+pub spec fn is_marked(marks: [Mark], at: Int) -> Bool {
+  any mark in marks { mark.at == at }
+}
+
+pub spec fn is_last_unmarked(marks: [Mark], before: Int, at: Int) -> Bool {
+  not is_marked(marks, before) and every between in before + 1..at { is_marked(marks, between) }
+}
+
 // Splits the samples into runs that have the same key, and gives each run's finding to all of it.
 pub fn mark_runs<K: Equal + Plain>(
   samples: [Sample],

@@ -1,7 +1,9 @@
 // The test for faults in the pressure sensor. It has no twin, so its witness is that a probe can
 // only move so fast. This runs before the motion is worked out, since one false deep reading would
 // make a reversal of everything after it.
-import ./grades { Mark }
+part proofs/pressure
+
+import ./grades { Mark, is_last_unmarked, is_marked }
 import ./limits { Limits }
 import ./samples { Fixed, Quantity, Sample, Side }
 
@@ -17,11 +19,15 @@ fn Speed.exceeds(self, other: Speed) -> Bool {
 }
 
 fn can_reach(from: Sample, to: Sample, limits: Limits) -> Bool {
+  claim result == not is_too_fast(from, to, limits)
+
   not speed(from, to).exceeds(Speed { distance: limits.pressure.max_speed, seconds: 1 })
 }
 
 // Whether the readings go on from here without a jump, for longer than a spike can last.
 fn is_steady(samples: [Sample], at: Size, limits: Limits) -> Bool {
+  claim result == runs_smoothly(samples, at, limits)
+
   if samples.size - at <= limits.samples.spike { return false }
   for step in at..at + limits.samples.spike {
     if not can_reach(samples[step], samples[step + 1], limits) { return false }
@@ -52,6 +58,9 @@ fn frozen_marks(level: [Size], limits: Limits) -> List<Mark> {
 }
 
 fn first_steady(samples: [Sample], limits: Limits) -> Size? {
+  claim if result is some(start) { runs_smoothly(samples, start, limits) }
+  claim every at in 0..(result else samples.size) { not runs_smoothly(samples, at, limits) }
+
   for at in 0..samples.size {
     if is_steady(samples, at, limits) { return at }
   }
@@ -59,12 +68,143 @@ fn first_steady(samples: [Sample], limits: Limits) -> Size? {
   none
 }
 
+spec fn distance(from: Sample, to: Sample) -> Int {
+  (to.pressure.units - from.pressure.units).abs()
+}
+
+spec fn duration(from: Sample, to: Sample) -> Int { (to.time.units - from.time.units).abs() }
+
+spec fn is_too_fast(from: Sample, to: Sample, limits: Limits) -> Bool {
+  opaque
+  distance(from, to) * 1_000_000 > limits.pressure.max_speed.units * duration(from, to)
+}
+
+spec fn runs_smoothly(samples: [Sample], at: Int, limits: Limits) -> Bool {
+  0 <= at
+    and at + limits.samples.spike < samples.size
+    and every step in at..at + limits.samples.spike {
+      not is_too_fast(samples[step], samples[step + 1], limits)
+    }
+}
+
+// The reading comes before the first smooth run, and is out of that run's reach.
+spec fn is_false_opening(samples: [Sample], at: Int, limits: Limits) -> Bool {
+  0 <= at and any start in at + 1..samples.size {
+    runs_smoothly(samples, start, limits)
+      and is_too_fast(samples[at], samples[start], limits)
+      and every earlier in 0..start { not runs_smoothly(samples, earlier, limits) }
+  }
+}
+
+spec fn is_quicker(from: Sample, one: Sample, other: Sample) -> Bool {
+  opaque
+  distance(from, one) * duration(from, other) > distance(from, other) * duration(from, one)
+}
+
+// The reading is out of reach of `before`, or it's the odd one out between that and the next.
+spec fn is_false_after(samples: [Sample], before: Int, at: Int, limits: Limits) -> Bool {
+  0 <= before < at < samples.size
+    and (is_too_fast(samples[before], samples[at], limits)
+      or (runs_smoothly(samples, at + 1, limits)
+        and is_too_fast(samples[at], samples[at + 1], limits)
+        and is_quicker(samples[before], samples[at], samples[at + 1])))
+}
+
+spec fn is_spike(marks: [Mark], at: Int) -> Bool {
+  any mark in marks { mark.at == at and mark.finding == :spike(:pressure) }
+}
+
+// From `first` up to `end`, the readings that aren't spikes are all the same.
+spec fn is_level(samples: [Sample], marks: [Mark], first: Int, end: Int) -> Bool {
+  0 <= first < end <= samples.size and not is_spike(marks, first) and every at in first..end {
+    is_spike(marks, at) or samples[at].pressure == samples[first].pressure
+  }
+}
+
+// The probe moved between `first` and `last`: the reading at `end` shows it, or else the water
+// does.
+spec fn has_moved(samples: [Sample], first: Int, last: Int, end: Int, limits: Limits) -> Bool {
+  0 <= first <= last < end <= samples.size
+    and if end < samples.size {
+      is_too_fast(samples[last], samples[end], limits)
+        and not is_too_fast(samples[first], samples[end], limits)
+        and runs_smoothly(samples, end, limits)
+    } else {
+      any quantity: Quantity, side: Side {
+        (
+          samples[last].reading(quantity, side).units - samples[first].reading(quantity, side).units
+        ).abs() > limits.of(quantity).spike.units
+      }
+    }
+}
+
+spec fn is_stuck(
+  samples: [Sample],
+  rejected: [Mark],
+  at: Int,
+  first: Int,
+  last: Int,
+  end: Int,
+  limits: Limits,
+) -> Bool {
+  first <= at <= last
+    and is_level(samples, rejected, first, end)
+    and not is_spike(rejected, last)
+    and (every each in rejected { each.at < end })
+    and has_moved(samples, first, last, end, limits)
+}
+
+// Whether the samples that haven't been rejected yet are enough to show this fault.
+spec fn is_shown(samples: [Sample], rejected: [Mark], mark: Mark, limits: Limits) -> Bool {
+  opaque
+  if is_marked(rejected, mark.at) { return false }
+  if mark.finding == :frozen(:pressure) {
+    return any first in 0..samples.size, last in 0..samples.size, end in 0..samples.size + 1 {
+      is_stuck(samples, rejected, mark.at, first, last, end, limits)
+    }
+  }
+
+  mark.finding == :spike(:pressure)
+    and (every each in rejected { each.at < mark.at })
+    and (is_false_opening(samples, mark.at, limits) or any before in 0..mark.at {
+      is_last_unmarked(rejected, before, mark.at)
+        and is_false_after(samples, before, mark.at, limits)
+    })
+}
+
+spec fn are_shown(samples: [Sample], marks: [Mark], limits: Limits) -> Bool {
+  every count, mark in marks { is_shown(samples, marks[..count], mark, limits) }
+}
+
+// The probe could have got here from the latest reading that isn't a spike, at some time when the
+// sensor gave that reading.
+spec fn is_reachable(samples: [Sample], marks: [Mark], at: Int, limits: Limits) -> Bool {
+  at < samples.size and any from in 0..at {
+    is_level(samples, marks, from, at) and not is_too_fast(samples[from], samples[at], limits)
+  }
+}
+
+// The marks are in the order that they were made.
 pub fn find(samples: [Sample], limits: Limits) -> List<Mark> {
+  // No sample is rejected twice, or on the evidence of one that was rejected before it.
+  claim are_shown(samples, result, limits)
+
+  // Once the readings have run smoothly, none that's out of reach gets through.
+  claim every smooth in 0..samples.size, at in smooth + 1..samples.size {
+    if runs_smoothly(samples, smooth, limits) {
+      is_spike(result, at) or is_reachable(samples, result, at, limits)
+    }
+  }
+
   // The very first reading may be the false one, so the opening ones are judged by a later one.
   start = first_steady(samples, limits) else return []
   var marks = List<Mark>()
   for at in 0..start {
+    invariant are_shown(samples, marks, limits) and every mark in marks { mark.at < at }
+
     if not can_reach(samples[at], samples[start], limits) {
+      prove is_false_opening(samples, at, limits)
+      proof mark_is_added(samples, marks, Mark { at, finding: :spike(:pressure) }, limits)
       marks.push(Mark { at, finding: :spike(:pressure) })
     }
   }
@@ -72,6 +212,12 @@ pub fn find(samples: [Sample], limits: Limits) -> List<Mark> {
   // The latest accepted sample, after those just before it that have the same reading.
   var level: List<Size> = [start]
   for at in start + 1..samples.size {
+    invariant are_shown(samples, marks, limits)
+    invariant is_run(samples, marks, level, at)
+    invariant every done in start + 1..at {
+      is_spike(marks, done) or is_reachable(samples, marks, done, limits)
+    }
+
     sample = samples[at]
     latest = samples[level[level.size - 1]]
     is_jump = not can_reach(latest, sample, limits)
@@ -80,11 +226,20 @@ pub fn find(samples: [Sample], limits: Limits) -> List<Mark> {
     is_catching_up =
       is_jump and can_reach(samples[level[0]], sample, limits) and is_steady(samples, at, limits)
     if (is_jump and not is_catching_up) or is_detour(samples, latest, at, limits) {
+      prove is_false_after(samples, level[level.size - 1], at, limits)
+      proof mark_is_added(samples, marks, Mark { at, finding: :spike(:pressure) }, limits)
       marks.push(Mark { at, finding: :spike(:pressure) })
       continue
     }
 
-    if is_catching_up { marks += frozen_marks(level, limits) }
+    prove is_reachable(samples, marks, at, limits)
+    if is_catching_up {
+      prove sample.pressure != latest.pressure
+      frozen = frozen_marks(level, limits)
+      proof freeze_is_added(samples, marks, level, at, frozen, limits)
+      marks += frozen
+    }
+
     if sample.pressure != latest.pressure { level.clear() }
     level.push(at)
   }
@@ -93,7 +248,9 @@ pub fn find(samples: [Sample], limits: Limits) -> List<Mark> {
   stopped = samples[level[0]]
   if stopped.pressure > limits.soak.max_pressure
       and is_other_water(stopped, samples[level[level.size - 1]], limits) {
-    marks += frozen_marks(level, limits)
+    frozen = frozen_marks(level, limits)
+    proof freeze_is_added(samples, marks, level, samples.size, frozen, limits)
+    marks += frozen
   }
 
   marks

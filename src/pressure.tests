@@ -57,3 +57,22 @@ test "a record that's too short to judge has no faults" {
   expect faults([]) == ""
   expect faults([10, 900]) == ".."
 }
+
+test "a spike neither ends a freeze nor counts toward one" {
+  expect faults([7, 8, 9, 10, 10, 10, 90, 10, 10, 10, 10, 10, 19, 20, 21, 22]) == "...fffsfffff...."
+  expect faults([7, 8, 9, 10, 10, 10, 90, 10, 10, 10, 10, 18, 19, 20, 21]) == "......s........"
+}
+
+test "a frozen reading isn't evidence against those after it" {
+  expect faults([9, 10, 10, 10, 10, 10, 10, 10, 10, 40, 41, 42, 43, 10, 45]) == ".ffffffff....s."
+}
+
+test "the water at a spike isn't evidence of a freeze" {
+  var record = at_pressures([49] + List.filled(8, 50) + [900])
+  record[9].temperature = Pair { first: 1, second: 1 }
+  expect picture(record.size, find(record, example_limits())) == ".........s"
+}
+
+test "a record that never runs smoothly has nothing to be judged by" {
+  expect faults([10, 11, 900, 13, 14, 900, 16]) == "......."
+}

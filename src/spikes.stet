@@ -1,5 +1,5 @@
 // The test for brief jumps in temperature and salinity.
-import ./grades { Finding, Mark }
+import ./grades { Finding, Mark, is_last_unmarked, is_marked }
 import ./limits { Limits }
 import ./samples { Fixed, Quantity, Sample, Side }
 
@@ -230,14 +230,6 @@ spec fn is_fair(samples: [Sample], before: Int, mark: Mark, limits: Limits) -> B
       is_sharp_lone_and_brief(samples, before, mark.at, quantity, side, limits)
     }
   }
-}
-
-spec fn is_marked(marks: [Mark], at: Int) -> Bool {
-  any mark in marks { mark.at == at }
-}
-
-spec fn is_last_unmarked(marks: [Mark], before: Int, at: Int) -> Bool {
-  not is_marked(marks, before) and every between in before + 1..at { is_marked(marks, between) }
 }
 
 // Every spike among these findings is a fair one, and no obvious one is left out.

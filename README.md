@@ -72,8 +72,10 @@ Proved, for every input:
 - Of the samples that the motion test is given, one is in the descent just if it's deeper than all
   the others since the soak, and none below `soak.max_pressure` is called soak.
 - No listed range has a good sample inside it, and every planned range wider than `max_spacing` that
-  has none is within a listed one. The drop is kept just if the listed ranges total no more than
-  `max_lost`, and some sample in the planned range is good.
+  has none is within a listed one. The listed ranges are in order, don't overlap, lie within the plan,
+  and are each wider than `max_spacing`.
+- The drop is kept just if the listed ranges total no more than `max_lost`, and some sample in the
+  planned range is good.
 
 Only tested: that each kind of fault is found and given the grade above, where the soak ends, reading
 the files, and writing the report and the grades. The tests include simulated casts with swell and

@@ -18,6 +18,8 @@ fn find_gaps(depths: [Number], plan: CoverageLimits) -> List<Gap> {
     plan.top <= gap.top and gap.bottom <= plan.bottom and gap.bottom - gap.top > plan.max_spacing
   }
 
+  claim are_in_order(result)
+  claim result.sum(gap => gap.bottom - gap.top) <= plan.bottom - plan.top
   claim every gap in result, depth in depths { not (gap.top < depth < gap.bottom) }
   claim every top: Number, bottom: Number {
     if is_uncovered(top, bottom, depths, plan) {
@@ -28,6 +30,8 @@ fn find_gaps(depths: [Number], plan: CoverageLimits) -> List<Gap> {
   var gaps = List<Gap>(), above = plan.top
   for at, depth in depths {
     invariant above == if at == 0 { plan.top } else { depths[at - 1] }
+    invariant every gap in gaps { gap.bottom <= above }
+    invariant gaps.sum(gap => gap.bottom - gap.top) <= above - plan.top
 
     if depth - above > plan.max_spacing { gaps.push(Gap { top: above, bottom: depth }) }
     above = depth
@@ -35,6 +39,13 @@ fn find_gaps(depths: [Number], plan: CoverageLimits) -> List<Gap> {
 
   if plan.bottom - above > plan.max_spacing { gaps.push(Gap { top: above, bottom: plan.bottom }) }
   gaps
+}
+
+// Each range ends before the next begins, so no depth is in two of them.
+spec fn are_in_order(gaps: [Gap]) -> Bool {
+  every upper in 0..gaps.size, lower in upper + 1..gaps.size {
+    gaps[upper].bottom <= gaps[lower].top
+  }
 }
 
 spec fn is_uncovered(top: Number, bottom: Number, depths: [Number], plan: CoverageLimits) -> Bool {
@@ -55,9 +66,25 @@ spec fn has_good_between(cast: [Graded], top: Number, bottom: Number) -> Bool {
   }
 }
 
+spec fn has_good_in(cast: [Graded], plan: CoverageLimits) -> Bool {
+  any graded in cast {
+    graded.assessment.grade == :good
+      and graded.row.pressure is some(depth)
+      and plan.top <= depth <= plan.bottom
+  }
+}
+
 pub fn assess(cast: [Graded], plan: CoverageLimits) -> Coverage {
   // No listed range has trustworthy data inside it.
   claim every gap in result.gaps { not has_good_between(cast, gap.top, gap.bottom) }
+
+  // Nothing is counted as lost twice, or outside the plan, or where the samples are close enough.
+  claim are_in_order(result.gaps)
+  claim every gap in result.gaps {
+    plan.top <= gap.top and gap.bottom <= plan.bottom and gap.bottom - gap.top > plan.max_spacing
+  }
+
+  claim 0 <= result.lost <= plan.bottom - plan.top
 
   // Any planned range without trustworthy data that's wider than the spacing is in a listed one.
   claim every top: Number, bottom: Number {
@@ -71,12 +98,8 @@ pub fn assess(cast: [Graded], plan: CoverageLimits) -> Coverage {
 
   // The drop is kept just if it has trustworthy data, and its gaps are within the allowance.
   claim result.lost == result.gaps.sum(gap => gap.bottom - gap.top)
-  claim (result.verdict == :keep)
-    == (result.lost <= plan.max_lost and any graded in cast {
-      graded.assessment.grade == :good
-        and graded.row.pressure is some(depth)
-        and plan.top <= depth <= plan.bottom
-    })
+  claim (result.verdict == :keep) == (result.lost <= plan.max_lost and has_good_in(cast, plan))
+  claim (result.verdict == :nothing_trustworthy) == not has_good_in(cast, plan)
 
   depths = cast.filter_map(graded => trusted_depth(graded, plan)).sorted()
   gaps = find_gaps(depths, plan)

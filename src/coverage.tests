@@ -52,3 +52,17 @@ test "a drop with nothing trustworthy is repeated, whatever the allowance" {
   expect coverage
     == Coverage { gaps: [Gap { top: 2, bottom: 20 }], lost: 18, verdict: :nothing_trustworthy }
 }
+
+type Depth = Int where 0 <= it <= 22
+
+test "the depth lost agrees with counting each decibar" (depths: List<Depth>) {
+  edges = [2, 20] + depths.map(depth => Int(depth))
+  var lost = 0
+  for top in 2..20 {
+    above = edges.filter(edge => edge <= top).max() else panic("the plan's top is an edge")
+    below = edges.filter(edge => edge > top).min() else panic("the plan's bottom is an edge")
+    if below - above > 3 { lost += 1 }
+  }
+
+  expect with_good(edges[2..]).lost == Fixed(lost)
+}

@@ -3,7 +3,7 @@
 import ./density
 import ./divergence
 import ./frozen
-import ./grades { Assessment, Grade, Mark }
+import ./grades { Assessment, Grade, Mark, Test }
 import ./layers
 import ./limits { Limits }
 import ./motion
@@ -43,10 +43,21 @@ fn evidence(cast: [Graded], worst: Grade) -> Evidence {
   Evidence { samples, places }
 }
 
-// Runs a test on the samples whose grade so far is no worse than `worst`.
-fn run_test(edit cast: [Graded], worst: Grade, find: fn([Sample]) -> List<Mark>) {
-  proved require worst != :rejected
+fn marks_from(test: Test, samples: [Sample], limits: Limits) -> List<Mark> {
+  claim every mark in result { mark.finding.source() == test }
 
+  match test {
+    :pressure => pressure.find(samples, limits)
+    :motion => motion.find(samples, limits.soak)
+    :spikes => spikes.find(samples, limits)
+    :freezes => frozen.find(samples, limits)
+    :twins => divergence.find(samples, limits)
+    :layers => layers.find(samples, limits)
+    :density => density.find(samples, limits.density)
+  }
+}
+
+fn run_test(edit cast: [Graded], test: Test, limits: Limits) {
   claim every at in 0..cast.size { cast[at].row == (old cast)[at].row }
 
   // Once a sample is rejected, it's not blamed for anything else.
@@ -54,8 +65,10 @@ fn run_test(edit cast: [Graded], worst: Grade, find: fn([Sample]) -> List<Mark>)
     if (old cast)[at].assessment.grade == :rejected { cast[at] == (old cast)[at] }
   }
 
-  given = evidence(cast, worst)
-  for mark in find(given.samples) { cast[given.places[mark.at]].assessment.add(mark.finding) }
+  given = evidence(cast, test.worst_seen)
+  for mark in marks_from(test, given.samples, limits) {
+    cast[given.places[mark.at]].assessment.add(mark.finding)
+  }
 }
 
 pub fn check(rows: [Row], limits: Limits) -> List<Graded> {
@@ -64,15 +77,6 @@ pub fn check(rows: [Row], limits: Limits) -> List<Graded> {
   claim every at in 0..rows.size { result[at].row == rows[at] }
 
   var cast = rows.map(row => check_ranges(row, limits))
-  run_test(edit cast, :suspect, samples => pressure.find(samples, limits))
-  run_test(edit cast, :suspect, samples => motion.find(samples, limits.soak))
-  run_test(edit cast, :suspect, samples => spikes.find(samples, limits))
-  run_test(edit cast, :suspect, samples => frozen.find(samples, limits))
-  run_test(edit cast, :suspect, samples => divergence.find(samples, limits))
-  run_test(edit cast, :good, samples => layers.find(samples, limits))
-
-  // An inversion only makes a sample suspect, so one that's suspect already has no grade to lose.
-  // Leaving it out keeps it from casting doubt on the water around it.
-  run_test(edit cast, :good, samples => density.find(samples, limits.density))
+  for test in Test.all { run_test(edit cast, test, limits) }
   cast
 }

@@ -56,6 +56,8 @@ table finding_for(in_first: Bool, in_second: Bool) -> Finding? {
 
 // The samples are those of the descent, so each is deeper than the one before.
 pub fn find(samples: [Sample], limits: DensityLimits) -> List<Mark> {
+  claim every mark in result { mark.finding.source() == :density }
+
   in_first = inverted(samples, :first, limits)
   in_second = inverted(samples, :second, limits)
   var marks = List<Mark>()

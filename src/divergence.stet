@@ -15,6 +15,8 @@ fn judge(run: [Sample], quantity: Quantity, limits: Limits) -> Finding? {
 }
 
 pub fn find(samples: [Sample], limits: Limits) -> List<Mark> {
+  claim every mark in result { mark.finding.source() == :twins }
+
   Quantity.all.flat_map(quantity => {
     mark_runs(
       samples,

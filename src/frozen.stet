@@ -11,6 +11,8 @@ fn spread(run: [Sample], quantity: Quantity, side: Side) -> Fixed {
 }
 
 pub fn find(samples: [Sample], limits: Limits) -> List<Mark> {
+  claim every mark in result { mark.finding.source() == :freezes }
+
   var marks = List<Mark>()
   for quantity in Quantity.all {
     for side in Side.all {

@@ -21,6 +21,36 @@ pub type Finding =
   | lone_inversion(Side)  // Only one pair did.
   | step(Quantity)        // Both sensors entered a new layer.
 
+// The tests that follow the one for range, in the order that they run. Each looks only at samples
+// whose grade so far is no worse than `worst_seen`.
+//
+// An inversion only makes a sample suspect, so one that's suspect already has no grade to lose.
+// Leaving it out keeps it from casting doubt on the water around it.
+pub table Test | worst_seen: Grade {
+  pressure     | :suspect
+  motion       | :suspect
+  spikes       | :suspect
+  freezes      | :suspect
+  twins        | :suspect
+  layers       | :good
+  density      | :good
+}
+
+// The only test that can make this finding, or none if it's the one for range.
+pub spec fn Finding.source(self) -> Test? {
+  match self {
+    :missing(_) | :out_of_range(_) => none
+    :motion(_) => Test.motion
+    :spike(sensor) => if sensor == :pressure { Test.pressure } else { Test.spikes }
+    :frozen(sensor) => if sensor == :pressure { Test.pressure } else { Test.freezes }
+    :blip(_) => Test.spikes
+    :flat(_) => Test.freezes
+    :diverging(_) | :mismatch(_) => Test.twins
+    :step(_) => Test.layers
+    :inversion | :lone_inversion(_) => Test.density
+  }
+}
+
 // A test's finding about the sample at this position in the list that it was given.
 pub data Mark { at: Size, finding: Finding }
 

@@ -13,6 +13,8 @@ fn has_changed(above: Sample, below: [Sample], quantity: Quantity, limits: Limit
 }
 
 pub fn find(samples: [Sample], limits: Limits) -> List<Mark> {
+  claim every mark in result { mark.finding.source() == :layers }
+
   var marks = List<Mark>()
   for at in 1..samples.size - limits.samples.spike {
     // Across a gap in the data, a gentle gradient would look sharp.

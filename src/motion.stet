@@ -72,6 +72,8 @@ pub fn phases(samples: [Sample], soak: SoakLimits) -> List<Phase> {
 }
 
 pub fn find(samples: [Sample], soak: SoakLimits) -> List<Mark> {
+  claim every mark in result { mark.finding.source() == :motion }
+
   found = phases(samples, soak)
   List.filled_by(found.size, at => Mark { at, finding: :motion(found[at]) })
 }

@@ -186,6 +186,8 @@ spec fn is_reachable(samples: [Sample], marks: [Mark], at: Int, limits: Limits) 
 
 // The marks are in the order that they were made.
 pub fn find(samples: [Sample], limits: Limits) -> List<Mark> {
+  claim every mark in result { mark.finding.source() == :pressure }
+
   // No sample is rejected twice, or on the evidence of one that was rejected before it.
   claim are_shown(samples, result, limits)
 

@@ -12,6 +12,8 @@ fn is_in_range(value: Number, sensor: Sensor, limits: Limits) -> Bool {
 }
 
 pub fn find(row: Row, limits: Limits) -> List<Finding> {
+  claim every finding in result { finding.source() is none }
+
   Sensor.all.filter_map(sensor => {
     value = row.reading(sensor) else return Finding.missing(sensor)
     if is_in_range(value, sensor, limits) { none } else { Finding.out_of_range(sensor) }

@@ -134,6 +134,7 @@ fn Window.is_blip(self, quantity: Quantity, limit: Fixed) -> Bool {
 }
 
 fn Window.findings(self, limits: Limits) -> List<Finding> {
+  claim every finding in result { finding.source() == :spikes }
   claim every quantity: Quantity, side: Side {
     result.has(:spike(quantity.sensor(side)))
       == @is_spike(quantity, side, limits.of(quantity).spike)
@@ -259,6 +260,8 @@ fn findings_at(samples: [Sample], before: Size, at: Size, limits: Limits) -> Lis
 
 // The first and last samples have evidence on only one side, so they're never marked.
 pub fn find(samples: [Sample], limits: Limits) -> List<Mark> {
+  claim every mark in result { mark.finding.source() == :spikes }
+
   // A change that lasts in either twin, or that both saw at once, is never a spike. The change is
   // measured from a sample that has no mark, so one spike isn't evidence of the next.
   claim every mark in result {

@@ -56,9 +56,10 @@ is good.
 
 ## What's proved and what's tested
 Proved, for every input:
-- Every sample comes back once and unchanged, and its grade is the worst of its findings.
-- The list of samples that's made for each test holds no rejected one, and a rejected sample is never
-  blamed for anything more.
+- Every sample comes back once and unchanged. Its findings are exactly those that the tests made for
+  it, and its grade is the worst of them.
+- Each test is given just the samples that no earlier test rejected, in order, and Layers and Density
+  just those that are still good. So a rejected sample is never blamed by a later test.
 - A change in temperature or salinity is never called a spike if the twin saw at least half of it at
   once, or if one twin or the other keeps over half of it for `samples.spike` more samples. The change
   is measured from the latest sample that the spike test didn't mark.

@@ -1,9 +1,11 @@
 // Runs the tests on a cast, in order. A test never sees the cast itself, but only a list of the
 // samples that the earlier tests left, so it can't use a rejected sample as evidence.
+part proofs/checker
+
 import ./density
 import ./divergence
 import ./frozen
-import ./grades { Assessment, Grade, Mark, Test }
+import ./grades { Assessment, Finding, Grade, Mark, Test }
 import ./layers
 import ./limits { Limits }
 import ./motion
@@ -15,6 +17,8 @@ import ./spikes
 pub data Graded { row: Row, assessment: Assessment }
 
 fn check_ranges(row: Row, limits: Limits) -> Graded {
+  claim result.row == row and result.assessment.findings == ranges.find(row, limits)
+
   var assessment = Assessment.new()
   for finding in ranges.find(row, limits) { assessment.add(finding) }
   Graded { row, assessment }
@@ -22,6 +26,10 @@ fn check_ranges(row: Row, limits: Limits) -> Graded {
 
 // The samples that a test may look at, and the place of each in the cast.
 data Evidence { samples: List<Sample>, places: List<Size> }
+
+spec fn Evidence.is_in_order(self) -> Bool {
+  every at in 0..@places.size, later in at + 1..@places.size { @places[at] < @places[later] }
+}
 
 fn evidence(cast: [Graded], worst: Grade) -> Evidence {
   proved require worst != :rejected
@@ -31,6 +39,11 @@ fn evidence(cast: [Graded], worst: Grade) -> Evidence {
     place < cast.size
       and cast[place].assessment.grade != :rejected
       and cast[place].row.sample() == result.samples[at]
+  }
+
+  claim result.is_in_order()
+  claim every place, graded in cast {
+    result.places.has(place) == (Int(graded.assessment.grade) <= Int(worst))
   }
 
   var samples = List<Sample>(), places = List<Size>()
@@ -57,8 +70,74 @@ fn marks_from(test: Test, samples: [Sample], limits: Limits) -> List<Mark> {
   }
 }
 
+spec fn Graded.has(self, finding: Finding) -> Bool { @assessment.findings.has(finding) }
+
+spec fn comes_before(finding: Finding, test: Test) -> Bool {
+  if finding.source() is some(source) { Int(source) < Int(test) } else { true }
+}
+
+// No earlier test rejected the sample. Steps and inversions also ask that none doubted it.
+spec fn Graded.is_left_for(self, test: Test) -> Bool {
+  every finding in @assessment.findings {
+    if comes_before(finding, test) {
+      if test is :layers | :density {
+        finding.grade() == :good
+      } else {
+        finding.grade() != :rejected
+      }
+    }
+  }
+}
+
+// These are the samples that were left for the test, all of them, once each and in order.
+spec fn Evidence.is_for(self, test: Test, cast: [Graded]) -> Bool {
+  @samples.size == @places.size
+    and @is_in_order()
+    and (every at, place in @places {
+      place < cast.size and cast[place].row.sample() == @samples[at]
+    })
+    and every place, graded in cast { @places.has(place) == graded.is_left_for(test) }
+}
+
+spec fn is_at(marks: [Mark], places: [Size], place: Int, finding: Finding) -> Bool {
+  any mark in marks {
+    mark.finding == finding and mark.at < places.size and places[mark.at] == place
+  }
+}
+
+// Of the findings that this test can make, each sample has just those that it was marked with.
+spec fn are_recorded(marks: [Mark], places: [Size], test: Test, cast: [Graded]) -> Bool {
+  every place in 0..cast.size, finding: Finding {
+    if finding.source() == test {
+      cast[place].has(finding) == is_at(marks, places, place, finding)
+    }
+  }
+}
+
+spec fn has_range_findings(graded: Graded, limits: Limits) -> Bool {
+  ranges.find(graded.row, limits) returns _ and every finding: Finding {
+    if finding.source() is none {
+      graded.has(finding) == ranges.find(graded.row, limits).has(finding)
+    }
+  }
+}
+
+spec fn was_run(test: Test, cast: [Graded], limits: Limits) -> Bool {
+  opaque
+  any given: Evidence {
+    given.is_for(test, cast)
+      and marks_from(test, given.samples, limits) returns _
+      and are_recorded(marks_from(test, given.samples, limits), given.places, test, cast)
+  }
+}
+
 fn run_test(edit cast: [Graded], test: Test, limits: Limits) {
-  claim every at in 0..cast.size { cast[at].row == (old cast)[at].row }
+  proved require every graded in cast, finding in graded.assessment.findings {
+    comes_before(finding, test)
+  }
+
+  claim was_run(test, cast, limits)
+  claim differs_only_by(test, old cast, cast)
 
   // Once a sample is rejected, it's not blamed for anything else.
   claim every at in 0..cast.size {
@@ -66,9 +145,17 @@ fn run_test(edit cast: [Graded], test: Test, limits: Limits) {
   }
 
   given = evidence(cast, test.worst_seen)
-  for mark in marks_from(test, given.samples, limits) {
+  prove given.is_for(test, cast)
+  marks = marks_from(test, given.samples, limits)
+  for count, mark in marks {
+    invariant differs_only_by(test, old cast, cast)
+    invariant are_recorded(marks[..count], given.places, test, cast)
+
     cast[given.places[mark.at]].assessment.add(mark.finding)
   }
+
+  proof evidence_stands(given, test, test, old cast, cast)
+  prove are_recorded(marks, given.places, test, cast)
 }
 
 pub fn check(rows: [Row], limits: Limits) -> List<Graded> {
@@ -76,7 +163,35 @@ pub fn check(rows: [Row], limits: Limits) -> List<Graded> {
   claim result.size == rows.size
   claim every at in 0..rows.size { result[at].row == rows[at] }
 
+  // Its findings are exactly those that the tests made, and so its grade is the worst of those.
+  // Every test was run, on just the samples that the earlier ones left.
+  claim every at in 0..rows.size { has_range_findings(result[at], limits) }
+  claim every test: Test { was_run(test, result, limits) }
+
   var cast = rows.map(row => check_ranges(row, limits))
-  for test in Test.all { run_test(edit cast, test, limits) }
+  for count, test in Test.all {
+    invariant cast.size == rows.size
+    invariant every at in 0..rows.size {
+      cast[at].row == rows[at] and has_range_findings(cast[at], limits)
+    }
+
+    invariant every done: Test {
+      if Int(done) < count { was_run(done, cast, limits) }
+    }
+
+    invariant every graded in cast, finding in graded.assessment.findings {
+      if finding.source() is some(source) { Int(source) < count }
+    }
+
+    spec before = cast
+    prove Int(test) == count
+    run_test(edit cast, test, limits)
+    prove every done: Test {
+      if Int(done) < count { was_run(done, cast, limits) }
+    } by {
+      run_stands(done, test, before, cast, limits)
+    }
+  }
+
   cast
 }

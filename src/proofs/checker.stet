@@ -1,0 +1,39 @@
+// Lemmas for the checker's claims.
+part of checker
+
+spec fn differs_only_by(test: Test, before: [Graded], after: [Graded]) -> Bool {
+  before.size == after.size
+    and (every place in 0..before.size { before[place].row == after[place].row })
+    and every place in 0..before.size, finding: Finding {
+      if finding.source() != test { before[place].has(finding) == after[place].has(finding) }
+    }
+}
+
+// What a test finds doesn't change which samples were left for it, or for an earlier one.
+proof fn evidence_stands(
+  given: Evidence,
+  earlier: Test,
+  test: Test,
+  before: [Graded],
+  after: [Graded],
+) {
+  require Int(earlier) <= Int(test) and differs_only_by(test, before, after)
+  require given.is_for(earlier, before)
+  claim given.is_for(earlier, after)
+
+  prove every place in 0..before.size {
+    before[place].is_left_for(earlier) == after[place].is_left_for(earlier)
+  }
+}
+
+proof fn run_stands(earlier: Test, test: Test, before: [Graded], after: [Graded], limits: Limits) {
+  require Int(earlier) < Int(test) and differs_only_by(test, before, after)
+  require was_run(earlier, before, limits)
+  claim was_run(earlier, after, limits)
+
+  prove every given: Evidence {
+    if given.is_for(earlier, before) { given.is_for(earlier, after) }
+  } by {
+    evidence_stands(given, earlier, test, before, after)
+  }
+}

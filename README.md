@@ -72,6 +72,8 @@ Proved, for every input:
   call a spike is within reach of the last such reading, from some time when the sensor gave that.
 - Of the samples that the motion test is given, one is in the descent just if it's deeper than all
   the others since the soak, and none below `soak.max_pressure` is called soak.
+- In the final grades, every good sample is in the descent, and each sample of the descent is deeper
+  than every earlier one that has a phase other than soak. So the good samples only get deeper.
 - No listed range has a good sample inside it, and every planned range wider than `max_spacing` that
   has none is within a listed one. The listed ranges are in order, don't overlap, lie within the plan,
   and are each wider than `max_spacing`.

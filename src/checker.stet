@@ -5,7 +5,7 @@ part proofs/checker
 import ./density
 import ./divergence
 import ./frozen
-import ./grades { Assessment, Finding, Grade, Mark, Test }
+import ./grades { Assessment, Finding, Grade, Mark, Phase, Test }
 import ./layers
 import ./limits { Limits }
 import ./motion
@@ -58,6 +58,7 @@ fn evidence(cast: [Graded], worst: Grade) -> Evidence {
 
 fn marks_from(test: Test, samples: [Sample], limits: Limits) -> List<Mark> {
   claim every mark in result { mark.finding.source() == test }
+  claim if test == :motion { motion.is_track(result, samples) }
 
   match test {
     :pressure => pressure.find(samples, limits)
@@ -158,6 +159,19 @@ fn run_test(edit cast: [Graded], test: Test, limits: Limits) {
   prove are_recorded(marks, given.places, test, cast)
 }
 
+spec fn Graded.is_above(self, other: Graded) -> Bool {
+  @row.pressure is some(own) and other.row.pressure is some(theirs) and own < theirs
+}
+
+// A sample of the descent is deeper than every earlier one that's known to be after the soak.
+spec fn descends(cast: [Graded]) -> Bool {
+  every at in 0..cast.size, earlier in 0..at, phase: Phase {
+    if cast[at].has(:motion(:descent)) and cast[earlier].has(:motion(phase)) and phase != :soak {
+      cast[earlier].is_above(cast[at])
+    }
+  }
+}
+
 pub fn check(rows: [Row], limits: Limits) -> List<Graded> {
   // Every sample comes back once, in its place and unchanged.
   claim result.size == rows.size
@@ -167,6 +181,18 @@ pub fn check(rows: [Row], limits: Limits) -> List<Graded> {
   // Every test was run, on just the samples that the earlier ones left.
   claim every at in 0..rows.size { has_range_findings(result[at], limits) }
   claim every test: Test { was_run(test, result, limits) }
+
+  // Water that the probe has stirred is never trusted, so the good samples only get deeper.
+  claim descends(result)
+  claim every graded in result {
+    if graded.assessment.grade == :good { graded.has(:motion(:descent)) }
+  }
+
+  claim every at in 0..result.size, earlier in 0..at {
+    if result[at].assessment.grade == :good and result[earlier].assessment.grade == :good {
+      result[earlier].is_above(result[at])
+    }
+  }
 
   var cast = rows.map(row => check_ranges(row, limits))
   for count, test in Test.all {
@@ -193,5 +219,6 @@ pub fn check(rows: [Row], limits: Limits) -> List<Graded> {
     }
   }
 
+  proof motion_was_followed(cast, limits)
   cast
 }

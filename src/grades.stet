@@ -81,6 +81,9 @@ pub fn mark_runs<K: Equal + Plain>(
 }
 
 pub fn Finding.grade(self) -> Grade {
+  // Nothing but the descent and a real layer leaves a sample trustworthy.
+  claim (result == :good) == (self is :motion(:descent) | :step(_))
+
   match self {
     :motion(phase) => if phase == :descent { :good } else { :rejected }
     :missing(_) | :out_of_range(_) | :spike(_) | :frozen(_) | :diverging(_) => :rejected

@@ -71,8 +71,20 @@ pub fn phases(samples: [Sample], soak: SoakLimits) -> List<Phase> {
   found
 }
 
+// Each sample has one phase, and one in the descent is deeper than all since the soak.
+pub spec fn is_track(marks: [Mark], samples: [Sample]) -> Bool {
+  marks.size == samples.size
+    and (every at, mark in marks { mark.at == at })
+    and every at in 0..samples.size, earlier in 0..at {
+      if marks[at].finding == :motion(:descent) and marks[earlier].finding != :motion(:soak) {
+        samples[earlier].pressure < samples[at].pressure
+      }
+    }
+}
+
 pub fn find(samples: [Sample], soak: SoakLimits) -> List<Mark> {
   claim every mark in result { mark.finding.source() == :motion }
+  claim is_track(result, samples)
 
   found = phases(samples, soak)
   List.filled_by(found.size, at => Mark { at, finding: :motion(found[at]) })

@@ -37,3 +37,11 @@ proof fn run_stands(earlier: Test, test: Test, before: [Graded], after: [Graded]
     evidence_stands(given, earlier, test, before, after)
   }
 }
+
+proof fn motion_was_followed(cast: [Graded], limits: Limits) {
+  require was_run(:motion, cast, limits)
+  claim descends(cast)
+  claim every graded in cast {
+    if graded.assessment.grade == :good { graded.has(:motion(:descent)) }
+  }
+}

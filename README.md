@@ -74,6 +74,7 @@ Proved, for every input:
   the others since the soak, and none below `soak.max_pressure` is called soak.
 - In the final grades, every good sample is in the descent, and each sample of the descent is deeper
   than every earlier one that has a phase other than soak. So the good samples only get deeper.
+- A good sample has all its readings, each from `min` to `max`, and its twins are within `difference`.
 - No listed range has a good sample inside it, and every planned range wider than `max_spacing` that
   has none is within a listed one. The listed ranges are in order, don't overlap, lie within the plan,
   and are each wider than `max_spacing`.

@@ -5,7 +5,7 @@ part proofs/checker
 import ./density
 import ./divergence
 import ./frozen
-import ./grades { Assessment, Finding, Grade, Mark, Phase, Test }
+import ./grades { Assessment, Finding, Grade, Mark, Phase, Test, is_marked }
 import ./layers
 import ./limits { Limits }
 import ./motion
@@ -59,6 +59,11 @@ fn evidence(cast: [Graded], worst: Grade) -> Evidence {
 fn marks_from(test: Test, samples: [Sample], limits: Limits) -> List<Mark> {
   claim every mark in result { mark.finding.source() == test }
   claim if test == :motion { motion.is_track(result, samples) }
+  claim if test == :twins {
+    every at, sample in samples {
+      is_marked(result, at) or divergence.twins_agree(sample, limits)
+    }
+  }
 
   match test {
     :pressure => pressure.find(samples, limits)
@@ -194,6 +199,17 @@ pub fn check(rows: [Row], limits: Limits) -> List<Graded> {
     }
   }
 
+  // A good sample has all its readings, each within its range, and its twins agree.
+  claim every graded in result {
+    if graded.assessment.grade == :good { ranges.is_possible(graded.row, limits) }
+  }
+
+  claim every graded in result {
+    if graded.assessment.grade == :good {
+      graded.row.sample() is some(sample) and divergence.twins_agree(sample, limits)
+    }
+  }
+
   var cast = rows.map(row => check_ranges(row, limits))
   for count, test in Test.all {
     invariant cast.size == rows.size
@@ -220,5 +236,6 @@ pub fn check(rows: [Row], limits: Limits) -> List<Graded> {
   }
 
   proof motion_was_followed(cast, limits)
+  proof twins_were_compared(cast, limits)
   cast
 }

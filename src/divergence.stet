@@ -1,6 +1,6 @@
 // The test for twins that disagree. A short disagreement is often one sensor lagging behind the
 // other in a sharp layer, so only a long one is called a fault.
-import ./grades { Finding, Mark, mark_runs }
+import ./grades { Finding, Mark, is_marked, mark_runs }
 import ./limits { Limits }
 import ./samples { Quantity, Sample }
 
@@ -14,8 +14,14 @@ fn judge(run: [Sample], quantity: Quantity, limits: Limits) -> Finding? {
   if run.size >= limits.samples.diverging { :diverging(quantity) } else { :mismatch(quantity) }
 }
 
+pub spec fn twins_agree(sample: Sample, limits: Limits) -> Bool {
+  (sample.temperature.first - sample.temperature.second).abs() <= limits.temperature.difference
+    and (sample.salinity.first - sample.salinity.second).abs() <= limits.salinity.difference
+}
+
 pub fn find(samples: [Sample], limits: Limits) -> List<Mark> {
   claim every mark in result { mark.finding.source() == :twins }
+  claim every at, sample in samples { is_marked(result, at) or twins_agree(sample, limits) }
 
   Quantity.all.flat_map(quantity => {
     mark_runs(

@@ -68,10 +68,37 @@ pub fn mark_runs<K: Equal + Plain>(
   key: fn(Sample) -> K,
   judge: fn([Sample]) -> Finding?,
 ) -> List<Mark> {
+  // No sample is passed over.
+  claim every at in 0..samples.size {
+    any first in 0..at + 1, end in at + 1..samples.size + 1 {
+      key(samples[first]) == key(samples[at])
+        and (is_marked(result, at) or judge(samples[first..end]) is none)
+    }
+  }
+
   var marks = List<Mark>(), start = 0
-  for run in samples.chunks_by(key) {
+  runs = samples.chunks_by(key)
+  for count, run in runs {
+    invariant 0 <= start <= samples.size and runs[count..] == samples[start..].chunks_by(key)
+    invariant every at in 0..start {
+      any first in 0..at + 1, end in at + 1..samples.size + 1 {
+        key(samples[first]) == key(samples[at])
+          and (is_marked(marks, at) or judge(samples[first..end]) is none)
+      }
+    }
+
+    prove start + run.size <= samples.size and run == samples[start..start + run.size]
+    prove runs[count + 1..] == samples[start + run.size..].chunks_by(key)
+    prove every at in start..start + run.size { key(samples[start]) == key(samples[at]) }
     if judge(run) is some(finding) {
-      for at in start..start + run.size { marks.push(Mark { at, finding }) }
+      spec earlier = marks
+      for at in start..start + run.size {
+        invariant every done in 0..at {
+          if done >= start or is_marked(earlier, done) { is_marked(marks, done) }
+        }
+
+        marks.push(Mark { at, finding })
+      }
     }
 
     start += run.size

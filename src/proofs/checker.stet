@@ -45,3 +45,12 @@ proof fn motion_was_followed(cast: [Graded], limits: Limits) {
     if graded.assessment.grade == :good { graded.has(:motion(:descent)) }
   }
 }
+
+proof fn twins_were_compared(cast: [Graded], limits: Limits) {
+  require was_run(:twins, cast, limits)
+  claim every graded in cast {
+    if graded.assessment.grade == :good {
+      graded.row.sample() is some(sample) and divergence.twins_agree(sample, limits)
+    }
+  }
+}

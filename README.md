@@ -80,6 +80,8 @@ Proved, for every input:
   and are each wider than `max_spacing`.
 - The drop is kept just if the listed ranges total no more than `max_lost`, and some sample in the
   planned range is good.
+- The report and the saved grades are made from those same grades and that verdict. The report begins
+  with KEEP just if the drop is kept, and a check exits with 0 only then.
 
 Only tested: that each kind of fault is found and given the grade above, where the soak ends, reading
 the files, and writing the report and the grades. The tests include simulated casts with swell and

@@ -62,6 +62,26 @@ fn save_grades(file: cli.File, cast: [Graded], options: Options) {
 }
 
 fn run(options: Options) -> Verdict {
+  // What's proved of the grades and of the verdict holds of those that the user gets.
+  claim before checker.check(rows, used) {
+    (any read_cast(_) returned parsed { parsed == rows })
+      and any read_limits(_) returned parsed { parsed == used }
+  }
+
+  claim before coverage.assess(assessed, plan) {
+    any checker.check(_, used) returned checked { checked == assessed and plan == used.coverage }
+  }
+
+  claim before grades_file.text(saved) {
+    any checker.check(_, _) returned checked { checked == saved }
+  }
+
+  claim before report.text(shown, outcome, plan) { coverage.assess(shown, plan) returned outcome }
+
+  claim if succeeds {
+    any report.text(_, outcome, _) returned _ { result == outcome.verdict }
+  }
+
   supplied = read_limits(options.limits)
   cast = checker.check(read_cast(options.cast), supplied)
   found = coverage.assess(cast, supplied.coverage)
@@ -78,6 +98,8 @@ fn report_error(exit_code: u8, message: Str) -> u8 {
 }
 
 fn main() -> u8 {
+  claim if run called { (result == 0) == (run returned :keep) }
+
   options = cli.read<Options>("castcheck") catch e { return cli.report(e) }
   verdict = run(options) catch failure {
     return match failure {

@@ -35,7 +35,13 @@ fn section(heading: Str, rows: [List<Text>]) -> Text {
   "\n{heading}\n{lines.join("")}"
 }
 
+spec fn advice(found: Coverage) -> [u8] {
+  if found.verdict == :keep { "KEEP THE DROP" } else { "REPEAT THE DROP" }
+}
+
 fn decision(found: Coverage, plan: CoverageLimits) -> Text {
+  claim result.starts_with(advice(found))
+
   planned = span_text(Span { low: plan.top, high: plan.bottom }, "dbar")
   loss =
     "{number_text(found.lost)} dbar lost from {planned}, with {number_text(plan.max_lost)} allowed"
@@ -78,6 +84,8 @@ fn phase_rows(cast: [Graded]) -> List<List<Text>> {
 }
 
 pub fn text(cast: [Graded], found: Coverage, plan: CoverageLimits) -> Text {
+  claim result.starts_with(advice(found))
+
   var gaps = List<List<Text>>()
   for gap in found.gaps {
     gaps.push([span_text(Span { low: gap.top, high: gap.bottom }, "dbar")])

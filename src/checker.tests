@@ -1,5 +1,5 @@
 import ./fixtures { clean_rows, example_limits }
-import ./samples { Fixed }
+import ./samples { Fixed, Quantity }
 
 test "a faultless drop is good throughout" {
   expect check(clean_rows(60), example_limits()).all(graded => graded.assessment.grade == :good)
@@ -119,4 +119,36 @@ test "the edge of a layer is no spike, though one twin lags and a spike follows"
   expect cast[11].assessment.flags() == [:step(:temperature)]
   expect cast[13].assessment.flags() == [:spike(:temperature_1)]
   expect cast.count(graded => graded.assessment.grade == :good) == 59
+}
+
+// The example's limits are the same for temperature and salinity, so they can't show a mix-up.
+test "each quantity is judged by its own limits, and never by the other's" {
+  var rows = clean_rows(90)
+  for at, edit row in rows {
+    shared_rise: Fixed = if at == 30 or at >= 70 { 1 } else { 0 }
+    lone_rise: Fixed = if at == 20 { 1 } else { 0 }
+    drift: Fixed = if 40 <= at < 48 { 0.1 } else { 0 }
+    stuck = if 54 <= at < 62 { 54 } else { at }
+    first = Fixed(10) + Fixed.units(5000 * stuck) + shared_rise + lone_rise + drift
+    second = Fixed(10) + Fixed.units(5000 * at) + shared_rise
+    row = Row {
+      ..row,
+      temperature_1: first,
+      temperature_2: second,
+      salinity_1: first,
+      salinity_2: second,
+    }
+  }
+
+  var supplied = example_limits()
+  loose = limits.PairLimits { min: 0, max: 40, spike: 2, difference: 2, noise: 2 }
+  strict = each(Quantity.all)
+  if strict == :salinity { supplied.temperature = loose } else { supplied.salinity = loose }
+  flags = check(rows, supplied).flat_map(graded => graded.assessment.flags())
+  sensor = strict.sensor(:first)
+  expect flags
+    == [Finding.spike(sensor), Finding.blip(strict)]
+      + List.filled(8, Finding.diverging(strict))
+      + List.filled(8, Finding.frozen(sensor))
+      + [Finding.step(strict)]
 }

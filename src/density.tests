@@ -54,3 +54,8 @@ test "it agrees with comparing every two samples" (layers: List<(Step, Salt)>) {
 
   expect picture(layers.size, marks_in(samples)) == expected.join("")
 }
+
+test "each pair's density comes from its own temperature" {
+  expect marks_in(with_pairs(:temperature, [0, 0], [0, 7]))[0].finding == :lone_inversion(:second)
+  expect marks_in(with_pairs(:temperature, [0, 7], [0, 0]))[0].finding == :lone_inversion(:first)
+}

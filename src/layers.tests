@@ -23,3 +23,10 @@ test "a change across a gap isn't known to be sharp" {
   samples[0].pressure = -3
   expect find(samples, example_limits()) == []
 }
+
+test "samples that are just `max_spacing` apart have no gap between them" {
+  var samples = with_pairs(:salinity, [0, 3, 3, 3, 3], [0, 3, 3, 3, 3]), supplied = example_limits()
+  samples[0].pressure = -4
+  supplied.coverage.max_spacing = 5
+  expect find(samples, supplied) == [Mark { at: 1, finding: :step(:salinity) }]
+}

@@ -36,3 +36,8 @@ test "a probe that never leaves the soak zone has no descent" {
   expect letters([0, 10, 15, 0]) == "ssss"
   expect letters([]) == ""
 }
+
+test "a delay of just `swell_period` is part of the run down, and a longer one ends the soak" {
+  expect letters([1, 3, 3, 3, 3, 2, 16]) == "ddppprd"
+  expect letters([1, 3, 3, 3, 3, 3, 2, 16]) == "ssssssdd"
+}

@@ -51,6 +51,7 @@ test "a reading that sticks to the end is frozen if both twins show that the wat
   expect ending_in(Pair { first: 1, second: 1 }, 50) == ".ffffffff"
   expect ending_in(Pair { first: 1, second: 0 }, 50) == "........."
   expect ending_in(Pair { first: 1, second: 1 }, 0) == "........."
+  expect ending_in(Pair { first: 1, second: 1 }, 15) == "........."
 }
 
 test "a record that's too short to judge has no faults" {

@@ -38,6 +38,15 @@ pub data Pair { first: Number, second: Number }
 pub data Sample { time: Number, pressure: Number, temperature: Pair, salinity: Pair }
 
 pub fn Row.sample(self) -> Sample? {
+  claim if result is some(sample) {
+    sample.time == @time
+      and sample.pressure == @pressure
+      and sample.temperature.first == @temperature_1
+      and sample.temperature.second == @temperature_2
+      and sample.salinity.first == @salinity_1
+      and sample.salinity.second == @salinity_2
+  }
+
   Sample {
     time: @time,
     pressure: try @pressure,

@@ -90,6 +90,17 @@ test "input that can't be used ends with 2, and says where" with scenarios {
     expect run_command("late.csv --limits limits.json")
       == refusal("late.csv: line 4: the time isn't later than the one before it")
 
+    write_file("soon.csv", "{short_cast}soon,22,1,1,33,33\n")
+    expect run_command("soon.csv --limits limits.json")
+      == refusal("soon.csv: line 4: the time isn't a number of seconds")
+
+    write_file("bare.csv", "{header}\n")
+    expect run_command("bare.csv --limits limits.json") == refusal("bare.csv: there are no samples")
+
+    write_file("thin.csv", "time\n0\n")
+    expect run_command("thin.csv --limits limits.json")
+      == refusal("thin.csv: there's no column named pressure")
+
     write_file("cut.csv", "{short_cast}2,22,1")
     expect run_command("cut.csv --limits limits.json")
       == refusal("cut.csv: a row has a different number of cells than the header, on line 4")

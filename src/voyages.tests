@@ -128,6 +128,16 @@ test "the water read outside the descent changes nothing" (seed: u16, faults: Li
     == cast.map(graded => graded.assessment)
 }
 
+test "the saved grades give back each sample, with its own grade" (seed: u16, faults: List<Fault>) {
+  rows = faulty_rows(seed, faults)
+  cast = check(rows, example_limits())
+  saved = grades_file.text(cast)
+  expect cast_file.parse(saved) == rows
+  for at, line in saved.lines()[1..] {
+    expect line.split(',').get(7) == cast[at].assessment.grade.name
+  }
+}
+
 fn run_all(rows: [Row], supplied: Limits) {
   cast = check(rows, supplied)
   expect grades_file.text(cast).lines().size == rows.size + 1

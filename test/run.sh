@@ -28,5 +28,11 @@ expect_text grades.csv 'descent,rejected,spike in temperature_1'
 expect_exit 2 "$PROGRAM" missing --limits "$examples/limits.json"
 expect_text err 'no such file or folder'
 
+# Advice that nobody could read is neither a keep nor a repeat.
+if [ -w /dev/full ]; then
+  expect_exit 3 sh -c '"$@" > /dev/full' sh "$PROGRAM" "$examples/cast.csv" --limits "$examples/limits.json"
+  expect_text err 'the report is incomplete'
+fi
+
 expect_exit 0 "$PROGRAM" --help
 expect_text out usage

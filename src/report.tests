@@ -1,0 +1,45 @@
+import ./checker { check }
+import ./fixtures { clean_rows, example_limits }
+import ./grades { Assessment }
+
+fn report_on(cast: [Graded], plan: CoverageLimits) -> List<Text> {
+  text(cast, coverage.assess(cast, plan), plan).lines().map(line => line.words().list().join(" "))
+}
+
+// Returns the heading that a finding is listed under, and then its label and its grade.
+fn listing(finding: Finding) -> Text {
+  var assessment = Assessment.new()
+  assessment.add(finding)
+  lines = report_on([Graded { row: clean_rows(0)[0], assessment }], example_limits().coverage)
+  lines.last_items(2).join(": ").replace(" 0 dbar 0 s 1 sample", ",")
+}
+
+test listing {
+  :missing(:salinity_1)      => "Likely sensor faults: missing salinity_1, rejected"
+  :out_of_range(:salinity_2) => "Likely sensor faults: out-of-range salinity_2, rejected"
+  :spike(:temperature_1)     => "Likely sensor faults: spike in temperature_1, rejected"
+  :frozen(:temperature_2)    => "Likely sensor faults: frozen temperature_2, rejected"
+  :diverging(:salinity)      => "Likely sensor faults: diverging salinity, rejected"
+  :blip(:salinity)           => "Could be the sensors or the water: blip in salinity, suspect"
+  :flat(:temperature)        => "Could be the sensors or the water: flat temperature, suspect"
+  :mismatch(:salinity)       => "Could be the sensors or the water: mismatched salinity, suspect"
+  :lone_inversion(:second)   => "Could be the sensors or the water: inversion in the second pair only, suspect"
+  :inversion                 => "Seen by both sensors, so likely real: inversion in both pairs, suspect"
+  :step(:salinity)           => "Seen by both sensors, so likely real: step in salinity, good"
+  :frozen(:pressure)         => "Likely sensor faults: frozen pressure depth unknown 0 s 1 sample rejected"
+}
+
+test "every gap is listed, however many there are" {
+  plan = CoverageLimits { top: 0, bottom: 300, max_spacing: 0.5, max_lost: 10 }
+  lines = report_on(check(clean_rows(300), example_limits()), plan)
+  expect lines[0] == "REPEAT THE DROP: 300 dbar lost from 0 to 300 dbar, with 10 allowed"
+  expect lines[3] == "Depths without trustworthy data"
+  expect lines[4..305] == List.filled_by(300, top => "{top} to {top + 1} dbar") + [""]
+}
+
+test "a pause counts once, however long it is" {
+  var rows = clean_rows(60)
+  for at in [21, 22, 41] { rows[at].pressure = rows[at - 1].pressure }
+  expect report_on(check(rows, example_limits()), example_limits().coverage)
+    .has("2 pauses 20 to 40 dbar 21 to 41 s 3 samples")
+}

@@ -151,17 +151,14 @@ fn run_test(edit cast: [Graded], test: Test, limits: Limits) {
   }
 
   given = evidence(cast, test.worst_seen)
-  prove given.is_for(test, cast)
   marks = marks_from(test, given.samples, limits)
   for count, mark in marks {
-    invariant differs_only_by(test, old cast, cast)
     invariant are_recorded(marks[..count], given.places, test, cast)
 
     cast[given.places[mark.at]].assessment.add(mark.finding)
   }
 
   proof evidence_stands(given, test, test, old cast, cast)
-  prove are_recorded(marks, given.places, test, cast)
 }
 
 spec fn Graded.is_above(self, other: Graded) -> Bool {
@@ -233,6 +230,12 @@ pub fn check(rows: [Row], limits: Limits) -> List<Graded> {
     } by {
       run_stands(done, test, before, cast, limits)
     }
+  }
+
+  prove every graded in cast {
+    if graded.assessment.grade == :good { ranges.is_possible(graded.row, limits) }
+  } by {
+    ranges_were_checked(graded, limits)
   }
 
   proof motion_was_followed(cast, limits)

@@ -202,10 +202,7 @@ pub fn find(samples: [Sample], limits: Limits) -> List<Mark> {
   start = first_steady(samples, limits) else return []
   var marks = List<Mark>()
   for at in 0..start {
-    invariant are_shown(samples, marks, limits) and every mark in marks { mark.at < at }
-
     if not can_reach(samples[at], samples[start], limits) {
-      prove is_false_opening(samples, at, limits)
       proof mark_is_added(samples, marks, Mark { at, finding: :spike(:pressure) }, limits)
       marks.push(Mark { at, finding: :spike(:pressure) })
     }
@@ -214,6 +211,7 @@ pub fn find(samples: [Sample], limits: Limits) -> List<Mark> {
   // The latest accepted sample, after those just before it that have the same reading.
   var level: List<Size> = [start]
   for at in start + 1..samples.size {
+    // Each mark so far had its evidence, and `level` holds no rejected sample.
     invariant are_shown(samples, marks, limits)
     invariant is_run(samples, marks, level, at)
     invariant every done in start + 1..at {
@@ -236,7 +234,6 @@ pub fn find(samples: [Sample], limits: Limits) -> List<Mark> {
 
     prove is_reachable(samples, marks, at, limits)
     if is_catching_up {
-      prove sample.pressure != latest.pressure
       frozen = frozen_marks(level, limits)
       proof freeze_is_added(samples, marks, level, at, frozen, limits)
       marks += frozen

@@ -20,22 +20,20 @@ proof fn evidence_stands(
   require Int(earlier) <= Int(test) and differs_only_by(test, before, after)
   require given.is_for(earlier, before)
   claim given.is_for(earlier, after)
-
-  prove every place in 0..before.size {
-    before[place].is_left_for(earlier) == after[place].is_left_for(earlier)
-  }
 }
 
 proof fn run_stands(earlier: Test, test: Test, before: [Graded], after: [Graded], limits: Limits) {
   require Int(earlier) < Int(test) and differs_only_by(test, before, after)
   require was_run(earlier, before, limits)
   claim was_run(earlier, after, limits)
+}
 
-  prove every given: Evidence {
-    if given.is_for(earlier, before) { given.is_for(earlier, after) }
-  } by {
-    evidence_stands(given, earlier, test, before, after)
-  }
+proof fn ranges_were_checked(graded: Graded, limits: Limits) {
+  require has_range_findings(graded, limits) and graded.assessment.grade == :good
+  claim ranges.is_possible(graded.row, limits)
+
+  // The range test can only reject, so a good sample has none of its findings.
+  if ranges.find(graded.row, limits).first() is some(finding) { prove graded.has(finding) }
 }
 
 proof fn motion_was_followed(cast: [Graded], limits: Limits) {

@@ -35,8 +35,5 @@ proof fn freeze_is_added(
     most = added[..added.size - 1]
     freeze_is_added(samples, marks, level, end, most, limits)
     prove is_stuck(samples, marks + most, mark.at, level[0], level[level.size - 1], end, limits)
-    prove not is_marked(marks + most, mark.at)
-    mark_is_added(samples, marks + most, mark, limits)
-    prove marks + added == marks + most + [mark]
   }
 }

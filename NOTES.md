@@ -6,7 +6,7 @@ The brief leaves these open. Each says what the program does today.
 - **Is a sample lost when only one of its sensors is at fault?** Yes, since a sample has one grade. The report names the sensor, so that a scientist can choose to rely on its twin.
 - **Is a brief change that both sensors see a spike?** No. It could be a thin layer or a glitch that they share, so it's suspect, under the name "blip".
 - **Have both sensors seen a change if one of them is late?** Yes, if it follows within `samples.spike` samples. But a sensor that's halfway back before its twin has moved has spiked, even if both change just afterward. The same readings could come from a layer's edge and a glitch, and nothing tells the two apart.
-- **When is a sample "already rejected"?** The tests run in a fixed order, and each sees only what the earlier ones left. A later rejection doesn't reopen an earlier test: a sample with a temperature spike still shows how deep the probe had been.
+- **When is a sample "already rejected"?** The tests run in a fixed order, and each sees only what the earlier ones left. A later rejection doesn't reopen an earlier test: a sample with a temperature spike still shows how deep the probe had been. The pressure and spike tests go through the cast in order, and may look ahead at a sample that they reject afterward.
 - **Is suspect data trustworthy?** No. Only good samples cover a depth.
 - **Is depth in metres?** No. It's given as pressure, in decibars, and a decibar is about a metre of seawater.
 - **Is the way back up used?** No. The sensors are then in the probe's wake, so those samples are rejected.
@@ -16,7 +16,7 @@ The brief leaves these open. Each says what the program does today.
 2. A sharp, lasting change seen by both sensors is never called a spike.
 3. Samples already rejected are never used as evidence against their neighbors.
 4. Water that the probe has already stirred is never trusted: a descent sample is deeper than all of the descent before it.
-5. Every planned depth range that's left without trustworthy data is listed, and no listed range has any inside it.
+5. Every planned depth range that's left without trustworthy data is listed, and no listed range has any inside it. No depth is counted as lost twice, or outside the plan.
 6. We're never told to sail on when more of the profile is lost than we allowed, or when none of it is trustworthy.
 
 ## Other rules
@@ -31,7 +31,7 @@ The brief leaves these open. Each says what the program does today.
 - Where the twin follows a jump, a lone swing past the old level doesn't count as coming back.
 - The first and last samples of the descent can't be spikes or blips. A lone jump there is a mismatch, and a shared one is found only if it makes an inversion.
 - Steps and inversions are looked for only among samples that are still good. A step isn't reported across a gap wider than `max_spacing`.
-- Pressure is called frozen if it then jumps to catch up, or if it stays stuck to the end of the file, below the soak zone, while both twins change by more than `spike`. Otherwise it's a pause.
+- Pressure is called frozen if it then jumps to catch up, or if it stays stuck to the end of the file, below the soak zone, while both twins change by more than `spike`. Otherwise it's a pause. If a spike comes within `samples.spike` samples of catching up, the freeze may be called a pause, and the readings just after it spikes.
 - Pressure is judged from the first smooth run, which is `samples.spike` steps in a row within `max_speed`. A cast that has none gets no pressure spikes or freezes.
 - A short or missing soak isn't a fault. A cast that never leaves the soak zone is all soak.
 - A file holds one drop. If the probe goes down twice, only water deeper than the first drop counts as descent.

@@ -55,26 +55,35 @@ listed. The drop should be repeated if those add up to more than `max_lost`, or 
 is good.
 
 ## What's proved and what's tested
-Proved, for every input:
+The proofs hold for every cast and all limits. They begin once the files have been read, and cover
+the runs that finish.
+
+**Grades**
 - Every sample comes back once and unchanged. Its findings are exactly those that the tests made for
   it, and its grade is the worst of them.
 - Each test is given just the samples that no earlier test rejected, in order, and Layers and Density
   just those that are still good. So a rejected sample is never blamed by a later test.
+- A good sample has all its readings, each from `min` to `max`, and its twins are within `difference`.
+- Every good sample is in the descent, and each sample of the descent is deeper than every earlier
+  one that has a known phase other than soak. So the good samples only get deeper.
+
+**Single tests,** of the samples that each is given
 - A change in temperature or salinity is never called a spike if the twin saw at least half of it at
   once, or if one twin or the other keeps over half of it for `samples.spike` more samples. The change
   is measured from the latest sample that the spike test didn't mark.
 - Nor is a reading a spike if one twin or the other stays within `spike` of it until both are, or for
-  `samples.spike` more samples.
-- A lone reading that's over four times `spike` from steady water is always a spike, unless the spike
-  test marked the sample before it.
-- The pressure test rejects no sample twice, and each spike or freeze that it finds is shown by samples
-  that it hadn't already rejected. After the first smooth run of readings, each one that it doesn't
-  call a spike is within reach of the last such reading, from some time when the sensor gave that.
-- Of the samples that the motion test is given, one is in the descent just if it's deeper than all
-  the others since the soak, and none below `soak.max_pressure` is called soak.
-- In the final grades, every good sample is in the descent, and each sample of the descent is deeper
-  than every earlier one that has a phase other than soak. So the good samples only get deeper.
-- A good sample has all its readings, each from `min` to `max`, and its twins are within `difference`.
+  `samples.spike` more samples. But one that's over before the twin has moved can be (see NOTES.md).
+- Where both twins hold a level for three samples, but for one reading in the middle that's over four
+  times `spike` away, that reading is a spike, unless the spike test marked the sample before it.
+- The pressure test rejects no sample twice. Each of its spikes is shown by samples that it hadn't
+  yet rejected, and each freeze by the stuck readings and the one after them, leaving out spikes.
+  That a freeze is long enough is only tested.
+- After the first smooth run of pressures, each one that isn't called a spike is within reach of the
+  previous such reading, counting from some time when the sensor was giving that reading.
+- A sample is in the descent just if it's deeper than all the others since the soak, and none below
+  `soak.max_pressure` is called soak.
+
+**The decision**
 - No listed range has a good sample inside it, and every planned range wider than `max_spacing` that
   has none is within a listed one. The listed ranges are in order, don't overlap, lie within the plan,
   and are each wider than `max_spacing`.
@@ -83,6 +92,13 @@ Proved, for every input:
 - The report and the saved grades are made from those same grades and that verdict. The report begins
   with KEEP just if the drop is kept, and a check exits with 0 only then.
 
-Only tested: that each kind of fault is found and given the grade above, where the soak ends, reading
-the files, and writing the report and the grades. The tests include simulated casts with swell and
-random faults, and a cast of 292,800 samples, which takes about 0.2 s and 80 MB.
+**Only tested**
+- That other spikes, and blips, freezes, steps and inversions, are found, and that sound water is
+  otherwise left good.
+- Whether a fault makes a sample suspect or rejected, and where the soak ends.
+- Reading the files, the rest of the report's text, including its list of ranges, and the text of the
+  saved grades.
+- That no input crashes the program. Overflow and indexes are checked as it runs.
+
+The tests include simulated casts with swell and random faults, and a cast of 292,800 samples, which
+takes about 0.2 s and 80 MB. No real instrument's cast has been tried.

@@ -152,3 +152,12 @@ test "each quantity is judged by its own limits, and never by the other's" {
       + List.filled(8, Finding.frozen(sensor))
       + [Finding.step(strict)]
 }
+
+test "a pressure sensor that keeps spiking is blamed, and not the swell" {
+  var rows = clean_rows(60)
+  for at in 3..60 by 4 { rows[at].pressure = Fixed(at + 6) }
+  for at, graded in check(rows, example_limits()) {
+    expect graded.assessment.findings
+      == [if at % 4 == 3 { Finding.spike(:pressure) } else { Finding.motion(:descent) }]
+  }
+}

@@ -54,9 +54,10 @@ test "a reading that sticks to the end is frozen if both twins show that the wat
   expect ending_in(Pair { first: 1, second: 1 }, 15) == "........."
 }
 
-test "a record that's too short to judge has no faults" {
+test "even a short record is judged" {
   expect faults([]) == ""
-  expect faults([10, 900]) == ".."
+  expect faults([900]) == "."
+  expect faults([10, 900]) == ".s"
 }
 
 test "a spike neither ends a freeze nor counts toward one" {
@@ -74,6 +75,11 @@ test "the water at a spike isn't evidence of a freeze" {
   expect picture(record.size, find(record, example_limits())) == ".........s"
 }
 
-test "a record that never runs smoothly has nothing to be judged by" {
-  expect faults([10, 11, 900, 13, 14, 900, 16]) == "......."
+test "a record that never runs smoothly still has its spikes found" {
+  expect faults([10, 11, 900, 13, 14, 900, 16]) == "..s..s."
+  expect faults([900, 11, 12, 13, 900, 15, 16, 17, 900]) == "s...s...s"
+}
+
+test "an opening spike is found though the first smooth run is a long way off" {
+  expect faults([1, 16, 3, 4, 900, 6, 7, 8, 9]) == ".s..s...."
 }

@@ -191,11 +191,9 @@ pub fn find(samples: [Sample], limits: Limits) -> List<Mark> {
   // No sample is rejected twice, or on the evidence of one that was rejected before it.
   claim are_shown(samples, result, limits)
 
-  // Once the readings have run smoothly, none that's out of reach gets through.
-  claim every smooth in 0..samples.size, at in smooth + 1..samples.size {
-    if runs_smoothly(samples, smooth, limits) {
-      is_spike(result, at) or is_reachable(samples, result, at, limits)
-    }
+  // However bad the record is, the readings that get through are a track that a probe could follow.
+  claim every earlier in 0..samples.size, at in earlier + 1..samples.size {
+    is_spike(result, earlier) or is_spike(result, at) or is_reachable(samples, result, at, limits)
   }
 
   // The very first reading may be the false one, so the opening ones are judged by a later one.

@@ -78,8 +78,8 @@ the runs that finish.
 - The pressure test rejects no sample twice. Each of its spikes is shown by samples that it hadn't
   yet rejected, and each freeze by the stuck readings and the one after them, leaving out spikes.
   That a freeze is long enough is only tested.
-- After the first smooth run of pressures, each one that isn't called a spike is within reach of the
-  previous such reading, counting from some time when the sensor was giving that reading.
+- Each pressure that isn't called a spike is within reach of the previous such reading, counting from
+  some time when the sensor was giving that reading.
 - A sample is in the descent just if it's deeper than all the others since the soak, and none below
   `soak.max_pressure` is called soak.
 

@@ -68,6 +68,22 @@ fn first_steady(samples: [Sample], limits: Limits) -> Size? {
   none
 }
 
+// Returns where the longest run without a jump begins. Of equal runs, it's the first.
+fn longest_run(samples: [Sample], limits: Limits) -> Size {
+  claim result == 0 or result < samples.size
+
+  var best: Size = 0, best_steps = 0, start: Size = 0
+  for at in 1..samples.size {
+    if not can_reach(samples[at - 1], samples[at], limits) { start = at }
+    if at - start > best_steps {
+      best = start
+      best_steps = at - start
+    }
+  }
+
+  best
+}
+
 spec fn distance(from: Sample, to: Sample) -> Int {
   (to.pressure.units - from.pressure.units).abs()
 }
@@ -87,12 +103,13 @@ spec fn runs_smoothly(samples: [Sample], at: Int, limits: Limits) -> Bool {
     }
 }
 
-// The reading comes before the first smooth run, and is out of that run's reach.
-spec fn is_false_opening(samples: [Sample], at: Int, limits: Limits) -> Bool {
-  0 <= at and any start in at + 1..samples.size {
-    runs_smoothly(samples, start, limits)
-      and is_too_fast(samples[at], samples[start], limits)
-      and every earlier in 0..start { not runs_smoothly(samples, earlier, limits) }
+// The reading comes before any smooth run, and is out of reach of the next that isn't rejected.
+spec fn is_false_opening(samples: [Sample], rejected: [Mark], at: Int, limits: Limits) -> Bool {
+  0 <= at and any after in at + 1..samples.size {
+    not is_marked(rejected, after)
+      and (every between in at + 1..after { is_marked(rejected, between) })
+      and is_too_fast(samples[at], samples[after], limits)
+      and every earlier in 0..after { not runs_smoothly(samples, earlier, limits) }
   }
 }
 
@@ -165,9 +182,9 @@ spec fn is_shown(samples: [Sample], rejected: [Mark], mark: Mark, limits: Limits
   }
 
   mark.finding == :spike(:pressure)
-    and (every each in rejected { each.at < mark.at })
-    and (is_false_opening(samples, mark.at, limits) or any before in 0..mark.at {
-      is_last_unmarked(rejected, before, mark.at)
+    and (is_false_opening(samples, rejected, mark.at, limits) or any before in 0..mark.at {
+      (every each in rejected { each.at < mark.at })
+        and is_last_unmarked(rejected, before, mark.at)
         and is_false_after(samples, before, mark.at, limits)
     })
 }
@@ -184,6 +201,40 @@ spec fn is_reachable(samples: [Sample], marks: [Mark], at: Int, limits: Limits) 
   }
 }
 
+// The very first reading may be the false one, so those before `start` are judged going back from
+// there.
+fn opening_spikes(samples: [Sample], start: Size, limits: Limits) -> List<Mark> {
+  proved require start < samples.size
+  proved require every at in 0..start { not runs_smoothly(samples, at, limits) }
+
+  claim every mark in result { mark.at < start and mark.finding == :spike(:pressure) }
+  claim are_shown(samples, result, limits)
+  claim every earlier in 0..start, at in earlier + 1..start + 1 {
+    is_spike(result, earlier) or is_spike(result, at) or is_reachable(samples, result, at, limits)
+  }
+
+  var marks = List<Mark>(), after = start
+  for at in reverse 0..start {
+    invariant at <= after <= start and not is_marked(marks, after)
+    invariant every mark in marks { at <= mark.at < start and mark.finding == :spike(:pressure) }
+    invariant every between in at..after { is_spike(marks, between) }
+    invariant are_shown(samples, marks, limits)
+    invariant every done in after + 1..start + 1 {
+      is_spike(marks, done) or is_reachable(samples, marks, done, limits)
+    }
+
+    if can_reach(samples[at], samples[after], limits) {
+      prove is_level(samples, marks, at, after)
+      after = at
+    } else {
+      proof mark_is_added(samples, marks, Mark { at, finding: :spike(:pressure) }, limits)
+      marks.push(Mark { at, finding: :spike(:pressure) })
+    }
+  }
+
+  marks
+}
+
 // The marks are in the order that they were made.
 pub fn find(samples: [Sample], limits: Limits) -> List<Mark> {
   claim every mark in result { mark.finding.source() == :pressure }
@@ -196,15 +247,9 @@ pub fn find(samples: [Sample], limits: Limits) -> List<Mark> {
     is_spike(result, earlier) or is_spike(result, at) or is_reachable(samples, result, at, limits)
   }
 
-  // The very first reading may be the false one, so the opening ones are judged by a later one.
-  start = first_steady(samples, limits) else return []
-  var marks = List<Mark>()
-  for at in 0..start {
-    if not can_reach(samples[at], samples[start], limits) {
-      proof mark_is_added(samples, marks, Mark { at, finding: :spike(:pressure) }, limits)
-      marks.push(Mark { at, finding: :spike(:pressure) })
-    }
-  }
+  if samples.is_empty() { return [] }
+  start = first_steady(samples, limits) else longest_run(samples, limits)
+  var marks = opening_spikes(samples, start, limits)
 
   // The latest accepted sample, after those just before it that have the same reading.
   var level: List<Size> = [start]
@@ -212,8 +257,10 @@ pub fn find(samples: [Sample], limits: Limits) -> List<Mark> {
     // Each mark so far had its evidence, and `level` holds no rejected sample.
     invariant are_shown(samples, marks, limits)
     invariant is_run(samples, marks, level, at)
-    invariant every done in start + 1..at {
-      is_spike(marks, done) or is_reachable(samples, marks, done, limits)
+    invariant every earlier in 0..at, done in earlier + 1..at {
+      is_spike(marks, earlier)
+        or is_spike(marks, done)
+        or is_reachable(samples, marks, done, limits)
     }
 
     sample = samples[at]

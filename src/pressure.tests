@@ -31,6 +31,16 @@ test "a small spike is blamed, and not the reading after it" {
   expect faults([10, 11, 12, 13, 10, 15, 16, 17, 18]) == "....s...."
 }
 
+test "a wide spike is rejected whole, though the probe could have reached its end in time" {
+  expect faults([10, 11, 12, 13, 20, 21, 22, 17, 18, 19, 20]) == "....sss...."
+}
+
+test "so is one that comes after a break in the record" {
+  var record = at_pressures([10, 11, 12, 13, 38, 39, 22, 23, 24, 25])
+  for edit sample in record[4..] { sample.time += 6 }
+  expect picture(record.size, find(record, example_limits())) == "....ss...."
+}
+
 test "a reading that sticks and then catches up was frozen" {
   expect faults([9, 10, 10, 10, 10, 10, 10, 10, 10, 18, 19, 20, 21]) == ".ffffffff...."
   expect faults([9, 10, 10, 10, 10, 10, 10, 10, 17, 18, 19, 20]) == "............"

@@ -41,6 +41,27 @@ test "so is one that comes after a break in the record" {
   expect picture(record.size, find(record, example_limits())) == "....ss...."
 }
 
+type Pace = Int where 0 <= it <= 2
+type Excess = Int where 7 <= it <= 60
+type Break = Int where 0 <= it <= 15
+
+test "a spike of any allowed width is all that's blamed, and no false depth is left" (
+  paces: [Pace; 12],
+  excess: Excess,
+  seconds_lost: Break,
+) {
+  width = each(1..=3)
+  var record = at_pressures(List.filled_by(12, at => paces[..at].sum(pace => Int(pace))))
+  for edit sample in record[5..] {
+    sample.time += Fixed(seconds_lost)
+    sample.pressure += Fixed(seconds_lost * paces[4])
+  }
+
+  for edit sample in record[5..5 + width] { sample.pressure += Fixed(excess) }
+  expect picture(12, find(record, example_limits()))
+    == ".....{"s".repeat(width)}{".".repeat(7 - width)}"
+}
+
 test "a reading that sticks and then catches up was frozen" {
   expect faults([9, 10, 10, 10, 10, 10, 10, 10, 10, 18, 19, 20, 21]) == ".ffffffff...."
   expect faults([9, 10, 10, 10, 10, 10, 10, 10, 17, 18, 19, 20]) == "............"

@@ -18,10 +18,12 @@ fn Speed.exceeds(self, other: Speed) -> Bool {
   i128(@distance.units) * other.seconds.units > i128(other.distance.units) * @seconds.units
 }
 
+fn top_speed(limits: Limits) -> Speed { Speed { distance: limits.pressure.max_speed, seconds: 1 } }
+
 fn can_reach(from: Sample, to: Sample, limits: Limits) -> Bool {
   claim result == not is_too_fast(from, to, limits)
 
-  not speed(from, to).exceeds(Speed { distance: limits.pressure.max_speed, seconds: 1 })
+  not speed(from, to).exceeds(top_speed(limits))
 }
 
 // Whether the readings go on from here without a jump, for longer than a spike can last.
@@ -36,13 +38,33 @@ fn is_steady(samples: [Sample], at: Size, limits: Limits) -> Bool {
   true
 }
 
-// A small spike may be within reach itself, and put the sample after it out of reach. Of the two,
-// the one to blame is the one that the probe would have had to move faster to get to.
+// Returns the first reading that's out of reach of the one before it, looking no further than a
+// spike that begins here can last.
+fn next_jump(samples: [Sample], at: Size, limits: Limits) -> Size? {
+  claim if result is some(end) { ends_in_jump(samples, at, end, limits) }
+
+  for end in at + 1..samples.size {
+    if end - at > limits.samples.spike { break }
+    if not can_reach(samples[end - 1], samples[end], limits) { return end }
+  }
+
+  none
+}
+
+// A spike may be within reach itself, if it's small or some time has passed, and put the sample
+// after it out of reach. Of the two sides of that jump, the one to blame is the one that the probe
+// would have had to move faster to get to. A reading that's not right at the jump has to be farther
+// off too, and by more than one step could take the probe, or it may just be on its way.
 fn is_detour(samples: [Sample], from: Sample, at: Size, limits: Limits) -> Bool {
-  next = samples.get(at + 1) else return false
-  not can_reach(samples[at], next, limits)
-    and is_steady(samples, at + 1, limits)
-    and speed(from, samples[at]).exceeds(speed(from, next))
+  end = next_jump(samples, at, limits) else return false
+  if not is_steady(samples, end, limits) { return false }
+
+  out = speed(from, samples[at])
+  direct = speed(from, samples[end])
+  if end == at + 1 { return out.exceeds(direct) }
+
+  in_one_step = Speed { ..speed(samples[end - 1], samples[end]), distance: out.distance }
+  out.distance > direct.distance and in_one_step.exceeds(top_speed(limits))
 }
 
 // A sensor that never recovers has no jump to give it away, but the water does.
@@ -118,13 +140,26 @@ spec fn is_quicker(from: Sample, one: Sample, other: Sample) -> Bool {
   distance(from, one) * duration(from, other) > distance(from, other) * duration(from, one)
 }
 
-// The reading is out of reach of `before`, or it's the odd one out between that and the next.
+// The readings from `at` up to `end` are few enough to be a spike, and there's a jump after them.
+spec fn ends_in_jump(samples: [Sample], at: Int, end: Int, limits: Limits) -> Bool {
+  0 <= at < end < samples.size
+    and end - at <= limits.samples.spike
+    and is_too_fast(samples[end - 1], samples[end], limits)
+}
+
+// The reading is out of reach of `before`, or it's the odd one out between that and a smooth run
+// that begins with a jump.
 spec fn is_false_after(samples: [Sample], before: Int, at: Int, limits: Limits) -> Bool {
   0 <= before < at < samples.size
-    and (is_too_fast(samples[before], samples[at], limits)
-      or (runs_smoothly(samples, at + 1, limits)
-        and is_too_fast(samples[at], samples[at + 1], limits)
-        and is_quicker(samples[before], samples[at], samples[at + 1])))
+    and (is_too_fast(samples[before], samples[at], limits) or any end in at + 1..samples.size {
+      ends_in_jump(samples, at, end, limits)
+        and runs_smoothly(samples, end, limits)
+        and if end == at + 1 {
+          is_quicker(samples[before], samples[at], samples[end])
+        } else {
+          distance(samples[before], samples[at]) > distance(samples[before], samples[end])
+        }
+    })
 }
 
 spec fn is_spike(marks: [Mark], at: Int) -> Bool {

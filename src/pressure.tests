@@ -41,6 +41,11 @@ test "so is one that comes after a break in the record" {
   expect picture(record.size, find(record, example_limits())) == "....ss...."
 }
 
+test "sound readings aren't taken for a spike when a false run comes after them" {
+  expect faults([7, 9, 11, 13, 15, 17, 10, 12, 14, 16, 18]).starts_with("......s")
+  expect faults([10, 11, 12, 13, 14, 15, 16, 11, 12, 13, 14, 15]).starts_with(".......s")
+}
+
 type Pace = Int where 0 <= it <= 2
 type Excess = Int where 7 <= it <= 60
 type Break = Int where 0 <= it <= 15

@@ -161,3 +161,23 @@ test "a pressure sensor that keeps spiking is blamed, and not the swell" {
       == [if at % 4 == 3 { Finding.spike(:pressure) } else { Finding.motion(:descent) }]
   }
 }
+
+test "a sensor isn't frozen in a mixed layer just because its twin leaves the layer first" {
+  var rows = clean_rows(60)
+  for at, edit row in rows {
+    row.temperature_1 = if at <= 40 { -1.7 } else { Fixed(-1) + Fixed.units(5000 * at) }
+    row.temperature_2 = if at < 40 {
+      Fixed(-1.7) + Fixed.units(1000 * (at % 2))
+    } else {
+      Fixed(-1) + Fixed.units(5000 * at)
+    }
+
+    row.salinity_1 = row.salinity_1.map(value => value + if at < 40 { 0 } else { 0.1 })
+    row.salinity_2 = row.salinity_1
+  }
+
+  cast = check(rows, example_limits())
+  expect cast.flat_map(graded => graded.assessment.flags())
+    == [:mismatch(:temperature), :step(:temperature)]
+  expect cast.count(graded => graded.assessment.grade == :good) == 60
+}

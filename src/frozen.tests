@@ -34,3 +34,16 @@ test "two sensors that both hold still are flat" {
   expect marks_in([1; 8], [2; 8], :salinity) == run_of(:flat(:salinity), 0, 8)
   expect marks_in([1; 7], [2; 7]) == []
 }
+
+type Level = Int where -20 <= it <= 20
+type Thickness = Int where 1 <= it <= 20
+
+test "sensors that see the same layers aren't frozen, though one is late" (
+  layers: List<(Level, Thickness)>,
+) {
+  lag = each(-3..=3)
+  water = layers.flat_map(((level, thickness)) => List.filled(thickness, Int(level)))
+  flickering = List.filled_by(water.size, at => water[(at + lag).clamp(0, water.size - 1)] + at % 2)
+  expect marks_in(water, flickering) == []
+  expect marks_in(flickering, water, :salinity) == []
+}

@@ -26,6 +26,7 @@ The brief leaves these open. Each says what the program does today.
 - A value that's exactly on a limit passes. A run of exactly `samples.frozen` or `samples.diverging` samples is long enough to be flagged.
 - Runs and neighbors are counted among the samples that are left, so a freeze carries on across a reversal.
 - A sample that's rejected by the range or pressure test has the phase "unknown". So readings taken in air may be listed as out of range, though they cost no depth.
+- A sensor isn't frozen if its twin is steady and agrees with it through all but the first or the last `samples.spike` samples of the run. What's left has to be most of the run.
 - Temperature and salinity are tested only for range outside the descent.
 - A jump isn't a spike if the twin then stays nearer to the new reading than to the old. So a jump toward a twin that's far off, or one just before a step in the same direction, may only be a mismatch.
 - Where the twin follows a jump, a lone swing past the old level doesn't count as coming back.

@@ -40,7 +40,7 @@ values suit the example, which has one sample a second, so set your own.
 | | A **pause** at the deepest point so far, a **reversal** above it, and the **ascent** after the bottom | rejected |
 | Spikes | A **spike**: one sensor jumps by more than `spike`, without its twin, and within `samples.spike` samples there's one where both are at least halfway back | rejected |
 | | A **blip**: both jump and come back, even if one is late, so it may be a thin layer | suspect |
-| Freezes | A **frozen** sensor: the same for `samples.frozen` samples, while its twin varies by more than `noise` | rejected |
+| Freezes | A **frozen** sensor: the same for `samples.frozen` samples, while its twin varies by more than `noise`, and not just by being late or early at a layer's edge | rejected |
 | | A **flat** pair: both are unchanged for that long | suspect |
 | Twins | **Diverging**: they're more than `difference` apart for `samples.diverging` samples | rejected |
 | | **Mismatched**: the same, for fewer | suspect |

@@ -4,7 +4,7 @@ import ./grades { Finding, Mark, is_marked, mark_runs }
 import ./limits { Limits }
 import ./samples { Quantity, Sample }
 
-fn disagrees(sample: Sample, quantity: Quantity, limits: Limits) -> Bool {
+pub fn disagrees(sample: Sample, quantity: Quantity, limits: Limits) -> Bool {
   pair = sample.pair(quantity)
   (pair.first - pair.second).abs() > limits.of(quantity).difference
 }

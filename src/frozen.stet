@@ -1,5 +1,6 @@
 // The test for a temperature or salinity that doesn't change. Well-mixed water doesn't change
 // either, so a sensor is only called frozen when its twin shows that the water did.
+import ./divergence
 import ./grades { Finding, Mark, mark_runs }
 import ./limits { Limits }
 import ./samples { Fixed, Quantity, Sample, Side }
@@ -8,6 +9,22 @@ fn spread(run: [Sample], quantity: Quantity, side: Side) -> Fixed {
   readings = run.map(sample => sample.reading(quantity, side))
   (readings.max() else panic("a run has samples"))
     - (readings.min() else panic("a run has samples"))
+}
+
+// One twin may cross a layer's edge a few samples before the other. So a twin that moves only at
+// one end of the run, and is steady and agrees through the rest, has shown no freeze.
+fn is_frozen(run: [Sample], quantity: Quantity, side: Side, limits: Limits) -> Bool {
+  noise = limits.of(quantity).noise
+  if run.size < limits.samples.frozen or spread(run, quantity, side.other()) <= noise {
+    return false
+  }
+
+  // The rest has to be most of the run, or no short freeze could be found.
+  lag = min(limits.samples.spike, (run.size - 1) / 2)
+  not [run[lag..], run[..run.size - lag]].any(rest => {
+    spread(rest, quantity, side.other()) <= noise
+      and not rest.any(sample => divergence.disagrees(sample, quantity, limits))
+  })
 }
 
 pub fn find(samples: [Sample], limits: Limits) -> List<Mark> {
@@ -20,9 +37,8 @@ pub fn find(samples: [Sample], limits: Limits) -> List<Mark> {
         samples,
         sample => sample.reading(quantity, side),
         run => {
-          is_frozen = run.size >= limits.samples.frozen
-            and spread(run, quantity, side.other()) > limits.of(quantity).noise
-          if is_frozen { Finding.frozen(quantity.sensor(side)) } else { none }
+          if not is_frozen(run, quantity, side, limits) { return none }
+          Finding.frozen(quantity.sensor(side))
         },
       )
     }

@@ -47,3 +47,21 @@ test "sensors that see the same layers aren't frozen, though one is late" (
   expect marks_in(water, flickering) == []
   expect marks_in(flickering, water, :salinity) == []
 }
+
+test "a twin that moves for longer than a lag, or at both ends, still shows a freeze" {
+  frozen = run_of(:frozen(:temperature_1), 0, 9)
+  expect marks_in([1; 9], [1, 2, 1, 2, 1, 4, 4, 4, 4]) == frozen
+  expect marks_in([1; 9], [4, 4, 4, 4, 1, 2, 1, 2, 1]) == frozen
+  expect marks_in([1; 9], [4, 2, 1, 2, 1, 2, 1, 2, 4]) == frozen
+}
+
+test "so does one that crosses an edge which the sensor never does" {
+  expect marks_in([1; 9], [1, 9, 8, 9, 8, 9, 8, 9, 8]) == run_of(:frozen(:temperature_1), 0, 9)
+}
+
+test "a freeze can be found though a lag may be as long" {
+  var supplied = example_limits()
+  supplied.samples.spike = 100
+  samples = with_pairs(:temperature, [1; 10], moving, unit: 0.01)
+  expect find(samples, supplied).has(Mark { at: 0, finding: :frozen(:temperature_1) })
+}

@@ -181,3 +181,15 @@ test "a sensor isn't frozen in a mixed layer just because its twin leaves the la
     == [:mismatch(:temperature), :step(:temperature)]
   expect cast.count(graded => graded.assessment.grade == :good) == 60
 }
+
+test "a pressure that sticks for good is frozen, though the probe comes back to the same water" {
+  down = clean_rows(100)
+  var rows = down + down.reversed()[1..81]
+  for at, edit row in rows {
+    row.time = Fixed(at)
+    row.pressure = Fixed(min(at, 25))
+  }
+
+  expect check(rows, example_limits())[25..]
+    .all(graded => { graded.assessment.findings == [:frozen(:pressure)] })
+}

@@ -1,4 +1,4 @@
-import ./fixtures { at_pressures, example_limits, picture }
+import ./fixtures { at_pressures, example_limits, picture, with_pairs }
 import ./samples { Pair }
 
 // The limits allow 4 dbar a second. A spike lasts up to 3 samples, and a freeze at least 8.
@@ -88,6 +88,20 @@ test "a reading that sticks to the end is frozen if both twins show that the wat
   expect ending_in(Pair { first: 1, second: 0 }, 50) == "........."
   expect ending_in(Pair { first: 1, second: 1 }, 0) == "........."
   expect ending_in(Pair { first: 1, second: 1 }, 15) == "........."
+}
+
+type Tenths = Int where 0 <= it <= 3
+
+test "it's frozen whenever in the run that change comes, and only if there is one" (
+  readings: [(Tenths, Tenths); 10],
+) {
+  quantity = each(Quantity.all)
+  first = [0] + readings.map(pair => Int(pair.0))
+  second = [0] + readings.map(pair => Int(pair.1))
+  var record = with_pairs(quantity, first, second)
+  for edit sample in record { sample.pressure = 50 }
+  expect picture(11, find(record, example_limits()))
+    == (if readings.has((3, 3)) { "f" } else { "." }).repeat(11)
 }
 
 test "even a short record is judged" {

@@ -32,7 +32,7 @@ The brief leaves these open. Each says what the program does today.
 - Where the twin follows a jump, a lone swing past the old level doesn't count as coming back.
 - The first and last samples of the descent can't be spikes or blips. A lone jump there is a mismatch, and a shared one is found only if it makes an inversion.
 - Steps and inversions are looked for only among samples that are still good. A step isn't reported across a gap wider than `max_spacing`.
-- Pressure is called frozen if it then jumps to catch up, or if it stays stuck to the end of the file, below the soak zone, while both twins change by more than `spike`. Otherwise it's a pause. If a spike comes within `samples.spike` samples of catching up, the freeze may be called a pause, and the readings just after it spikes.
+- Pressure is called frozen if it then jumps to catch up, or if it stays stuck to the end of the file, below the soak zone, and at any time in that run both twins have changed by more than `spike`. Otherwise it's a pause. If a spike comes within `samples.spike` samples of catching up, the freeze may be called a pause, and the readings just after it spikes.
 - A pressure that's within reach is still a spike if, within `samples.spike` samples, the readings jump to a smooth run that fits the earlier track better.
 - Pressure is judged forward and backward from the first smooth run, which is `samples.spike` steps in a row within `max_speed`. If a cast has none, it's judged from its longest run, or the first of several.
 - A short or missing soak isn't a fault. A cast that never leaves the soak zone is all soak.

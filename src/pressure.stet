@@ -68,9 +68,10 @@ fn is_detour(samples: [Sample], from: Sample, at: Size, limits: Limits) -> Bool 
 }
 
 // A sensor that never recovers has no jump to give it away, but the water does.
-fn is_other_water(first: Sample, last: Sample, limits: Limits) -> Bool {
+fn is_other_water(first: Sample, later: Sample, limits: Limits) -> Bool {
   Quantity.all.any(quantity => Side.all.all(side => {
-    (last.reading(quantity, side) - first.reading(quantity, side)).abs() > limits.of(quantity).spike
+    change = later.reading(quantity, side) - first.reading(quantity, side)
+    change.abs() > limits.of(quantity).spike
   }))
 }
 
@@ -173,19 +174,31 @@ spec fn is_level(samples: [Sample], marks: [Mark], first: Int, end: Int) -> Bool
   }
 }
 
+spec fn water_differs(one: Sample, other: Sample, limits: Limits) -> Bool {
+  any quantity: Quantity, side: Side {
+    (other.reading(quantity, side).units - one.reading(quantity, side).units).abs()
+      > limits.of(quantity).spike.units
+  }
+}
+
 // The probe moved between `first` and `last`: the reading at `end` shows it, or else the water
 // does.
-spec fn has_moved(samples: [Sample], first: Int, last: Int, end: Int, limits: Limits) -> Bool {
+spec fn has_moved(
+  samples: [Sample],
+  marks: [Mark],
+  first: Int,
+  last: Int,
+  end: Int,
+  limits: Limits,
+) -> Bool {
   0 <= first <= last < end <= samples.size
     and if end < samples.size {
       is_too_fast(samples[last], samples[end], limits)
         and not is_too_fast(samples[first], samples[end], limits)
         and runs_smoothly(samples, end, limits)
     } else {
-      any quantity: Quantity, side: Side {
-        (
-          samples[last].reading(quantity, side).units - samples[first].reading(quantity, side).units
-        ).abs() > limits.of(quantity).spike.units
+      any at in first..last + 1 {
+        not is_spike(marks, at) and water_differs(samples[first], samples[at], limits)
       }
     }
 }
@@ -203,7 +216,7 @@ spec fn is_stuck(
     and is_level(samples, rejected, first, end)
     and not is_spike(rejected, last)
     and (every each in rejected { each.at < end })
-    and has_moved(samples, first, last, end, limits)
+    and has_moved(samples, rejected, first, last, end, limits)
 }
 
 // Whether the samples that haven't been rejected yet are enough to show this fault.
@@ -323,10 +336,11 @@ pub fn find(samples: [Sample], limits: Limits) -> List<Mark> {
     level.push(at)
   }
 
-  // In the soak zone, the probe may be lying on deck while the air warms it.
+  // In the soak zone, the probe may be lying on deck while the air warms it. Below it, the whole
+  // run is searched, since the probe may end up in the water that it began in.
   stopped = samples[level[0]]
   if stopped.pressure > limits.soak.max_pressure
-      and is_other_water(stopped, samples[level[level.size - 1]], limits) {
+      and level.any(at => is_other_water(stopped, samples[at], limits)) {
     frozen = frozen_marks(level, limits)
     proof freeze_is_added(samples, marks, level, samples.size, frozen, limits)
     marks += frozen

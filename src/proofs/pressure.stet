@@ -26,7 +26,7 @@ proof fn freeze_is_added(
   limits: Limits,
 ) {
   require are_shown(samples, marks, limits) and is_run(samples, marks, level, end)
-  require has_moved(samples, level[0], level[level.size - 1], end, limits)
+  require has_moved(samples, marks, level[0], level[level.size - 1], end, limits)
   require added.size <= level.size
   require every i, mark in added { mark.at == level[i] and mark.finding == :frozen(:pressure) }
   claim are_shown(samples, marks + added, limits)

@@ -69,6 +69,38 @@ test "every sample is saved with its grade" with scenarios {
   })
 }
 
+test "a byte that isn't UTF-8 costs a reading at most, and never the cast" with scenarios {
+  with_tool(() => {
+    degree: [u8] = [0xB0]  // This is the sign for degrees in Latin-1.
+    write_file("old.csv", concat([
+      "{header},air ",
+      degree,
+      "C\n0,20,1,1,33,33,-9",
+      degree,
+      "\n1,21,1",
+      degree,
+      "5,1,33,33,\n",
+    ]))
+    expect run_command("old.csv --limits limits.json --grades out.csv").exit_code == 1
+    expect read_file("out.csv") == """
+      {header},phase,grade,flags
+      0,20,1,1,33,33,descent,good,
+      1,21,,1,33,33,unknown,rejected,missing temperature_1
+
+      """
+  })
+}
+
+test "either file may begin with a byte-order mark" with scenarios {
+  with_tool(() => {
+    mark: [u8] = [0xEF, 0xBB, 0xBF]
+    write_file("marked.csv", concat([mark, example_cast]))
+    write_file("marked.json", concat([mark, example_limits_json]))
+    expect run_command("marked.csv --limits marked.json")
+      == CommandResult { exit_code: 1, stdout: example_report }
+  })
+}
+
 test "the grades never replace an input" with scenarios {
   with_tool(() => {
     for input in ["cast.csv", "./cast.csv", "limits.json"] {

@@ -21,7 +21,7 @@ The brief leaves these open. Each says what the program does today.
 
 ## Other rules
 - Numbers in a cast are rounded to six places. A reading that isn't a number, or is beyond ±10¹², is missing, and is left blank in the saved grades.
-- A bad or repeated time, a row with the wrong number of cells, or a cast with no samples refuses the whole file.
+- A bad or repeated time, a row with the wrong number of cells, a stray quote, two columns of the same name (even ignored ones), or a cast with no samples refuses the whole file. A byte that isn't UTF-8 spoils only its own cell.
 - Column names may be in any case. Limits with an unknown name, or whose soak zone reaches the planned bottom, are refused.
 - A value that's exactly on a limit passes. A run of exactly `samples.frozen` or `samples.diverging` samples is long enough to be flagged.
 - Runs and neighbors are counted among the samples that are left, so a freeze carries on across a reversal.

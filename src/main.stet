@@ -26,8 +26,10 @@ Options is cli.Cli {
 // Each holds the message for the user.
 type Failure = bad_input(Text) | write_failed(Text)
 
+// A byte that isn't UTF-8 is replaced, so that it spoils only its own cell.
 fn read_text(file: cli.File) -> Text {
-  io.read_text(file.path()) catch e { fail Failure.bad_input(e.unquoted()) }
+  bytes = io.read(file.path()) catch e { fail Failure.bad_input(e.unquoted()) }
+  bytes.utf8_lossy()
 }
 
 fn read_limits(file: cli.File) -> Limits {

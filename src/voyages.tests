@@ -117,15 +117,37 @@ test "a sample with an impossible reading might as well not be there" (
   expect check(rest.map(graded => graded.row), example_limits()) == rest
 }
 
-test "the water read outside the descent changes nothing" (seed: u16, faults: List<Fault>) {
-  cast = check(faulty_rows(seed, faults), example_limits())
+// Returns when the pressure stuck, if it stayed so to the end for long enough to be a freeze.
+fn stuck_since(cast: [Graded]) -> Number? {
+  tracked = cast.filter(graded => graded.assessment.phase() is not none)
+  runs = tracked.chunks_by(graded => graded.row.pressure)
+  run = try runs.last()
+  if run.size >= example_limits().samples.frozen { run[0].row.time } else { none }
+}
+
+// The pressure test comes before any phase is known, and asks the water whether a reading that's
+// stuck to the end is frozen. So that water is left as it was.
+fn expect_other_water_is_ignored(rows: [Row]) {
+  cast = check(rows, example_limits())
+  stuck = stuck_since(cast)
   changed = cast.map(graded => {
     if graded.assessment.phase() is none | some(:descent) { return graded.row }
+    if stuck is some(since) and graded.row.time >= since { return graded.row }
     Row { ..graded.row, temperature_1: 30, temperature_2: 30, salinity_1: 40, salinity_2: 5 }
   })
 
   expect check(changed, example_limits()).map(graded => graded.assessment)
     == cast.map(graded => graded.assessment)
+}
+
+test "the water read outside the descent changes nothing" (seed: u16, faults: List<Fault>) {
+  expect_other_water_is_ignored(faulty_rows(seed, faults))
+}
+
+test "nor does it when the last usable pressures are stuck" {
+  rows = faulty_rows(0, [Fault { sensor: :pressure, start: 257, length: 12, damage: :stick }])
+  expect stuck_since(check(rows[..269], example_limits())) == rows[257].time
+  expect_other_water_is_ignored(rows[..269])
 }
 
 test "the saved grades give back each sample, with its own grade" (seed: u16, faults: List<Fault>) {

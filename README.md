@@ -33,7 +33,7 @@ values suit the example, which has one sample a second, so set your own.
 | Test | It finds | Grade |
 |-|-|-|
 | Range | A cell with no number, or a reading outside `min` to `max` | rejected |
-| Pressure | A **spike** that the probe couldn't reach at `max_speed` dbar a second | rejected |
+| Pressure | A **spike** that the probe couldn't reach, or come back from, at `max_speed` dbar a second | rejected |
 | | A **frozen** reading: the same for `samples.frozen` samples, though the probe was moving | rejected |
 | Motion | The **soak**: all before the top of the run down that first passes `soak.max_pressure`. A rise of up to `swell_height` dbar, or a delay of up to `swell_period` seconds, is part of that run | rejected |
 | | The **descent**: each sample that's deeper than all the others since the soak | good |
@@ -76,10 +76,10 @@ the runs that finish.
 - Where both twins hold a level for three samples, but for one reading in the middle that's over four
   times `spike` away, that reading is a spike, unless the spike test marked the sample before it.
 - The pressure test rejects no sample twice. Each of its spikes is shown by samples that it hadn't
-  yet rejected, and each freeze by the stuck readings and the one after them, leaving out spikes.
+  yet rejected, and each freeze by the stuck samples and any one that follows, leaving out spikes.
   That a freeze is long enough is only tested.
 - Each pressure that isn't called a spike is within reach of the previous such reading, counting from
-  some time when the sensor was giving that reading.
+  some time when the sensor was giving that reading. A false one can still be (see NOTES.md).
 - A sample is in the descent just if it's deeper than all the others since the soak, and none below
   `soak.max_pressure` is called soak.
 

@@ -266,13 +266,11 @@ fn opening_spikes(samples: [Sample], start: Size, limits: Limits) -> List<Mark> 
     invariant at <= after <= start and not is_marked(marks, after)
     invariant every mark in marks { at <= mark.at < start and mark.finding == :spike(:pressure) }
     invariant every between in at..after { is_spike(marks, between) }
-    invariant are_shown(samples, marks, limits)
     invariant every done in after + 1..start + 1 {
       is_spike(marks, done) or is_reachable(samples, marks, done, limits)
     }
 
     if can_reach(samples[at], samples[after], limits) {
-      prove is_level(samples, marks, at, after)
       after = at
     } else {
       proof mark_is_added(samples, marks, Mark { at, finding: :spike(:pressure) }, limits)

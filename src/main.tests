@@ -1,6 +1,7 @@
 // These tests run the real main on a simulated machine.
 import server/scenarios { CommandResult, read_file, run_command, write_file }
 import ./fixtures { example_limits_json }
+import ./samples { Fixed, Row, Sensor }
 
 const header = "time,pressure,temperature_1,temperature_2,salinity_1,salinity_2"
 const short_cast = "{header}\n0,20,1.50,1.5,33,33\n1,21,99,1.5,33,\n"
@@ -146,5 +147,155 @@ test "input that can't be used ends with 2, and says where" with scenarios {
 test "grades that can't be saved end with 3" with scenarios {
   with_tool(() => {
     expect run_command("cast.csv --limits limits.json --grades nowhere/out.csv").exit_code == 3
+  })
+}
+
+// Samples at these pressures, in water that slowly cools and gets saltier.
+fn rows_at(pressures: [Fixed], seconds_apart: Fixed = 1) -> List<Row> {
+  List.filled_by(pressures.size, at => {
+    drift = Fixed.units(1000 * at)
+    Row {
+      time: seconds_apart * at,
+      pressure: pressures[at],
+      temperature_1: Fixed(5) - drift,
+      temperature_2: Fixed(5) - drift,
+      salinity_1: Fixed(33) + drift,
+      salinity_2: Fixed(33) + drift,
+    }
+  })
+}
+
+// The pressures of a descent at a decibar a sample.
+fn sinking(first: Int, last: Int) -> List<Fixed> {
+  List.filled_by(last - first + 1, at => Fixed(first + at))
+}
+
+// Checks the rows with the example's limits, but for the planned bottom.
+fn run_on(rows: [Row], bottom: Int) -> CommandResult {
+  lines = rows.map(row => {
+    cells = Sensor.all.map(sensor => "{row.reading(sensor) else panic("it has every reading")}")
+    "{row.time},{cells.join(",")}\n"
+  })
+
+  write_file("drop.csv", "{header}\n{lines.join("")}")
+  write_file("plan.json", example_limits_json.replace(`"bottom": 200`, "\"bottom\": {bottom}"))
+  run_command("drop.csv --limits plan.json --grades out.csv")
+}
+
+test "a pressure that's 6 dbar too deep for 30 s gets the drop repeated" with scenarios {
+  with_tool(() => {
+    rows = rows_at(sinking(1, 20) + sinking(27, 56) + sinking(51, 70))
+    report = """
+      REPEAT THE DROP: 31 dbar lost from 4 to 70 dbar, with 10 allowed
+      70 samples: 40 good, 0 suspect, 30 rejected
+
+      Depths without trustworthy data
+        20 to 51 dbar
+
+      Ship and probe motion
+        descent  1 to 70 dbar  0 to 69 s  40 samples
+
+      Likely sensor faults
+        shifted pressure  depth unknown  20 to 49 s  30 samples  rejected
+
+      """
+    expect run_on(rows, bottom: 70) == CommandResult { exit_code: 1, stdout: report }
+  })
+}
+
+test "a shift that never ends costs the rest of the cast" with scenarios {
+  with_tool(() => {
+    rows = rows_at(sinking(1, 30) + sinking(25, 54))
+    report = """
+      REPEAT THE DROP: 20 dbar lost from 4 to 50 dbar, with 10 allowed
+      60 samples: 30 good, 0 suspect, 30 rejected
+
+      Depths without trustworthy data
+        30 to 50 dbar
+
+      Ship and probe motion
+        descent  1 to 30 dbar  0 to 29 s  30 samples
+
+      Likely sensor faults
+        shifted pressure  depth unknown  30 to 59 s  30 samples  rejected
+
+      """
+    expect run_on(rows, bottom: 50) == CommandResult { exit_code: 1, stdout: report }
+  })
+}
+
+test "the shortest shift needn't cost the drop" with scenarios {
+  with_tool(() => {
+    rows = rows_at(sinking(1, 20) + sinking(27, 30) + sinking(25, 40))
+    report = """
+      KEEP THE DROP: 5 dbar lost from 4 to 40 dbar, with 10 allowed
+      40 samples: 36 good, 0 suspect, 4 rejected
+
+      Depths without trustworthy data
+        20 to 25 dbar
+
+      Ship and probe motion
+        descent  1 to 40 dbar  0 to 39 s  36 samples
+
+      Likely sensor faults
+        shifted pressure  depth unknown  20 to 23 s  4 samples  rejected
+
+      """
+    expect run_on(rows, bottom: 40) == CommandResult { exit_code: 0, stdout: report }
+  })
+}
+
+test "a shifted sample is saved with that flag, and no phase" with scenarios {
+  with_tool(() => {
+    _ = run_on(rows_at(sinking(1, 20) + sinking(27, 30)), bottom: 30)
+    saved = read_file("out.csv") else panic("the grades were saved")
+    expect saved.lines()[21] == "20,27,4.98,4.98,33.02,33.02,unknown,rejected,shifted pressure"
+  })
+}
+
+test "pressure spikes and a freeze aren't shifts" with scenarios {
+  with_tool(() => {
+    spiky = sinking(1, 16) + sinking(23, 25) + sinking(20, 26) + [30.5] + sinking(28, 35)
+    rows = rows_at(spiky + List.filled(8, Fixed(36)) + sinking(44, 50))
+    report = """
+      REPEAT THE DROP: 13 dbar lost from 4 to 50 dbar, with 10 allowed
+      50 samples: 38 good, 0 suspect, 12 rejected
+
+      Depths without trustworthy data
+        16 to 20 dbar
+        35 to 44 dbar
+
+      Ship and probe motion
+        descent  1 to 50 dbar  0 to 49 s  38 samples
+
+      Likely sensor faults
+        spike in pressure  depth unknown  16 to 18 s  3 samples  rejected
+        spike in pressure  depth unknown  26 s        1 sample   rejected
+        frozen pressure    depth unknown  35 to 42 s  8 samples  rejected
+
+      """
+    expect run_on(rows, bottom: 50) == CommandResult { exit_code: 1, stdout: report }
+  })
+}
+
+test "nor is a jump of just the allowed spacing" with scenarios {
+  with_tool(() => {
+    pressures = (sinking(2, 34) + sinking(40, 54)).map(halves => halves.div(2, :down))
+    rows = rows_at(pressures, seconds_apart: 0.5)
+    report = """
+      KEEP THE DROP: 3.5 dbar lost from 4 to 26 dbar, with 10 allowed
+      48 samples: 47 good, 0 suspect, 1 rejected
+
+      Depths without trustworthy data
+        17 to 20.5 dbar
+
+      Ship and probe motion
+        descent  1 to 27 dbar  0 to 23.5 s  47 samples
+
+      Likely sensor faults
+        spike in pressure  depth unknown  16.5 s  1 sample  rejected
+
+      """
+    expect run_on(rows, bottom: 26) == CommandResult { exit_code: 0, stdout: report }
   })
 }

@@ -193,3 +193,39 @@ test "a pressure that sticks for good is frozen, though the probe comes back to 
   expect check(rows, example_limits())[25..]
     .all(graded => { graded.assessment.findings == [:frozen(:pressure)] })
 }
+
+type Pace = Int where 1 <= it <= 2
+type Stretch = Int where 4 <= it <= 30
+type Offset = Int where 7 <= it <= 900
+
+// A faultless drop from `top`, which sinks by each pace in turn.
+fn paced_rows(top: Int, paces: [Pace]) -> List<Row> {
+  var rows = clean_rows(paces.size - 1)
+  for at, edit row in rows {
+    row.pressure = Fixed(top + paces[..at].sum(pace => Int(pace)))
+  }
+
+  rows
+}
+
+fn expect_only_shifted(rows: [Row], start: Int, end: Int) {
+  for at, graded in check(rows, example_limits()) {
+    labels = graded.assessment.findings.map(finding => finding.label()).join("; ")
+    expect "{graded.assessment.grade.name}: {labels}"
+      == if start <= at < end { "rejected: shifted pressure" } else { "good: descent" }
+  }
+}
+
+test "a pressure that's off for a while, or for good, costs just the samples at false depths" (
+  paces: [Pace; 90],
+  start: Stretch,
+  length: Stretch,
+  rest: Stretch,
+  offset: Offset,
+) {
+  end = start + length
+  error = Fixed(each(1, -1) * offset)
+  var rows = paced_rows(1000, paces[..each(end, end + rest)])
+  for edit row in rows[start..end] { row.pressure = row.pressure.map(value => value + error) }
+  expect_only_shifted(rows, start, end)
+}

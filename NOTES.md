@@ -3,7 +3,6 @@
 ## Open questions
 The brief leaves these open. Each says what the program does today.
 
-- **Should a pressure that jumps and stays off be trusted?** If it stays for more than `samples.spike` samples, it's trusted once the probe could have got there, since nothing says which side of the jump is true. So a reading that's 6 dbar too deep for 30 s shows as just two spikes, and the drop can be kept with the samples between them at the wrong depth. The other choice is to make everything between two such jumps suspect.
 - **What if the file opens with a false pressure that lasts?** It's believed. Four readings of 900 dbar get the real descent called spikes and ascent, and the drop repeated. The other choice is to require that a cast begins in the soak zone.
 - **Is a pressure that sticks for good in the soak zone frozen?** No, since the probe may be on deck. The cast is all soak and is to be repeated, but no fault is named.
 - **Is a freeze still named if a spike comes just as it catches up?** Not always. If the spike is within `samples.spike` samples, the freeze may be called a pause, and up to that many sound readings spikes. That can tip a drop over `max_lost`.
@@ -25,6 +24,8 @@ The brief leaves these open. Each says what the program does today.
 4. Water that the probe has already stirred is never trusted: a descent sample is deeper than all of the descent before it.
 5. Every planned depth range that's left without trustworthy data is listed, and no listed range has any inside it. No depth is counted as lost twice, or outside the plan.
 6. We're never told to sail on when more of the profile is lost than we allowed, or when none of it is trustworthy.
+7. Every sample in a shift is rejected, and no later test uses it as evidence.
+8. A cast with no lasting jump gets the same pressure findings and phases as it would without the test for shifts.
 
 ## Other rules
 - Numbers in a cast are rounded to six places. A reading that isn't a number, or is beyond ±10¹², is missing, and is left blank in the saved grades.
@@ -32,7 +33,7 @@ The brief leaves these open. Each says what the program does today.
 - Column names may be in any case. Limits with an unknown name, or whose soak zone reaches the planned bottom, are refused.
 - A value that's exactly on a limit passes. A run of exactly `samples.frozen` or `samples.diverging` samples is long enough to be flagged.
 - Runs and neighbors are counted among the samples that are left, so a freeze carries on across a reversal.
-- A sample that's rejected by the range or pressure test has the phase "unknown". So readings taken in air may be listed as out of range, though they cost no depth.
+- A sample that's rejected by the range, shift or pressure test has the phase "unknown". So readings taken in air may be listed as out of range, though they cost no depth.
 - A sensor isn't frozen if its twin is steady and agrees with it through all but the first or the last `samples.spike` samples of the run. What's left has to be most of the run.
 - Temperature and salinity are tested only for range outside the descent.
 - A jump isn't a spike if the twin then stays nearer to the new reading than to the old. So a jump toward a twin that's far off, or one just before a step in the same direction, may only be a mismatch.

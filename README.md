@@ -33,6 +33,7 @@ values suit the example, which has one sample a second, so set your own.
 | Test | It finds | Grade |
 |-|-|-|
 | Range | A cell with no number, or a reading outside `min` to `max` | rejected |
+| Shifts | A **shifted pressure**: it jumps and stays off, as [below](#shifted-pressures) | rejected |
 | Pressure | A **spike** that the probe couldn't reach, or come back from, at `max_speed` dbar a second | rejected |
 | | A **frozen** reading: the same for `samples.frozen` samples, though the probe was moving | rejected |
 | Motion | The **soak**: all before the top of the run down that first passes `soak.max_pressure`. A rise of up to `swell_height` dbar, or a delay of up to `swell_period` seconds, is part of that run | rejected |
@@ -53,6 +54,25 @@ sensors. The constant cancels, so it isn't asked for.
 Between `coverage.top` and `bottom`, any range of more than `max_spacing` dbar with no good sample is
 listed. The drop should be repeated if those add up to more than `max_lost`, or if no sample there
 is good.
+
+### Shifted pressures
+The readings can't always settle which depth is true, so one rule decides. A pressure is *within
+reach* of another if the probe could get there in the time between them, at `max_speed`.
+
+- The samples are split into runs wherever a pressure is out of reach of the one before it. Runs of
+  `samples.spike` samples or fewer are passed over, and the others are *long*.
+- The change from one long run to the next is a *lasting jump* if it's out of reach, larger than
+  `max_spacing`, and over three times the unevenness. That's the greatest minus the least signed step,
+  among the `samples.spike` steps on each side.
+- A lasting jump begins a *shift* where it lands, unless one is under way, or a stuck sensor is catching
+  up: it lands within reach of the first of the equal pressures just before it in the long runs.
+- The shift ends just before the landing of the next lasting jump that goes the other way, and lands
+  within reach of the sample that the first jump left. That jump begins no shift. Without one, the
+  shift lasts to the end of the file. All of it is rejected, short runs included.
+
+### What these rules can get wrong
+- A shift that's small, or hidden by heavy swell, can be missed.
+- If only one of a shift's ends is seen, the rest of the cast is lost.
 
 ## What's proved and what's tested
 The proofs hold for every cast and all limits. They begin once the files have been read, and cover

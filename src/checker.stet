@@ -12,6 +12,7 @@ import ./motion
 import ./pressure
 import ./ranges
 import ./samples { Row, Sample }
+import ./shifts
 import ./spikes
 
 pub data Graded { row: Row, assessment: Assessment }
@@ -66,6 +67,7 @@ fn marks_from(test: Test, samples: [Sample], limits: Limits) -> List<Mark> {
   }
 
   match test {
+    :shifts => shifts.find(samples, limits)
     :pressure => pressure.find(samples, limits)
     :motion => motion.find(samples, limits.soak)
     :spikes => spikes.find(samples, limits)

@@ -19,7 +19,7 @@ fn widened(span: Span?, value: Number) -> Span {
 
 fn known_depth(graded: Graded) -> Number? {
   is_faulty = graded.assessment.findings.any(finding => {
-    finding is :out_of_range(:pressure) | :spike(:pressure) | :frozen(:pressure)
+    finding is :out_of_range(:pressure) | :shifted_pressure | :spike(:pressure) | :frozen(:pressure)
   })
 
   if is_faulty { none } else { graded.row.pressure }

@@ -11,6 +11,7 @@ pub type Finding =
   | motion(Phase)
   | missing(Sensor)       // The cell held no number.
   | out_of_range(Sensor)  // The reading is outside the supplied range.
+  | shifted_pressure      // The pressure jumped, and stayed off.
   | spike(Sensor)         // One sensor jumped away and came back.
   | frozen(Sensor)        // One sensor kept its reading while the truth moved on.
   | blip(Quantity)        // Both sensors jumped and came back: a thin layer, or a shared glitch.
@@ -27,6 +28,7 @@ pub type Finding =
 // An inversion only makes a sample suspect, so one that's suspect already has no grade to lose.
 // Leaving it out keeps it from casting doubt on the water around it.
 pub table Test | worst_seen: Grade {
+  shifts       | :suspect
   pressure     | :suspect
   motion       | :suspect
   spikes       | :suspect
@@ -40,6 +42,7 @@ pub table Test | worst_seen: Grade {
 pub spec fn Finding.source(self) -> Test? {
   match self {
     :missing(_) | :out_of_range(_) => none
+    :shifted_pressure => Test.shifts
     :motion(_) => Test.motion
     :spike(sensor) => if sensor == :pressure { Test.pressure } else { Test.spikes }
     :frozen(sensor) => if sensor == :pressure { Test.pressure } else { Test.freezes }
@@ -113,7 +116,8 @@ pub fn Finding.grade(self) -> Grade {
 
   match self {
     :motion(phase) => if phase == :descent { :good } else { :rejected }
-    :missing(_) | :out_of_range(_) | :spike(_) | :frozen(_) | :diverging(_) => :rejected
+    :missing(_) | :out_of_range(_) => :rejected
+    :shifted_pressure | :spike(_) | :frozen(_) | :diverging(_) => :rejected
     :blip(_) | :flat(_) | :mismatch(_) | :inversion | :lone_inversion(_) => :suspect
     :step(_) => :good
   }
@@ -124,6 +128,7 @@ pub fn Finding.label(self) -> Text {
     :motion(phase) => phase.name
     :missing(sensor) => "missing {sensor.name}"
     :out_of_range(sensor) => "out-of-range {sensor.name}"
+    :shifted_pressure => "shifted pressure"
     :spike(sensor) => "spike in {sensor.name}"
     :frozen(sensor) => "frozen {sensor.name}"
     :blip(quantity) => "blip in {quantity.name}"

@@ -20,7 +20,7 @@ fn Speed.exceeds(self, other: Speed) -> Bool {
 
 fn top_speed(limits: Limits) -> Speed { Speed { distance: limits.pressure.max_speed, seconds: 1 } }
 
-fn can_reach(from: Sample, to: Sample, limits: Limits) -> Bool {
+pub fn can_reach(from: Sample, to: Sample, limits: Limits) -> Bool {
   claim result == not is_too_fast(from, to, limits)
 
   not speed(from, to).exceeds(top_speed(limits))

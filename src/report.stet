@@ -16,7 +16,8 @@ table Cause | heading: Str {
 
 fn cause_of(finding: Finding) -> Cause {
   match finding {
-    :missing(_) | :out_of_range(_) | :spike(_) | :frozen(_) | :diverging(_) => :sensor
+    :missing(_) | :out_of_range(_) => :sensor
+    :shifted_pressure | :spike(_) | :frozen(_) | :diverging(_) => :sensor
     :blip(_) | :flat(_) | :mismatch(_) | :lone_inversion(_) => :unclear
     :step(_) | :inversion => :water
     :motion(_) => :motion

@@ -299,3 +299,21 @@ test "nor is a jump of just the allowed spacing" with scenarios {
     expect run_on(rows, bottom: 26) == CommandResult { exit_code: 0, stdout: report }
   })
 }
+
+test "a false pressure that opens the file doesn't cost a sound drop" with scenarios {
+  with_tool(() => {
+    rows = rows_at(List.filled(4, Fixed(900)) + sinking(1, 30))
+    report = """
+      KEEP THE DROP: 0 dbar lost from 4 to 30 dbar, with 10 allowed
+      34 samples: 30 good, 0 suspect, 4 rejected
+
+      Ship and probe motion
+        descent  1 to 30 dbar  4 to 33 s  30 samples
+
+      Likely sensor faults
+        shifted pressure  depth unknown  0 to 3 s  4 samples  rejected
+
+      """
+    expect run_on(rows, bottom: 30) == CommandResult { exit_code: 0, stdout: report }
+  })
+}

@@ -229,3 +229,22 @@ test "a pressure that's off for a while, or for good, costs just the samples at 
   for edit row in rows[start..end] { row.pressure = row.pressure.map(value => value + error) }
   expect_only_shifted(rows, start, end)
 }
+
+type SoakDepth = Int where 0 <= it <= 15
+
+test "a false deep opening costs just itself, if the cast then begins in the soak zone" (
+  paces: [Pace; 60],
+  length: Stretch,
+  top: SoakDepth,
+  offset: Offset,
+) {
+  var rows = paced_rows(top - paces[..length].sum(pace => Int(pace)), paces)
+
+  // One that holds still has to be out of reach all along, or it's a stuck sensor that catches up.
+  is_still = each(true, false)
+  for at in 0..length {
+    rows[at].pressure = Fixed(15 + offset + if is_still { 4 * length } else { at })
+  }
+
+  expect_only_shifted(rows, 0, length)
+}

@@ -3,7 +3,6 @@
 ## Open questions
 The brief leaves these open. Each says what the program does today.
 
-- **What if the file opens with a false pressure that lasts?** It's believed. Four readings of 900 dbar get the real descent called spikes and ascent, and the drop repeated. The other choice is to require that a cast begins in the soak zone.
 - **Is a pressure that sticks for good in the soak zone frozen?** No, since the probe may be on deck. The cast is all soak and is to be repeated, but no fault is named.
 - **Is a freeze still named if a spike comes just as it catches up?** Not always. If the spike is within `samples.spike` samples, the freeze may be called a pause, and up to that many sound readings spikes. That can tip a drop over `max_lost`.
 - **Which sensor is at fault when one holds still and its twin wanders?** The still one, for its whole run. In a mixed layer, one twin's glitch that's over `noise` but under `spike` can so cost the whole layer. The other choice is to reject only where the twins disagree.

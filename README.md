@@ -69,6 +69,10 @@ reach* of another if the probe could get there in the time between them, at `max
 - The shift ends just before the landing of the next lasting jump that goes the other way, and lands
   within reach of the sample that the first jump left. That jump begins no shift. Without one, the
   shift lasts to the end of the file. All of it is rejected, short runs included.
+- There's one exception, for a *false opening*. If a shift would last to the end of the file, lands at
+  or shallower than `soak.max_pressure`, and all the long runs before it lie wholly deeper than that,
+  every sample before its landing is rejected instead. The search for shifts goes on from there. A cast
+  needn't begin in the soak zone.
 
 ### What these rules can get wrong
 - A shift that's small, or hidden by heavy swell, can be missed.

@@ -79,11 +79,18 @@ pub fn find(samples: [Sample], limits: Limits) -> List<Mark> {
 
   places = in_long_runs(samples, limits)
   jumps = lasting_jumps(samples, places, limits)
+  first_shallow = places.first_where(at => samples[at].pressure <= limits.soak.max_pressure)
   var marks = List<Mark>(), shift_end: Size = 0
   for jump in jumps {
     if jump.to <= shift_end or jump.is_catching_up { continue }
-    shift_end = recovery(samples, jumps, jump, limits) else samples.size
-    marks += shifted(jump.to, shift_end)
+    end = recovery(samples, jumps, jump, limits)
+    if end is none and first_shallow == jump.to {
+      // The opening was false, and this covers any shifts that were found in it.
+      marks = shifted(0, jump.to)
+    } else {
+      shift_end = end else samples.size
+      marks += shifted(jump.to, shift_end)
+    }
   }
 
   marks

@@ -62,6 +62,31 @@ test "another shift may follow" {
     == "....ssss....ssss"
 }
 
+test "an opening is false if the pressure then jumps into the soak zone for good" {
+  expect shifts_in([900, 900, 900, 900, 15, 16, 17, 18]) == "ssss...."
+  expect shifts_in([900, 900, 900, 900, 16, 17, 18, 19]) == "....ssss"
+  expect shifts_in([90, 91, 92, 93, 1, 2, 3, 4, 98, 99, 100, 101]) == "....ssss...."
+}
+
+test "but not if a long run was in the soak zone before" {
+  expect shifts_in([15, 16, 17, 18, 1, 2, 3, 4]) == "....ssss"
+  expect shifts_in([18, 17, 16, 15, 16, 17, 18, 19, 1, 2, 3, 4]) == "........ssss"
+  expect shifts_in([90, 90, 90, 90, 1, 2, 3, 4, 90, 90, 90, 90, 9, 10, 11, 12])
+    == "....ssss....ssss"
+}
+
+test "a false opening is rejected whole and once, with its short runs and its shifts" {
+  pressures = [1, 90, 90, 90, 90, 900, 900, 900, 900, 90, 90, 90, 90, 50, 1, 2, 3, 4]
+  expect find(at_pressures(pressures), example_limits()).map(mark => Int(mark.at))
+    == List.filled_by(14, at => at)
+}
+
+test "shifts are still found after a false opening" {
+  expect shifts_in([900, 900, 900, 900, 1, 2, 3, 4, 11, 12, 13, 14, 9, 10, 11, 12])
+    == "ssss....ssss...."
+  expect shifts_in([900, 900, 900, 900, 15, 16, 17, 18, 1, 2, 3, 4]) == "ssss....ssss"
+}
+
 test "the most uneven steps don't overflow" {
   far = 1_000_000_000_000
   var record = at_pressures([far, -far, far, -far, far, -far, far, -far])

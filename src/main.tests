@@ -317,3 +317,50 @@ test "a false pressure that opens the file doesn't cost a sound drop" with scena
     expect run_on(rows, bottom: 30) == CommandResult { exit_code: 0, stdout: report }
   })
 }
+
+// The first temperature holds still. The second flickers, and is 0.03 off at each glitch.
+fn mixed_layer(glitches: [Int]) -> List<Row> {
+  var rows = rows_at(sinking(1, 30))
+  for at, edit row in rows {
+    row.temperature_1 = 5
+    row.temperature_2 = if glitches.has(at) { 5.03 } else if at % 2 == 1 { 5.002 } else { 5 }
+  }
+
+  rows
+}
+
+test "three glitches in one twin don't cost a mixed layer" with scenarios {
+  with_tool(() => {
+    rows = mixed_layer(glitches: [7, 14, 21])
+    report = """
+      KEEP THE DROP: 0 dbar lost from 4 to 30 dbar, with 10 allowed
+      30 samples: 30 good, 0 suspect, 0 rejected
+
+      Ship and probe motion
+        descent  1 to 30 dbar  0 to 29 s  30 samples
+
+      """
+    expect run_on(rows, bottom: 30) == CommandResult { exit_code: 0, stdout: report }
+  })
+}
+
+test "a fourth gets its steady twin called frozen" with scenarios {
+  with_tool(() => {
+    rows = mixed_layer(glitches: [7, 11, 14, 21])
+    report = """
+      REPEAT THE DROP: no trustworthy data from 4 to 30 dbar
+      30 samples: 0 good, 0 suspect, 30 rejected
+
+      Depths without trustworthy data
+        4 to 30 dbar
+
+      Ship and probe motion
+        descent  1 to 30 dbar  0 to 29 s  30 samples
+
+      Likely sensor faults
+        frozen temperature_1  1 to 30 dbar  0 to 29 s  30 samples  rejected
+
+      """
+    expect run_on(rows, bottom: 30) == CommandResult { exit_code: 1, stdout: report }
+  })
+}

@@ -65,3 +65,31 @@ test "a freeze can be found though a lag may be as long" {
   samples = with_pairs(:temperature, [1; 10], moving, unit: 0.01)
   expect find(samples, supplied).has(Mark { at: 0, finding: :frozen(:temperature_1) })
 }
+
+type Stray = Int where -7 <= it <= 7
+type Place = Int where 0 <= it < 8
+
+// Tries every way to set aside up to `allowed` of a twin's readings, beside a sensor that reads 0.
+fn can_vouch(kept: [Int], undecided: [Int], allowed: Int) -> Bool {
+  next = undecided.first()
+    else return kept.all(one => { one.abs() <= 5 and kept.all(other => one - other <= 1) })
+
+  can_vouch(kept + [next], undecided[1..], allowed)
+    or (allowed > 0 and can_vouch(kept, undecided[1..], allowed - 1))
+}
+
+test "a steady sensor is frozen just if no few glitches, wherever they are, explain its twin" (
+  level: Stray,
+  glitches: [(Place, Stray); 5],
+) {
+  var twin = List.filled_by(each(8, 9), at => level + at % 2), supplied = example_limits()
+  for (at, reading) in glitches[..each(1, 3, 5)] { twin[at] = reading }
+  supplied.samples.spike = each(1, 3, 100)
+
+  // Five samples are most of eight, and most of nine.
+  is_sound = twin.all(one => twin.all(other => one - other <= 1))
+    or can_vouch([], twin, min(supplied.samples.spike, twin.size - 5))
+  samples = with_pairs(:temperature, List.filled(twin.size, 0), twin, unit: 0.01)
+  expect find(samples, supplied).count(mark => mark.finding == :frozen(:temperature_1))
+    == if is_sound { 0 } else { twin.size }
+}

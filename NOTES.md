@@ -5,7 +5,6 @@ The brief leaves these open. Each says what the program does today.
 
 - **Is a pressure that sticks for good in the soak zone frozen?** No, since the probe may be on deck. The cast is all soak and is to be repeated, but no fault is named.
 - **Is a freeze still named if a spike comes just as it catches up?** Not always. If the spike is within `samples.spike` samples, the freeze may be called a pause, and up to that many sound readings spikes. That can tip a drop over `max_lost`.
-- **Which sensor is at fault when one holds still and its twin wanders?** The still one, for its whole run. In a mixed layer, one twin's glitch that's over `noise` but under `spike` can so cost the whole layer. The other choice is to reject only where the twins disagree.
 - **Can the first or last sample of the descent be a glitch in both sensors?** It can't be told from a layer, so it stays good unless it makes an inversion. After a false first sample, a step is reported. The other choice is to make a jump there suspect.
 - **Must there be a soak?** No, and a short or missing one isn't a fault. Nor is one recognized if the probe goes straight down from it, and either sank steadily all through it or had all its samples rejected. The first lowering is then trusted as descent. Finding those would need a limit on how slow a descent can be.
 - **Is a sample lost when only one of its sensors is at fault?** Yes, since a sample has one grade. The report names the sensor, so that a scientist can choose to rely on its twin.
@@ -33,7 +32,7 @@ The brief leaves these open. Each says what the program does today.
 - A value that's exactly on a limit passes. A run of exactly `samples.frozen` or `samples.diverging` samples is long enough to be flagged.
 - Runs and neighbors are counted among the samples that are left, so a freeze carries on across a reversal.
 - A sample that's rejected by the range, shift or pressure test has the phase "unknown". So readings taken in air may be listed as out of range, though they cost no depth.
-- A sensor isn't frozen if its twin is steady and agrees with it through all but the first or the last `samples.spike` samples of the run. What's left has to be most of the run.
+- A twin's samples that are set aside in the test for a freeze are still seen by the Twins test.
 - Temperature and salinity are tested only for range outside the descent.
 - A jump isn't a spike if the twin then stays nearer to the new reading than to the old. So a jump toward a twin that's far off, or one just before a step in the same direction, may only be a mismatch.
 - Where the twin follows a jump, a lone swing past the old level doesn't count as coming back.

@@ -41,7 +41,7 @@ values suit the example, which has one sample a second, so set your own.
 | | A **pause** at the deepest point so far, a **reversal** above it, and the **ascent** after the bottom | rejected |
 | Spikes | A **spike**: one sensor jumps by more than `spike`, without its twin, and within `samples.spike` samples there's one where both are at least halfway back | rejected |
 | | A **blip**: both jump and come back, even if one is late, so it may be a thin layer | suspect |
-| Freezes | A **frozen** sensor: the same for `samples.frozen` samples, while its twin varies by more than `noise`, and not just by being late or early at a layer's edge | rejected |
+| Freezes | A **frozen** sensor: the same for `samples.frozen` samples, while its twin varies by more than `noise`, unless up to `samples.spike` samples, anywhere in the run, can be set aside so that the rest are most of it, vary by no more than `noise`, and agree within `difference` | rejected |
 | | A **flat** pair: both are unchanged for that long | suspect |
 | Twins | **Diverging**: they're more than `difference` apart for `samples.diverging` samples | rejected |
 | | **Mismatched**: the same, for fewer | suspect |
@@ -77,6 +77,7 @@ reach* of another if the probe could get there in the time between them, at `max
 ### What these rules can get wrong
 - A shift that's small, or hidden by heavy swell, can be missed.
 - If only one of a shift's ends is seen, the rest of the cast is lost.
+- More than `samples.spike` glitches in one sensor can still get its steady twin called frozen.
 
 ## What's proved and what's tested
 The proofs hold for every cast and all limits. They begin once the files have been read, and cover

@@ -194,6 +194,19 @@ test "a pressure that sticks for good is frozen, though the probe comes back to 
     .all(graded => { graded.assessment.findings == [:frozen(:pressure)] })
 }
 
+test "a glitch that's set aside from a freeze is still compared with its twin" {
+  var rows = clean_rows(60)
+  for at, edit row in rows {
+    row.temperature_1 = -1.8
+    row.temperature_2 = if at % 2 == 0 { -1.8 } else { -1.801 }
+  }
+
+  rows[30].temperature_2 = -1.7
+  cast = check(rows, example_limits())
+  expect cast[30].assessment.flags() == [:mismatch(:temperature)]
+  expect cast.count(graded => graded.assessment.grade == :good) == 60
+}
+
 type Pace = Int where 1 <= it <= 2
 type Stretch = Int where 4 <= it <= 30
 type Offset = Int where 7 <= it <= 900

@@ -11,8 +11,8 @@ fn spread(run: [Sample], quantity: Quantity, side: Side) -> Fixed {
     - (readings.min() else panic("a run has samples"))
 }
 
-// One twin may cross a layer's edge a few samples before the other. So a twin that moves only at
-// one end of the run, and is steady and agrees through the rest, has shown no freeze.
+// A twin may glitch, or cross a layer's edge a little early or late. So one that's off for only a
+// few samples, and is steady and agrees through the rest of the run, has shown no freeze.
 fn is_frozen(run: [Sample], quantity: Quantity, side: Side, limits: Limits) -> Bool {
   noise = limits.of(quantity).noise
   if run.size < limits.samples.frozen or spread(run, quantity, side.other()) <= noise {
@@ -20,11 +20,18 @@ fn is_frozen(run: [Sample], quantity: Quantity, side: Side, limits: Limits) -> B
   }
 
   // The rest has to be most of the run, or no short freeze could be found.
-  lag = min(limits.samples.spike, (run.size - 1) / 2)
-  not [run[lag..], run[..run.size - lag]].any(rest => {
-    spread(rest, quantity, side.other()) <= noise
-      and not rest.any(sample => divergence.disagrees(sample, quantity, limits))
-  })
+  rest = run.size - min(limits.samples.spike, (run.size - 1) / 2)
+  agreeing = run
+    .filter(sample => not divergence.disagrees(sample, quantity, limits))
+    .map(sample => sample.reading(quantity, side.other()))
+    .sorted()
+
+  // Once they're sorted, the readings that vary the least are next to each other.
+  for last in rest - 1..agreeing.size {
+    if agreeing[last] - agreeing[last + 1 - rest] <= noise { return false }
+  }
+
+  true
 }
 
 pub fn find(samples: [Sample], limits: Limits) -> List<Mark> {

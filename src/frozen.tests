@@ -27,7 +27,8 @@ test "a shorter run isn't" {
 
 test "a live twin vouches for a well-mixed layer" {
   expect marks_in([1; 8], [1, 2, 1, 1, 2, 2, 1, 2]) == []
-  expect marks_in([1; 8], [1, 2, 1, 1, 3, 2, 1, 2]) == run_of(:frozen(:temperature_1), 0, 8)
+  expect marks_in([1; 8], [1, 2, 1, 1, 3, 2, 1, 2]) == []
+  expect marks_in([1; 8], [1, 3, 1, 1, 3, 3, 1, 3]) == run_of(:frozen(:temperature_1), 0, 8)
 }
 
 test "two sensors that both hold still are flat" {
@@ -48,11 +49,12 @@ test "sensors that see the same layers aren't frozen, though one is late" (
   expect marks_in(flickering, water, :salinity) == []
 }
 
-test "a twin that moves for longer than a lag, or at both ends, still shows a freeze" {
+test "a twin shows a freeze if it's off for more samples in all than a spike lasts" {
   frozen = run_of(:frozen(:temperature_1), 0, 9)
   expect marks_in([1; 9], [1, 2, 1, 2, 1, 4, 4, 4, 4]) == frozen
   expect marks_in([1; 9], [4, 4, 4, 4, 1, 2, 1, 2, 1]) == frozen
-  expect marks_in([1; 9], [4, 2, 1, 2, 1, 2, 1, 2, 4]) == frozen
+  expect marks_in([1; 9], [4, 4, 1, 2, 1, 2, 1, 4, 4]) == frozen
+  expect marks_in([1; 9], [4, 2, 1, 2, 1, 2, 1, 2, 4]) == []
 }
 
 test "so does one that crosses an edge which the sensor never does" {

@@ -1,3 +1,4 @@
+import random
 import ./fixtures { at_pressures, example_limits, picture }
 
 // The limits allow 4 dbar a second, and 3 dbar between samples. A spike lasts up to 3 samples.
@@ -97,4 +98,86 @@ test "the most uneven steps don't overflow" {
   var supplied = example_limits()
   supplied.pressure.max_speed = Fixed(far)
   expect find(record, supplied) == []
+}
+
+// What follows is the rule in README.md, done slowly, for samples that are a second apart.
+data Reading { at: Int, pressure: Int }
+
+fn Reading.reaches(self, other: Reading) -> Bool {
+  (other.pressure - @pressure).abs() <= 4 * (other.at - @at)
+}
+
+fn plain_runs(pressures: [Int], width: Int) -> List<List<Reading>> {
+  var runs = List<List<Reading>>()
+  for at, pressure in pressures {
+    if at == 0 or (pressure - pressures[at - 1]).abs() > 4 { runs.push([]) }
+    runs[runs.size - 1].push(Reading { at, pressure })
+  }
+
+  runs.filter(run => run.size > width)
+}
+
+// Returns the signed size of the lasting jump between the runs, or 0 if there's none.
+fn plain_jump(earlier: [Reading], later: [Reading], width: Int, spacing: Int) -> Int {
+  var paces = List<Int>()
+  for side in [earlier.last_items(width + 1), later.first_items(width + 1)] {
+    for at in 0..width { paces.push(side[at + 1].pressure - side[at].pressure) }
+  }
+
+  left = earlier[earlier.size - 1]
+  change = later[0].pressure - left.pressure
+  stands_out = paces.all(one => paces.all(other => change.abs() > 3 * (one - other)))
+  if not left.reaches(later[0]) and change.abs() > spacing and stands_out { change } else { 0 }
+}
+
+fn plain_shifts(pressures: [Int], width: Int, spacing: Int) -> List<Int> {
+  runs = plain_runs(pressures, width)
+  var rejected = Set<Int>(), ending: Int? = none
+  for next in 1..runs.size {
+    jump = plain_jump(runs[next - 1], runs[next], width, spacing)
+    before = runs[..next].flat_map(run => run)
+    left = before[before.size - 1]
+    landing = runs[next][0]
+    unequal = before.find_last_where(reading => reading.pressure != left.pressure) else -1
+    if jump == 0 or before[unequal + 1].reaches(landing) { continue }
+    if ending is some(end) and next <= end { continue }
+
+    ending = List.filled_by(runs.size, at => at).find_where(later => {
+      later > next
+        and jump * plain_jump(runs[later - 1], runs[later], width, spacing) < 0
+        and left.reaches(runs[later][0])
+    })
+
+    if ending is some(end) {
+      for at in landing.at..runs[end][0].at { rejected.add(at) }
+    } else if landing.pressure <= 15 and before.all(reading => reading.pressure > 15) {
+      for at in 0..landing.at { rejected.add(at) }
+    } else {
+      for at in landing.at..pressures.size { rejected.add(at) }
+      break
+    }
+  }
+
+  rejected.keys().sorted()
+}
+
+test "the shifts in a record that keeps jumping and sticking are those that the rule gives" (
+  seed: u32,
+) {
+  var rng = random.new(seed), pressures = List<Int>(), supplied = example_limits()
+  for _ in 0..8 {
+    var pressure = rng.below(50)
+    pace = rng.below(3) - 1
+    for _ in 0..=rng.below(7) {
+      pressures.push(pressure)
+      pressure += pace + if rng.below(8) == 0 { 2 } else { 0 }
+    }
+  }
+
+  width = each(1..=3)
+  spacing = each(3, 8)
+  supplied.samples.spike = width
+  supplied.coverage.max_spacing = Fixed(spacing)
+  expect find(at_pressures(pressures), supplied).map(mark => Int(mark.at))
+    == plain_shifts(pressures, width, spacing)
 }

@@ -62,11 +62,9 @@ fn lasting_jumps(samples: [Sample], places: [Size], limits: Limits) -> List<Jump
 }
 
 // Returns the first sample after the shift that this jump begins, or none if the shift never ends.
-fn recovery(samples: [Sample], jumps: [Jump], away: Jump, limits: Limits) -> Size? {
-  jumps.first_where(back => {
-    back.to > away.to
-      and back.is_downward != away.is_downward
-      and can_reach(samples[away.from], samples[back.to], limits)
+fn recovery(samples: [Sample], away: Jump, later: [Jump], limits: Limits) -> Size? {
+  later.first_where(back => {
+    back.is_downward != away.is_downward and can_reach(samples[away.from], samples[back.to], limits)
   })?.to
 }
 
@@ -81,9 +79,9 @@ pub fn find(samples: [Sample], limits: Limits) -> List<Mark> {
   jumps = lasting_jumps(samples, places, limits)
   first_shallow = places.first_where(at => samples[at].pressure <= limits.soak.max_pressure)
   var marks = List<Mark>(), shift_end: Size = 0
-  for jump in jumps {
+  for count, jump in jumps {
     if jump.to <= shift_end or jump.is_catching_up { continue }
-    end = recovery(samples, jumps, jump, limits)
+    end = recovery(samples, jump, jumps[count + 1..], limits)
     if end is none and first_shallow == jump.to {
       // The opening was false, and this covers any shifts that were found in it.
       marks = shifted(0, jump.to)

@@ -88,6 +88,7 @@ the runs that finish.
   it, and its grade is the worst of them.
 - Each test is given just the samples that no earlier test rejected, in order, and Layers and Density
   just those that are still good. So a rejected sample is never blamed by a later test.
+- A sample that's flagged as a shifted pressure is rejected, and has no phase and no other flag.
 - A good sample has all its readings, each from `min` to `max`, and its twins are within `difference`.
 - Every good sample is in the descent, and each sample of the descent is deeper than every earlier
   one that has a known phase other than soak. So the good samples only get deeper.
@@ -100,11 +101,17 @@ the runs that finish.
   `samples.spike` more samples. But one that's over before the twin has moved can be (see NOTES.md).
 - Where both twins hold a level for three samples, but for one reading in the middle that's over four
   times `spike` away, that reading is a spike, unless the spike test marked the sample before it.
+- If a lasting jump leaves a sample that isn't called shifted, and no stuck sensor is catching up, every
+  sample from its landing is called shifted, until a lasting jump goes the other way and lands within
+  reach of that sample.
+- A sample is only called shifted after a lasting jump that hasn't been undone in that way, or before
+  one that never is, and that first brings the long runs into the soak zone. So in a cast with no
+  lasting jump, the later tests get all the samples that Range left.
 - The pressure test rejects no sample twice. Each of its spikes is shown by samples that it hadn't
   yet rejected, and each freeze by the stuck samples and any one that follows, leaving out spikes.
   That a freeze is long enough is only tested.
 - Each pressure that isn't called a spike is within reach of the previous such reading, counting from
-  some time when the sensor was giving that reading. A false one can still be (see NOTES.md).
+  some time when the sensor was giving that reading. A false one can still be, if its shift was missed.
 - A sample is in the descent just if it's deeper than all the others since the soak, and none below
   `soak.max_pressure` is called soak.
 
@@ -120,6 +127,10 @@ the runs that finish.
 **Only tested**
 - That other spikes, and blips, freezes, steps and inversions, are found, and that sound water is
   otherwise left good.
+- That catching up, or the jump that ends a shift, begins no shift, and that a false opening is
+  rejected in place of the descent.
+- Which of a twin's samples can be set aside in the test for a freeze. This and the whole rule for
+  shifts are compared with slow models.
 - Whether a fault makes a sample suspect or rejected, and where the soak ends.
 - Reading the files, the rest of the report's text, including its list of ranges, and the text of the
   saved grades.

@@ -176,6 +176,14 @@ spec fn descends(cast: [Graded]) -> Bool {
   }
 }
 
+spec fn shifts_stand_alone(cast: [Graded]) -> Bool {
+  every graded in cast, finding in graded.assessment.findings {
+    if graded.has(:shifted_pressure) {
+      graded.assessment.grade == :rejected and finding == :shifted_pressure
+    }
+  }
+}
+
 pub fn check(rows: [Row], limits: Limits) -> List<Graded> {
   // Every sample comes back once, in its place and unchanged.
   claim result.size == rows.size
@@ -185,6 +193,9 @@ pub fn check(rows: [Row], limits: Limits) -> List<Graded> {
   // Every test was run, on just the samples that the earlier ones left.
   claim every at in 0..rows.size { has_range_findings(result[at], limits) }
   claim every test: Test { was_run(test, result, limits) }
+
+  // A sample in a shift is rejected, so no later test sees it, or gives it a phase or another flag.
+  claim shifts_stand_alone(result)
 
   // Water that the probe has stirred is never trusted, so the good samples only get deeper.
   claim descends(result)
@@ -240,6 +251,7 @@ pub fn check(rows: [Row], limits: Limits) -> List<Graded> {
     ranges_were_checked(graded, limits)
   }
 
+  proof shifts_were_hidden(cast, limits)
   proof motion_was_followed(cast, limits)
   proof twins_were_compared(cast, limits)
   cast

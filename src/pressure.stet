@@ -107,18 +107,18 @@ fn longest_run(samples: [Sample], limits: Limits) -> Size {
   best
 }
 
-spec fn distance(from: Sample, to: Sample) -> Int {
+pub spec fn distance(from: Sample, to: Sample) -> Int {
   (to.pressure.units - from.pressure.units).abs()
 }
 
 spec fn duration(from: Sample, to: Sample) -> Int { (to.time.units - from.time.units).abs() }
 
-spec fn is_too_fast(from: Sample, to: Sample, limits: Limits) -> Bool {
+pub spec fn is_too_fast(from: Sample, to: Sample, limits: Limits) -> Bool {
   opaque
   distance(from, to) * 1_000_000 > limits.pressure.max_speed.units * duration(from, to)
 }
 
-spec fn runs_smoothly(samples: [Sample], at: Int, limits: Limits) -> Bool {
+pub spec fn runs_smoothly(samples: [Sample], at: Int, limits: Limits) -> Bool {
   0 <= at
     and at + limits.samples.spike < samples.size
     and every step in at..at + limits.samples.spike {

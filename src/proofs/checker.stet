@@ -36,6 +36,15 @@ proof fn ranges_were_checked(graded: Graded, limits: Limits) {
   if ranges.find(graded.row, limits).first() is some(finding) { prove graded.has(finding) }
 }
 
+proof fn shifts_were_hidden(cast: [Graded], limits: Limits) {
+  require every test: Test { was_run(test, cast, limits) }
+  claim shifts_stand_alone(cast)
+
+  prove every graded in cast, finding in graded.assessment.findings {
+    if finding.source() is some(test) { graded.is_left_for(test) }
+  }
+}
+
 proof fn motion_was_followed(cast: [Graded], limits: Limits) {
   require was_run(:motion, cast, limits)
   claim descends(cast)

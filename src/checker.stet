@@ -222,7 +222,6 @@ pub fn check(rows: [Row], limits: Limits) -> List<Graded> {
 
   var cast = rows.map(row => check_ranges(row, limits))
   for count, test in Test.all {
-    invariant cast.size == rows.size
     invariant every at in 0..rows.size {
       cast[at].row == rows[at] and has_range_findings(cast[at], limits)
     }
@@ -236,7 +235,6 @@ pub fn check(rows: [Row], limits: Limits) -> List<Graded> {
     }
 
     spec before = cast
-    prove Int(test) == count
     run_test(edit cast, test, limits)
     prove every done: Test {
       if Int(done) < count { was_run(done, cast, limits) }

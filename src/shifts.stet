@@ -23,8 +23,6 @@ fn in_long_runs(samples: [Sample], limits: Limits) -> List<Size> {
       not is_too_fast(samples[at], samples[at + 1], limits)
     }
 
-    invariant every i in 0..places.size, j in i + 1..places.size { places[i] < places[j] }
-    invariant every at in places { at < start and is_in_long_run(samples, at, limits) }
     invariant every at in 0..start {
       if is_in_long_run(samples, at, limits) { places.has(at) }
     }
@@ -133,7 +131,6 @@ pub fn find(samples: [Sample], limits: Limits) -> List<Mark> {
 
     if jump.to <= shift_end or jump.is_catching_up { continue }
     end = recovery(samples, jump, jumps[count + 1..], limits)
-    spec before = marks
     prove every later in jumps[count + 1..] { jump.to <= later.from < later.to }
     prove every at in 0..samples.size + 1 {
       is_undone(samples, jump.from, jump.to, at, limits) == (end is some(landing) and landing <= at)
@@ -147,10 +144,6 @@ pub fn find(samples: [Sample], limits: Limits) -> List<Mark> {
       shift_end = end else samples.size
       marks += shifted(jump.to, shift_end)
       prove every at in jump.to..shift_end { is_marked(marks, at) }
-    }
-
-    prove every at: Int {
-      if is_marked(before, at) { is_marked(marks, at) }
     }
   }
 

@@ -28,3 +28,12 @@ grep -q '^REPEAT THE DROP: 50\.[0-9]* dbar lost' report
 grep -q 'spike in temperature_1' report
 [ "$(grep -c 'frozen salinity_2 .* rejected' report)" = 1 ]
 [ "$(grep -c 'pressure\|diverging\|inversion' report)" = 0 ]
+
+# The same cast, with the pressure 6 dbar too deep for the middle four of every twelve samples.
+awk -F, -v OFS=, 'NR > 1 && int((NR - 2) % 12 / 4) == 1 { $2 = sprintf("%.3f", $2 + 6) } 1' \
+  cast.csv > shifted.csv
+code=0
+"$PROGRAM" shifted.csv --limits limits.json > report || code=$?
+[ "$code" = 1 ]
+[ "$(grep -c 'shifted pressure .* 4 samples  *rejected' report)" = 24400 ]
+[ "$(grep -c 'pressure' report)" = 24400 ]

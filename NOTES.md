@@ -1,19 +1,7 @@
 # Notes
 
 ## Open questions
-The brief leaves these open. Each says what the program does today.
-
-- **Is a pressure that sticks for good in the soak zone frozen?** No, since the probe may be on deck. The cast is all soak and is to be repeated, but no fault is named.
-- **Is a freeze still named if a spike comes just as it catches up?** Not always. If the spike is within `samples.spike` samples, the freeze may be called a pause, and up to that many sound readings spikes. That can tip a drop over `max_lost`.
-- **Can the first or last sample of the descent be a glitch in both sensors?** It can't be told from a layer, so it stays good unless it makes an inversion. After a false first sample, a step is reported. The other choice is to make a jump there suspect.
-- **Must there be a soak?** No, and a short or missing one isn't a fault. Nor is one recognized if the probe goes straight down from it, and either sank steadily all through it or had all its samples rejected. The first lowering is then trusted as descent. Finding those would need a limit on how slow a descent can be.
-- **Is a sample lost when only one of its sensors is at fault?** Yes, since a sample has one grade. The report names the sensor, so that a scientist can choose to rely on its twin.
-- **Is a brief change that both sensors see a spike?** No. It could be a thin layer or a glitch that they share, so it's suspect, under the name "blip".
-- **Have both sensors seen a change if one of them is late?** Yes, if it follows within `samples.spike` samples. But a sensor that's halfway back before its twin has moved has spiked, even if both change just afterward. The same readings could come from a layer's edge and a glitch, and nothing tells the two apart.
-- **When is a sample "already rejected"?** The tests run in a fixed order, and each sees only what the earlier ones left. A later rejection doesn't reopen an earlier test: a sample with a temperature spike still shows how deep the probe had been. The pressure and spike tests go through the cast in order, and may look ahead at a sample that they reject afterward.
-- **Is suspect data trustworthy?** No. Only good samples cover a depth.
-- **Is depth in metres?** No. It's given as pressure, in decibars, and a decibar is about a metre of seawater.
-- **Is the way back up used?** No. The sensors are then in the probe's wake, so those samples are rejected. But if the deepest samples were all rejected for range or pressure, the first usable one on the way up can pass as descent.
+None.
 
 ## Rules that must always hold
 1. Every sample gets exactly one grade, the worst that any test gave it.
@@ -38,9 +26,25 @@ The brief leaves these open. Each says what the program does today.
 - Where the twin follows a jump, a lone swing past the old level doesn't count as coming back.
 - The first and last samples of the descent can't be spikes or blips. A lone jump there is a mismatch.
 - Steps and inversions are looked for only among samples that are still good. A step isn't reported across a gap wider than `max_spacing`.
+- The test for shifts finds all the runs and lasting jumps before it rejects anything. So a long run in the soak zone rules out a later false opening, even if that run is in a shift.
+- A stuck sensor's catching up begins no shift, but it can end one. Nor does it show a false opening, so an opening that holds still until the soak zone is within reach is left to the pressure test.
+- A sample that the range test rejected is never called shifted. In the report it splits a shift into two lines, and is listed at the pressure that it read, if that's in range.
 - Pressure is called frozen if it then jumps to catch up, or if it stays stuck to the end of the file, below the soak zone, and at any time in that run both twins have changed by more than `spike`. Otherwise it's a pause.
 - A pressure that's within reach is still a spike if, within `samples.spike` samples, the readings jump to a smooth run that fits the earlier track better. Before the first smooth run, only reach counts.
 - Pressure is judged forward and backward from the first smooth run, which is `samples.spike` steps in a row within `max_speed`. If a cast has none, it's judged from its longest run, or the first of several.
 - A cast that never leaves the soak zone is all soak.
 - A file holds one drop. If the probe goes down twice, only water deeper than the first drop counts as descent.
 - `--grades` replaces an existing file, unless it's one of the inputs.
+
+### Decided by the owner
+- **Is a pressure that sticks for good in the soak zone frozen?** No, since the probe may be on deck. The cast is all soak and is to be repeated, but no fault is named.
+- **Is a freeze still named if a spike comes just as it catches up?** Not always. If the spike is within `samples.spike` samples, the freeze may be called a pause, and up to that many sound readings spikes. That can tip a drop over `max_lost`.
+- **Can the first or last sample of the descent be a glitch in both sensors?** It can't be told from a layer, so it stays good unless it makes an inversion. After a false first sample, a step is reported.
+- **Must there be a soak?** No, and a short or missing one isn't a fault. Nor is one recognized if the probe goes straight down from it, and either sank steadily all through it or had all its samples rejected. The first lowering is then trusted as descent.
+- **Is a sample lost when only one of its sensors is at fault?** Yes, since a sample has one grade. The report names the sensor, so that a scientist can choose to rely on its twin.
+- **Is a brief change that both sensors see a spike?** No. It could be a thin layer or a glitch that they share, so it's suspect, under the name "blip".
+- **Have both sensors seen a change if one of them is late?** Yes, if it follows within `samples.spike` samples. But a sensor that's halfway back before its twin has moved has spiked, even if both change just afterward. The same readings could come from a layer's edge and a glitch, and nothing tells the two apart.
+- **When is a sample "already rejected"?** The tests run in a fixed order, and each sees only what the earlier ones left. A later rejection doesn't reopen an earlier test: a sample with a temperature spike still shows how deep the probe had been. The pressure and spike tests go through the cast in order, and may look ahead at a sample that they reject afterward.
+- **Is suspect data trustworthy?** No. Only good samples cover a depth.
+- **Is depth in metres?** No. It's given as pressure, in decibars, and a decibar is about a metre of seawater.
+- **Is the way back up used?** No. The sensors are then in the probe's wake, so those samples are rejected. But if the deepest samples were all rejected for range or pressure, the first usable one on the way up can pass as descent.

@@ -111,7 +111,7 @@ the runs that finish.
   yet rejected, and each freeze by the stuck samples and any one that follows, leaving out spikes.
   That a freeze is long enough is only tested.
 - Each pressure that isn't called a spike is within reach of the previous such reading, counting from
-  some time when the sensor was giving that reading. A false one can still be, if its shift was missed.
+  some time when the sensor was giving that reading. A false one can still be, as in a missed shift.
 - A sample is in the descent just if it's deeper than all the others since the soak, and none below
   `soak.max_pressure` is called soak.
 

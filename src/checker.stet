@@ -209,7 +209,7 @@ pub fn check(rows: [Row], limits: Limits) -> List<Graded> {
     }
   }
 
-  // A good sample has all its readings, each within its range, and its twins agree.
+  // A good sample has every reading that isn't ignored, each within its range, and its twins agree.
   claim every graded in result {
     if graded.assessment.grade == :good { ranges.is_possible(graded.row, limits) }
   }

@@ -261,3 +261,28 @@ test "a false deep opening costs just itself, if the cast then begins in the soa
 
   expect_only_shifted(rows, 0, length)
 }
+
+test "a dead sensor costs nothing where it's ignored, and its readings are kept" {
+  var rows = clean_rows(60)
+  for at in 30..=60 {
+    rows[at].salinity_2 = if at < 40 { 20 } else { none }
+    rows[at].ignored.salinity = :second
+  }
+
+  cast = check(rows, example_limits())
+  expect cast.all(graded => graded.assessment.findings == [:motion(:descent)])
+  expect cast.map(graded => graded.row) == rows
+}
+
+test "a lone sensor can show that a pressure which sticks for good is frozen" {
+  var rows = clean_rows(100)
+  for at, edit row in rows {
+    row.pressure = Fixed(min(at, 25))
+    row.temperature_1 = none
+    row.salinity_2 = none
+    row.ignored = samples.Ignored { temperature: :first, salinity: :second }
+  }
+
+  expect check(rows, example_limits())[25..]
+    .all(graded => graded.assessment.findings == [:frozen(:pressure)])
+}

@@ -11,16 +11,16 @@ fn is_in_range(value: Number, sensor: Sensor, limits: Limits) -> Bool {
   }
 }
 
-spec fn is_between(reading: Number?, low: Number, high: Number) -> Bool {
-  reading is some(value) and low <= value <= high
+spec fn passes(row: Row, sensor: Sensor, low: Number, high: Number) -> Bool {
+  row.ignored.has(sensor) or (row.reading(sensor) is some(value) and low <= value <= high)
 }
 
 pub spec fn is_possible(row: Row, limits: Limits) -> Bool {
-  is_between(row.pressure, limits.pressure.min, limits.pressure.max)
-    and is_between(row.temperature_1, limits.temperature.min, limits.temperature.max)
-    and is_between(row.temperature_2, limits.temperature.min, limits.temperature.max)
-    and is_between(row.salinity_1, limits.salinity.min, limits.salinity.max)
-    and is_between(row.salinity_2, limits.salinity.min, limits.salinity.max)
+  passes(row, :pressure, limits.pressure.min, limits.pressure.max)
+    and passes(row, :temperature_1, limits.temperature.min, limits.temperature.max)
+    and passes(row, :temperature_2, limits.temperature.min, limits.temperature.max)
+    and passes(row, :salinity_1, limits.salinity.min, limits.salinity.max)
+    and passes(row, :salinity_2, limits.salinity.min, limits.salinity.max)
 }
 
 pub fn find(row: Row, limits: Limits) -> List<Finding> {
@@ -28,6 +28,7 @@ pub fn find(row: Row, limits: Limits) -> List<Finding> {
   claim result.is_empty() == is_possible(row, limits)
 
   Sensor.all.filter_map(sensor => {
+    if row.ignored.has(sensor) { return none }
     value = row.reading(sensor) else return Finding.missing(sensor)
     if is_in_range(value, sensor, limits) { none } else { Finding.out_of_range(sensor) }
   })

@@ -28,3 +28,11 @@ test "each missing reading is named" {
   expect find(Row { ..plain, pressure: none, salinity_1: none }, example_limits())
     == [:missing(:pressure), :missing(:salinity_1)]
 }
+
+test "an ignored sensor is skipped, and its twin is judged as usual" {
+  var row = Row { ..plain, temperature_1: each(none, 99), salinity_2: each(none, 0) }
+  row.ignored = samples.Ignored { temperature: :first, salinity: :second }
+  expect find(row, example_limits()) == []
+  expect find(Row { ..row, temperature_2: none, salinity_1: 50 }, example_limits())
+    == [:missing(:temperature_2), :out_of_range(:salinity_1)]
+}

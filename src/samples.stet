@@ -11,6 +11,26 @@ pub fn number_text(number: Fixed) -> Text { number.text().without_trailing_zeros
 // The names are also those of the columns in a cast's file.
 pub type Sensor = pressure | temperature_1 | temperature_2 | salinity_1 | salinity_2
 
+// The twin of each pair that's ignored at a sample, if either is. So both can never be.
+pub data Ignored { temperature: Side? = none, salinity: Side? = none }
+
+pub fn Ignored.side(self, quantity: Quantity) -> Side? {
+  match quantity {
+    :temperature => @temperature
+    :salinity => @salinity
+  }
+}
+
+pub fn Ignored.has(self, sensor: Sensor) -> Bool {
+  match sensor {
+    :pressure => false
+    :temperature_1 => @temperature == :first
+    :temperature_2 => @temperature == :second
+    :salinity_1 => @salinity == :first
+    :salinity_2 => @salinity == :second
+  }
+}
+
 // One line of a cast. A reading is none if its cell held no number.
 pub data Row {
   time: Number,
@@ -19,6 +39,7 @@ pub data Row {
   temperature_2: Number?,
   salinity_1: Number?,
   salinity_2: Number?,
+  ignored: Ignored = Ignored {},  // An ignored reading is kept only so that it can be saved.
 }
 
 pub fn Row.reading(self, sensor: Sensor) -> Number? {
@@ -34,24 +55,40 @@ pub fn Row.reading(self, sensor: Sensor) -> Number? {
 // The readings of two sensors that measure the same thing.
 pub data Pair { first: Number, second: Number }
 
-// A row that has all its readings.
-pub data Sample { time: Number, pressure: Number, temperature: Pair, salinity: Pair }
+fn pair_of(first: Number?, second: Number?, ignored: Side?) -> Pair? {
+  Pair {
+    first: try (if ignored == :first { second } else { first }),
+    second: try (if ignored == :second { first } else { second }),
+  }
+}
+
+// A row that has all its readings, once each that's ignored has been replaced by its twin's.
+pub data Sample {
+  time: Number,
+  pressure: Number,
+  temperature: Pair,
+  salinity: Pair,
+  ignored: Ignored = Ignored {},
+}
 
 pub fn Row.sample(self) -> Sample? {
   claim if result is some(sample) {
-    sample.time == @time
-      and sample.pressure == @pressure
-      and sample.temperature.first == @temperature_1
-      and sample.temperature.second == @temperature_2
-      and sample.salinity.first == @salinity_1
-      and sample.salinity.second == @salinity_2
+    sample.time == @time and sample.pressure == @pressure and sample.ignored == @ignored
+  }
+
+  claim every quantity: Quantity, side: Side {
+    if result is some(sample) {
+      source = if @ignored.has(quantity.sensor(side)) { side.other() } else { side }
+      sample.reading(quantity, side) == @reading(quantity.sensor(source))
+    }
   }
 
   Sample {
     time: @time,
     pressure: try @pressure,
-    temperature: Pair { first: try @temperature_1, second: try @temperature_2 },
-    salinity: Pair { first: try @salinity_1, second: try @salinity_2 },
+    temperature: try pair_of(@temperature_1, @temperature_2, @ignored.temperature),
+    salinity: try pair_of(@salinity_1, @salinity_2, @ignored.salinity),
+    ignored: @ignored,
   }
 }
 

@@ -1,6 +1,6 @@
 // The test for twins that disagree. A short disagreement is often one sensor lagging behind the
 // other in a sharp layer, so only a long one is called a fault.
-import ./grades { Finding, Mark, is_marked, mark_runs }
+import ./grades { Finding, Mark, is_marked, mark_among, mark_runs }
 import ./limits { Limits }
 import ./samples { Quantity, Sample }
 
@@ -24,10 +24,14 @@ pub fn find(samples: [Sample], limits: Limits) -> List<Mark> {
   claim every at, sample in samples { is_marked(result, at) or twins_agree(sample, limits) }
 
   Quantity.all.flat_map(quantity => {
-    mark_runs(
+    mark_among(
       samples,
-      sample => disagrees(sample, quantity, limits),
-      run => judge(run, quantity, limits),
+      sample => not sample.is_lone(quantity),
+      paired => mark_runs(
+        paired,
+        sample => disagrees(sample, quantity, limits),
+        run => judge(run, quantity, limits),
+      ),
     )
   })
 }

@@ -1,4 +1,4 @@
-import ./fixtures { example_limits, picture, with_pairs }
+import ./fixtures { example_limits, picture, with_ignored, with_pairs }
 
 // Readings are in hundredths, and may differ by 5. A divergence lasts at least 5 samples.
 fn against_zero(readings: [Int], quantity: Quantity = :temperature) -> List<Mark> {
@@ -16,4 +16,16 @@ test "a long disagreement is a divergence, and a short one is a mismatch" {
 test "the finding names what they disagree on" {
   expect against_zero([9], :salinity) == [Mark { at: 0, finding: :mismatch(:salinity) }]
   expect against_zero([9; 5])[0].finding == :diverging(:temperature)
+}
+
+test "a disagreement carries on across lone samples, which add nothing to its length" {
+  quantity = each(Quantity.all)
+  apart = with_pairs(quantity, [9; 7], [0; 7], unit: 0.01)
+  expect picture(7, find(with_ignored(apart, quantity, "..12..."), example_limits())) == "dd..ddd"
+  expect picture(7, find(with_ignored(apart, quantity, "..122.."), example_limits())) == "mm...mm"
+}
+
+test "a sample that's lone in one quantity still has its twins compared in the other" {
+  apart = with_ignored(with_pairs(:temperature, [9; 5], [0; 5]), :salinity, "22222")
+  expect picture(5, find(apart, example_limits())) == "ddddd"
 }

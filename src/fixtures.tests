@@ -1,7 +1,7 @@
 // Casts and limits that the tests share.
 import ./grades { Mark }
 import ./limits { Limits }
-import ./samples { Fixed, Number, Pair, Quantity, Row, Sample }
+import ./samples { Fixed, Number, Pair, Quantity, Row, Sample, Side }
 
 pub const example_limits_json: Str = embed "../examples/limits.json"
 
@@ -46,6 +46,29 @@ pub fn with_pairs(
     match quantity {
       :temperature => made[at].temperature = pair
       :salinity => made[at].salinity = pair
+    }
+  }
+
+  made
+}
+
+// The pattern has a 1 or a 2 for each sample where that twin is ignored, and a dot for the others.
+pub fn with_ignored(take made: List<Sample>, quantity: Quantity, pattern: Str) -> List<Sample> {
+  require pattern.size == made.size
+
+  for at, edit sample in made {
+    if pattern[at] == '.' { continue }
+    side: Side = if pattern[at] == '1' { :first } else { :second }
+    reading = sample.reading(quantity, side.other())
+    match quantity {
+      :temperature => {
+        sample.temperature = Pair { first: reading, second: reading }
+        sample.ignored.temperature = side
+      }
+      :salinity => {
+        sample.salinity = Pair { first: reading, second: reading }
+        sample.ignored.salinity = side
+      }
     }
   }
 

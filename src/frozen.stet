@@ -1,7 +1,7 @@
 // The test for a temperature or salinity that doesn't change. Well-mixed water doesn't change
 // either, so a sensor is only called frozen when its twin shows that the water did.
 import ./divergence
-import ./grades { Finding, Mark, mark_runs }
+import ./grades { Finding, Mark, mark_among, mark_runs }
 import ./limits { Limits }
 import ./samples { Fixed, Quantity, Sample, Side }
 
@@ -34,30 +34,59 @@ fn is_frozen(run: [Sample], quantity: Quantity, side: Side, limits: Limits) -> B
   true
 }
 
+fn judge_flat(run: [Sample], quantity: Quantity, limits: Limits) -> Finding? {
+  if run.size >= limits.samples.frozen { :flat(quantity) } else { none }
+}
+
+// None of these samples is lone in the quantity.
+fn find_in_pairs(samples: [Sample], quantity: Quantity, limits: Limits) -> List<Mark> {
+  var marks = List<Mark>()
+  for side in Side.all {
+    marks += mark_runs(
+      samples,
+      sample => sample.reading(quantity, side),
+      run => {
+        if not is_frozen(run, quantity, side, limits) { return none }
+        Finding.frozen(quantity.sensor(side))
+      },
+    )
+  }
+
+  // When neither so much as flickers, there's no live sensor to vouch for the other.
+  marks
+    + mark_runs(samples, sample => sample.pair(quantity), run => judge_flat(run, quantity, limits))
+}
+
+// Nor is there one to vouch for a lone sensor. Its run may go on into samples that aren't lone, but
+// those are judged by its twin.
+fn find_in_lone(samples: [Sample], quantity: Quantity, side: Side, limits: Limits) -> List<Mark> {
+  if not samples.any(sample => sample.ignored.side(quantity) == side.other()) { return [] }
+
+  mark_among(
+    samples,
+    sample => sample.ignored.side(quantity) != side,
+    in_use => {
+      mark_runs(
+        in_use,
+        sample => sample.reading(quantity, side),
+        run => judge_flat(run, quantity, limits),
+      ).filter(mark => in_use[mark.at].is_lone(quantity))
+    },
+  )
+}
+
 pub fn find(samples: [Sample], limits: Limits) -> List<Mark> {
   claim every mark in result { mark.finding.source() == :freezes }
 
   var marks = List<Mark>()
   for quantity in Quantity.all {
-    for side in Side.all {
-      marks += mark_runs(
-        samples,
-        sample => sample.reading(quantity, side),
-        run => {
-          if not is_frozen(run, quantity, side, limits) { return none }
-          Finding.frozen(quantity.sensor(side))
-        },
-      )
-    }
-
-    // When neither so much as flickers, there's no live sensor to vouch for the other.
-    marks += mark_runs(
+    marks += mark_among(
       samples,
-      sample => sample.pair(quantity),
-      run => {
-        if run.size >= limits.samples.frozen { Finding.flat(quantity) } else { none }
-      },
+      sample => not sample.is_lone(quantity),
+      paired => find_in_pairs(paired, quantity, limits),
     )
+
+    for side in Side.all { marks += find_in_lone(samples, quantity, side, limits) }
   }
 
   marks

@@ -1,4 +1,4 @@
-import ./fixtures { example_limits, with_pairs }
+import ./fixtures { example_limits, with_ignored, with_pairs }
 
 // Readings are in hundredths, and the noise is one hundredth. A freeze lasts at least 8 samples.
 fn marks_in(first: [Int], second: [Int], quantity: Quantity = :temperature) -> List<Mark> {
@@ -94,4 +94,73 @@ test "a steady sensor is frozen just if no few glitches, wherever they are, expl
   samples = with_pairs(:temperature, List.filled(twin.size, 0), twin, unit: 0.01)
   expect find(samples, supplied).count(mark => mark.finding == :frozen(:temperature_1))
     == if is_sound { 0 } else { twin.size }
+}
+
+fn marks_ignoring(pattern: Str, first: [Int], second: [Int]) -> List<Mark> {
+  quantity = each(Quantity.all)
+  samples = with_ignored(with_pairs(quantity, first, second, unit: 0.01), quantity, pattern)
+  find(samples, example_limits()).filter(mark => mark.finding.label().contains(quantity.name))
+}
+
+// Draws each sample as a dot, as a 1 or a 2 if that sensor is frozen, or as an f if it's flat.
+fn stillness(pattern: Str, first: [Int], second: [Int]) -> Text {
+  marks = marks_ignoring(pattern, first, second)
+  List
+    .filled_by(pattern.size, at => {
+      letters = marks.filter(mark => mark.at == at).map(mark => {
+        if mark.finding is :frozen(sensor) { Text(sensor.name.last_bytes(1)) } else { Text("f") }
+      })
+
+      if letters.is_empty() { Text(".") } else { letters.join("") }
+    })
+    .join("")
+}
+
+test "a freeze or a flat pair carries on across lone samples, which add nothing to its length" {
+  expect stillness("....11....", [1; 10], moving) == "1111..1111"
+  expect stillness("....111...", [1; 10], moving) == ".........."
+  expect stillness("....2....", [1, 1, 1, 1, 5, 1, 1, 1, 1], [2; 9]) == "ffff.ffff"
+}
+
+test "a lone sensor that holds still is flat, and never frozen" {
+  expect stillness("2222222222", [0, 1, 1, 1, 1, 1, 1, 1, 1, 9], moving) == ".ffffffff."
+  expect stillness("1111111111", moving, [0, 1, 1, 1, 1, 1, 1, 1, 8, 9]) == ".........."
+}
+
+test "its run counts samples that aren't lone, and passes over those where it's ignored" {
+  expect stillness(".....22222", [1; 10], moving) == ".....fffff"
+  expect stillness("........22", [1; 10], moving) == "11111111ff"
+  expect stillness("2222112222", [1; 10], moving) == "ffff..ffff"
+  expect stillness("2222111222", [1; 10], moving) == ".........."
+}
+
+test "equal readings from one lone sensor and then the other aren't a run" {
+  expect stillness("1111122222", [1; 10], [1; 10]) == ".........."
+}
+
+type Use = both | first_ignored | second_ignored
+type Still = Int where 0 <= it <= 1
+
+test "a lone sample is flat just if it's among enough equal readings of its sensor" (
+  cast: [(Use, Still, Still); 12],
+) {
+  pattern = cast.map(each => Text(".12"[Int(each.0)..Int(each.0) + 1])).join("")
+  readings = [cast.map(each => Int(each.1)), cast.map(each => Int(each.2))]
+  samples = with_ignored(with_pairs(:salinity, readings[0], readings[1]), :salinity, pattern)
+  var supplied = example_limits()
+  supplied.samples.frozen = 3
+  marks = find(samples, supplied).filter(mark => mark.finding.label().contains("salinity"))
+  for at, (use, _, _) in cast {
+    if use == :both { continue }
+    own = readings[if use == :first_ignored { 1 } else { 0 }]
+    var run = 0
+    for other in 0..cast.size {
+      between = List.filled_by((other - at).abs() + 1, step => min(at, other) + step)
+      counted = between.filter(place => cast[place].0 == :both or cast[place].0 == use)
+      if counted.has(other) and counted.all(place => own[place] == own[at]) { run += 1 }
+    }
+
+    expect marks.filter(mark => mark.at == at)
+      == if run >= 3 { run_of(:flat(:salinity), at, 1) } else { [] }
+  }
 }

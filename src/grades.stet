@@ -15,7 +15,7 @@ pub type Finding =
   | spike(Sensor)         // One sensor jumped away and came back.
   | frozen(Sensor)        // One sensor kept its reading while the truth moved on.
   | blip(Quantity)        // Both sensors jumped and came back: a thin layer, or a shared glitch.
-  | flat(Quantity)        // Both sensors kept their readings: uniform water, or a shared freeze.
+  | flat(Quantity)        // No sensor in use changed its reading: uniform water, or a freeze.
   | diverging(Quantity)   // The twins disagreed for a long time.
   | mismatch(Quantity)    // The twins disagreed briefly.
   | inversion             // Both pairs saw heavy water over light.
@@ -108,6 +108,25 @@ pub fn mark_runs<K: Equal + Plain>(
   }
 
   marks
+}
+
+// Runs a test on just the samples that it should see, so that its runs carry on across the others.
+pub fn mark_among(
+  samples: [Sample],
+  is_seen: fn(Sample) -> Bool,
+  find: fn([Sample]) -> List<Mark>,
+) -> List<Mark> {
+  // Most casts have nothing to pass over, and needn't be copied.
+  if samples.all(is_seen) { return find(samples) }
+
+  var seen = List<Sample>(), places = List<Size>()
+  for place, sample in samples {
+    if not is_seen(sample) { continue }
+    seen.push(sample)
+    places.push(place)
+  }
+
+  find(seen).map(mark => Mark { ..mark, at: places[mark.at] })
 }
 
 pub fn Finding.grade(self) -> Grade {

@@ -117,3 +117,6 @@ pub fn Sample.pair(self, quantity: Quantity) -> Pair {
 pub fn Sample.reading(self, quantity: Quantity, side: Side) -> Number {
   if side == :first { @pair(quantity).first } else { @pair(quantity).second }
 }
+
+// Whether one sensor gave both readings of the quantity, because its twin is ignored.
+pub fn Sample.is_lone(self, quantity: Quantity) -> Bool { @ignored.side(quantity) is not none }

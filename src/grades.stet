@@ -14,7 +14,7 @@ pub type Finding =
   | shifted_pressure      // The pressure jumped, and stayed off.
   | spike(Sensor)         // One sensor jumped away and came back.
   | frozen(Sensor)        // One sensor kept its reading while the truth moved on.
-  | blip(Quantity)        // Both sensors jumped and came back: a thin layer, or a shared glitch.
+  | blip(Quantity)        // A brief jump that no twin rules out: a thin layer, or a glitch.
   | flat(Quantity)        // No sensor in use changed its reading: uniform water, or a freeze.
   | diverging(Quantity)   // The twins disagreed for a long time.
   | mismatch(Quantity)    // The twins disagreed briefly.

@@ -117,19 +117,36 @@ fn Window.brief_jump(self, quantity: Quantity, side: Side, limit: Fixed) -> Brie
   none
 }
 
+// Where the samples that follow have only one sensor, they can't show that the twin stayed behind.
+fn Window.is_witnessed(self, quantity: Quantity) -> Bool {
+  not @after.any(later => later.is_lone(quantity))
+}
+
 fn Window.is_spike(self, quantity: Quantity, side: Side, limit: Fixed) -> Bool {
-  @brief_jump(quantity, side, limit) == :alone
+  @brief_jump(quantity, side, limit) == :alone and @is_witnessed(quantity)
 }
 
 // The later sample has to be nearer the old level than this one is. Otherwise, in a steep gradient,
 // a glitch would make a blip of each sample that leads up to it.
+fn Window.comes_back(self, quantity: Quantity, side: Side, later: Sample, limit: Fixed) -> Bool {
+  remaining = later.reading(quantity, side) - @before.reading(quantity, side)
+  @stands_out(quantity, side, later.reading(quantity, side), limit)
+    and remaining.abs() < @jump(quantity, side).abs()
+}
+
 fn Window.is_blip(self, quantity: Quantity, limit: Fixed) -> Bool {
-  if Side.all.any(side => @brief_jump(quantity, side, limit) == :joined) { return true }
+  // A lone sensor is judged by itself, or a twin that's far off just before or after would hide it.
+  if @now.ignored.side(quantity) is some(ignored) {
+    return @after.any(later => @comes_back(quantity, ignored.other(), later, limit))
+  }
+
+  for side in Side.all {
+    kind = @brief_jump(quantity, side, limit) else continue
+    if kind == :joined or not @is_witnessed(quantity) { return true }
+  }
+
   @after.any(later => Side.all.all(side => {
-    remaining = later.reading(quantity, side) - @before.reading(quantity, side)
-    @twin_saw(quantity, side)
-      and @stands_out(quantity, side, later.reading(quantity, side), limit)
-      and remaining.abs() < @jump(quantity, side).abs()
+    @twin_saw(quantity, side) and @comes_back(quantity, side, later, limit)
   }))
 }
 
@@ -225,6 +242,13 @@ spec fn is_plain_spike(
     and twins_near(samples[at + 1], quantity, level, limits) == 2
 }
 
+// One of the next few samples is lone, and that's all it takes to make a spike a blip.
+spec fn lone_follows(samples: [Sample], at: Int, quantity: Quantity, limits: Limits) -> Bool {
+  0 <= at and any later in at + 1..min(at + 1 + limits.samples.spike, samples.size) {
+    samples[later].ignored.side(quantity) is not none
+  }
+}
+
 spec fn is_fair(samples: [Sample], before: Int, mark: Mark, limits: Limits) -> Bool {
   every quantity: Quantity, side: Side {
     if mark.finding == :spike(quantity.sensor(side)) {
@@ -245,8 +269,10 @@ spec fn is_judged(
     if found.has(:spike(quantity.sensor(side))) {
       is_sharp_lone_and_brief(samples, before, at, quantity, side, limits)
         and not is_borne_out(samples, at, quantity, side, limits)
+        and not lone_follows(samples, at, quantity, limits)
     } else {
       not (before == at - 1 and is_plain_spike(samples, at, quantity, side, limits))
+        or (lone_follows(samples, at, quantity, limits) and found.has(:blip(quantity)))
     }
   }
 }
@@ -277,10 +303,21 @@ pub fn find(samples: [Sample], limits: Limits) -> List<Mark> {
     }
   }
 
+  // Nor is a sensor blamed unless its twin is there for all the samples that follow the jump.
+  claim every mark in result, quantity: Quantity, side: Side {
+    if mark.finding == :spike(quantity.sensor(side)) {
+      not lone_follows(samples, mark.at, quantity, limits)
+    }
+  }
+
   // Sparing those doesn't spare an obvious spike.
   claim every at in 1..samples.size, quantity: Quantity, side: Side {
     if is_plain_spike(samples, at, quantity, side, limits) and not is_marked(result, at - 1) {
-      result.has(Mark { at, finding: :spike(quantity.sensor(side)) })
+      if lone_follows(samples, at, quantity, limits) {
+        result.has(Mark { at, finding: :blip(quantity) })
+      } else {
+        result.has(Mark { at, finding: :spike(quantity.sensor(side)) })
+      }
     }
   }
 

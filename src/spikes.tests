@@ -1,4 +1,4 @@
-import ./fixtures { example_limits, picture, with_pairs }
+import ./fixtures { example_limits, picture, with_ignored, with_pairs }
 
 // Readings are in tenths. The limit is two tenths, and a spike lasts up to 3 samples.
 fn marks_in(first: [Int], second: [Int], quantity: Quantity = :temperature) -> List<Mark> {
@@ -124,4 +124,42 @@ test "no staircase of lasting steps has a spike" (steps: List<(Level, Level, Ext
   }
 
   expect marks_in(first, second) == []
+}
+
+// The second twin is ignored where the pattern has a 2. Swapping the twins has to change nothing.
+fn spikes_ignoring(pattern: Str, first: [Int], second: [Int]) -> Text {
+  samples = with_ignored(with_pairs(:temperature, first, second), :temperature, pattern)
+  swapped = with_ignored(with_pairs(:salinity, second, first), :salinity, pattern.replace("2", "1"))
+  marks = find(samples, example_limits())
+  drawn = picture(first.size, marks)
+  expect picture(first.size, find(swapped, example_limits())) == drawn
+  expect marks.size == drawn.size - drawn.count(".")
+  drawn
+}
+
+test "a lone sensor that jumps and comes back makes a blip" {
+  expect spikes_ignoring("22222", [0, 2, 0, 3, 0], [0; 5]) == "...b."
+  expect spikes_ignoring("22222", [0, 9, 9, 9, 0], [0; 5]) == ".bbb."
+  expect spikes_ignoring("222222", [0, 9, 9, 9, 9, 0], [0; 6]) == "......"
+}
+
+test "it does so though its twin is far off just before it's ignored, or just after" {
+  expect spikes_ignoring(".22", [0, 9, 0], [each(9, 20, -20), 0, 0]) == ".b."
+  expect spikes_ignoring("22.", [0, 9, 0], [0, 0, each(9, 20, -20)]) == ".b."
+}
+
+test "a stand-in's jump from a twin that was far off is nothing" {
+  expect spikes_ignoring("..2..", [0; 5], [9; 5]) == "....."
+}
+
+test "a spike is a blip if one of the next few samples is lone" {
+  expect spikes_ignoring(each("..2...", "....2."), [0, 9, 0, 0, 0, 0], [0; 6]) == ".b...."
+  expect spikes_ignoring("....2.", [0; 6], [0, 9, 0, 0, 0, 0]) == ".b...."
+  expect spikes_ignoring("....2", [0, 9, 0, 0, 0], [0, -9, 0, 0, 0]) == ".b..."
+  expect spikes_ignoring(each(".....2", "2....."), [0, 9, 0, 0, 0, 0], [0; 6]) == ".s...."
+}
+
+test "it's still a spike if they're lone only in the other quantity" {
+  samples = with_ignored(with_pairs(:temperature, [0, 9, 0], [0; 3]), :salinity, "222")
+  expect picture(3, find(samples, example_limits())) == ".s."
 }

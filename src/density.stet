@@ -54,17 +54,35 @@ table finding_for(in_first: Bool, in_second: Bool) -> Finding? {
   false | false => none
 }
 
+fn has_stand_in(sample: Sample) -> Bool {
+  sample.is_lone(:temperature) or sample.is_lone(:salinity)
+}
+
+// Whether a lone sample is this one, or among those that it's compared with.
+fn is_near_lone(samples: [Sample], at: Size, lone_depths: [Fixed], span: Fixed) -> Bool {
+  if at > 0 and has_stand_in(samples[at - 1]) { return true }
+  if at + 1 < samples.size and has_stand_in(samples[at + 1]) { return true }
+
+  depth = samples[at].pressure
+  first = lone_depths.partition_point(lone => lone < depth - span)
+  first < lone_depths.size and lone_depths[first] <= depth + span
+}
+
 // The samples are those of the descent, so each is deeper than the one before.
 pub fn find(samples: [Sample], limits: DensityLimits) -> List<Mark> {
   claim every mark in result { mark.finding.source() == :density }
 
   in_first = inverted(samples, :first, limits)
   in_second = inverted(samples, :second, limits)
+  lone_depths: List<Fixed> = samples.filter_map(sample => {
+    if has_stand_in(sample) { Fixed(sample.pressure) } else { none }
+  })
+
   var marks = List<Mark>()
   for at in 0..samples.size {
-    if finding_for(in_first[at], in_second[at]) is some(finding) {
-      marks.push(Mark { at, finding })
-    }
+    finding = finding_for(in_first[at], in_second[at]) else continue
+    is_unconfirmed = is_near_lone(samples, at, lone_depths, limits.span)
+    marks.push(Mark { at, finding: if is_unconfirmed { :unconfirmed_inversion } else { finding } })
   }
 
   marks

@@ -1,5 +1,5 @@
-import ./fixtures { at_pressures, example_limits, picture, with_pairs }
-import ./samples { Pair }
+import ./fixtures { at_pressures, example_limits, picture, with_ignored, with_pairs }
+import ./samples { Pair, Quantity }
 
 // Density is 0.8 × salinity - 0.05 × temperature. It may fall by 0.03 within 3 dbar.
 fn marks_in(samples: [Sample]) -> List<Mark> { find(samples, example_limits().density) }
@@ -58,4 +58,27 @@ test "it agrees with comparing every two samples" (layers: List<(Step, Salt)>) {
 test "each pair's density comes from its own temperature" {
   expect marks_in(with_pairs(:temperature, [0, 0], [0, 7]))[0].finding == :lone_inversion(:second)
   expect marks_in(with_pairs(:temperature, [0, 7], [0, 0]))[0].finding == :lone_inversion(:first)
+}
+
+test "an inversion is unconfirmed within the span of a sample that's lone in either quantity" {
+  salt = [0, 0, 0, 0, 10, 5, 10, 10, 10, 10]
+  samples = with_pairs(:salinity, salt, salt, unit: 0.01)
+  quantity = each(Quantity.all)
+  expect picture(10, marks_in(with_ignored(samples, quantity, "1........2"))) == "....ii...."
+  expect picture(10, marks_in(with_ignored(samples, quantity, ".1........"))) == "....ui...."
+  expect picture(10, marks_in(with_ignored(samples, quantity, "........2."))) == "....iu...."
+  expect picture(10, marks_in(with_ignored(samples, quantity, "....2....."))) == "....uu...."
+}
+
+test "or next to one, however far off that is" {
+  var samples = with_pairs(:salinity, [0, 2, 1, 3], [0, 2, 1, 3])
+  for at, edit sample in samples { sample.pressure = Fixed(10 * at) }
+  expect picture(4, marks_in(with_ignored(samples, :temperature, "1..."))) == ".ui."
+  expect picture(4, marks_in(with_ignored(samples, :temperature, "...1"))) == ".iu."
+  expect picture(4, marks_in(with_ignored(samples, :temperature, ".1.."))) == ".uu."
+}
+
+test "so is one that only one pair sees" {
+  samples = with_ignored(with_pairs(:salinity, [0, 0], [1, 0]), :temperature, "22")
+  expect picture(2, marks_in(samples)) == "uu"
 }

@@ -22,6 +22,10 @@ pub type Finding =
   | lone_inversion(Side)  // Only one pair did.
   | step(Quantity)        // Both sensors entered a new layer.
 
+  // These rest on a stand-in, or are near enough to one that they may.
+  | unconfirmed_inversion
+  | unconfirmed_step(Quantity)
+
 // The tests that follow the one for range, in the order that they run. Each looks only at samples
 // whose grade so far is no worse than `worst_seen`.
 //
@@ -49,8 +53,8 @@ pub spec fn Finding.source(self) -> Test? {
     :blip(_) => Test.spikes
     :flat(_) => Test.freezes
     :diverging(_) | :mismatch(_) => Test.twins
-    :step(_) => Test.layers
-    :inversion | :lone_inversion(_) => Test.density
+    :step(_) | :unconfirmed_step(_) => Test.layers
+    :inversion | :lone_inversion(_) | :unconfirmed_inversion => Test.density
   }
 }
 
@@ -130,15 +134,16 @@ pub fn mark_among(
 }
 
 pub fn Finding.grade(self) -> Grade {
-  // Nothing but the descent and a real layer leaves a sample trustworthy.
-  claim (result == :good) == (self is :motion(:descent) | :step(_))
+  // Nothing but the descent and a layer's edge leaves a sample trustworthy.
+  claim (result == :good) == (self is :motion(:descent) | :step(_) | :unconfirmed_step(_))
 
   match self {
     :motion(phase) => if phase == :descent { :good } else { :rejected }
     :missing(_) | :out_of_range(_) => :rejected
     :shifted_pressure | :spike(_) | :frozen(_) | :diverging(_) => :rejected
-    :blip(_) | :flat(_) | :mismatch(_) | :inversion | :lone_inversion(_) => :suspect
-    :step(_) => :good
+    :blip(_) | :flat(_) | :mismatch(_) => :suspect
+    :inversion | :lone_inversion(_) | :unconfirmed_inversion => :suspect
+    :step(_) | :unconfirmed_step(_) => :good
   }
 }
 
@@ -157,6 +162,8 @@ pub fn Finding.label(self) -> Text {
     :inversion => "inversion in both pairs"
     :lone_inversion(side) => "inversion in the {side.name} pair only"
     :step(quantity) => "step in {quantity.name}"
+    :unconfirmed_inversion => "unconfirmed inversion"
+    :unconfirmed_step(quantity) => "unconfirmed step in {quantity.name}"
   }
 }
 

@@ -1,6 +1,6 @@
 // Finds the edges of real layers: sharp, lasting changes that both sensors see. They cost a sample
 // nothing, and are reported so that nobody takes them for faults that were missed.
-import ./grades { Mark }
+import ./grades { Finding, Mark }
 import ./limits { Limits }
 import ./samples { Quantity, Sample, Side }
 
@@ -23,9 +23,10 @@ pub fn find(samples: [Sample], limits: Limits) -> List<Mark> {
 
     below = samples[at..at + limits.samples.spike + 1]
     for quantity in Quantity.all {
-      if has_changed(above, below, quantity, limits) {
-        marks.push(Mark { at, finding: :step(quantity) })
-      }
+      if not has_changed(above, below, quantity, limits) { continue }
+      is_lone = above.is_lone(quantity) or below.any(sample => sample.is_lone(quantity))
+      finding: Finding = if is_lone { :unconfirmed_step(quantity) } else { :step(quantity) }
+      marks.push(Mark { at, finding })
     }
   }
 

@@ -15,18 +15,20 @@ fn listing(finding: Finding) -> Text {
 }
 
 test listing {
-  :missing(:salinity_1)      => "Likely sensor faults: missing salinity_1, rejected"
-  :out_of_range(:salinity_2) => "Likely sensor faults: out-of-range salinity_2, rejected"
-  :spike(:temperature_1)     => "Likely sensor faults: spike in temperature_1, rejected"
-  :frozen(:temperature_2)    => "Likely sensor faults: frozen temperature_2, rejected"
-  :diverging(:salinity)      => "Likely sensor faults: diverging salinity, rejected"
-  :blip(:salinity)           => "Could be the sensors or the water: blip in salinity, suspect"
-  :flat(:temperature)        => "Could be the sensors or the water: flat temperature, suspect"
-  :mismatch(:salinity)       => "Could be the sensors or the water: mismatched salinity, suspect"
-  :lone_inversion(:second)   => "Could be the sensors or the water: inversion in the second pair only, suspect"
-  :inversion                 => "Seen by both sensors, so likely real: inversion in both pairs, suspect"
-  :step(:salinity)           => "Seen by both sensors, so likely real: step in salinity, good"
-  :frozen(:pressure)         => "Likely sensor faults: frozen pressure depth unknown 0 s 1 sample rejected"
+  :missing(:salinity_1)        => "Likely sensor faults: missing salinity_1, rejected"
+  :out_of_range(:salinity_2)   => "Likely sensor faults: out-of-range salinity_2, rejected"
+  :spike(:temperature_1)       => "Likely sensor faults: spike in temperature_1, rejected"
+  :frozen(:temperature_2)      => "Likely sensor faults: frozen temperature_2, rejected"
+  :diverging(:salinity)        => "Likely sensor faults: diverging salinity, rejected"
+  :blip(:salinity)             => "Could be the sensors or the water: blip in salinity, suspect"
+  :flat(:temperature)          => "Could be the sensors or the water: flat temperature, suspect"
+  :mismatch(:salinity)         => "Could be the sensors or the water: mismatched salinity, suspect"
+  :lone_inversion(:second)     => "Could be the sensors or the water: inversion in the second pair only, suspect"
+  :unconfirmed_inversion       => "Could be the sensors or the water: unconfirmed inversion, suspect"
+  :unconfirmed_step(:salinity) => "Could be the sensors or the water: unconfirmed step in salinity, good"
+  :inversion                   => "Seen by both sensors, so likely real: inversion in both pairs, suspect"
+  :step(:salinity)             => "Seen by both sensors, so likely real: step in salinity, good"
+  :frozen(:pressure)           => "Likely sensor faults: frozen pressure depth unknown 0 s 1 sample rejected"
 }
 
 test "every gap is listed, however many there are" {

@@ -1,7 +1,7 @@
 // Gathers neighboring samples that have the same finding, so that a report needs one line for them.
 import ./checker { Graded }
 import ./grades { Finding }
-import ./samples { Number }
+import ./samples { Number, Quantity, Sensor, Side }
 
 pub data Span { low: Number, high: Number }
 
@@ -71,4 +71,34 @@ pub fn flagged(cast: [Graded]) -> List<Episode> {
   }
 
   kinds.flat_map(finding => of_finding(cast, finding)).sorted_by(episode => episode.times.low)
+}
+
+// Good samples that rest on this sensor, because its twin is ignored. Like all good samples,
+// they're part of the descent, so that's the episode's finding.
+pub data LoneStretch { sensor: Sensor, episode: Episode }
+
+fn stretches_on(cast: [Graded], quantity: Quantity, side: Side) -> List<LoneStretch> {
+  sensor = quantity.sensor(side)
+  var found = List<LoneStretch>(), open: Episode? = none
+  for graded in cast {
+    if graded.assessment.grade != :good { continue }
+    if graded.row.ignored.side(quantity) == side.other() {
+      open = extended(open, :motion(:descent), graded)
+    } else if open.take() is some(episode) {
+      found.push(LoneStretch { sensor, episode })
+    }
+  }
+
+  if open is some(episode) { found.push(LoneStretch { sensor, episode }) }
+  found
+}
+
+// Returns them in the order that they began, with temperature first in a tie.
+pub fn lone_stretches(cast: [Graded]) -> List<LoneStretch> {
+  var found = List<LoneStretch>()
+  for quantity in Quantity.all {
+    for side in Side.all { found += stretches_on(cast, quantity, side) }
+  }
+
+  found.sorted_by(stretch => stretch.episode.times.low)
 }

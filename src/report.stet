@@ -93,8 +93,11 @@ pub fn text(cast: [Graded], found: Coverage, plan: CoverageLimits) -> Text {
     gaps.push([span_text(Span { low: gap.top, high: gap.bottom }, "dbar")])
   }
 
+  lone = episodes.lone_stretches(cast).map(stretch => cells(stretch.sensor.name, stretch.episode))
+
   var report = decision(found, plan) + totals(cast)
   report += section("Depths without trustworthy data", gaps)
+  report += section("Trusted on one sensor alone", lone)
   report += section(Cause.motion.heading, phase_rows(cast))
 
   flagged = episodes.flagged(cast)

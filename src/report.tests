@@ -45,3 +45,31 @@ test "a pause counts once, however long it is" {
   expect report_on(check(rows, example_limits()), example_limits().coverage)
     .has("2 pauses 20 to 40 dbar 21 to 41 s 3 samples")
 }
+
+test "only a good sample that doesn't rest on a sensor ends that sensor's stretch" {
+  var rows = clean_rows(60)
+  for at in 19..=30 { rows[at].ignored.salinity = :second }
+  for at in 31..=35 { rows[at].ignored.salinity = :first }
+  for at in [20, 22, 60] { rows[at].ignored.temperature = :first }
+  rows[25].ignored.salinity = none
+  for at in [19, 25, 35] { rows[at].pressure = none }
+  lines = report_on(check(rows, example_limits()), example_limits().coverage)
+  expect lines[6..14] == [
+    "Trusted on one sensor alone",
+    "temperature_2 20 dbar 20 s 1 sample",
+    "salinity_1 20 to 30 dbar 20 to 30 s 10 samples",
+    "temperature_2 22 dbar 22 s 1 sample",
+    "salinity_2 31 to 34 dbar 31 to 34 s 4 samples",
+    "temperature_2 60 dbar 60 s 1 sample",
+    "",
+    "Ship and probe motion",
+  ]
+}
+
+test "that section is left out if no lone sample is good" {
+  var rows = clean_rows(60)
+  rows[30].ignored.salinity = :second
+  rows[30].salinity_1 = none
+  lines = report_on(check(rows, example_limits()), example_limits().coverage)
+  expect not lines.has("Trusted on one sensor alone")
+}

@@ -1,6 +1,6 @@
 // Reads a cast from CSV.
 import csv
-import ./samples { Fixed, Number, Row, Sensor }
+import ./samples { Number, Row, Sensor, parse_number }
 
 pub type Problem =
   | missing_column(Text)
@@ -17,24 +17,22 @@ pub fn Problem.message(self) -> Text {
   }
 }
 
-// Rounds to six places. Returns none for a blank, a word, NaN, or a fill value such as 1e36.
-fn parse_number(cell: Str) -> Number? {
-  text = cell.trim()
-  Number.of(Fixed.read(text) else try Fixed.from_float(try text.to_float(), :half_even))
-}
-
+// A column that may be absent, and is, has no number in any row.
 fn number_in(reader: csv.Reader, column: Str) -> Number? {
-  parse_number(reader.get(column) else panic("the header was checked for every column"))
+  cell = try reader.get(column)
+  parse_number(cell.trim())
 }
 
 // A damaged reading costs only its own sample. A damaged time fails the whole file, since the order
 // of the samples is then in doubt.
-pub fn parse(text: Str) -> List<Row> {
+pub fn parse(text: Str, may_be_absent: [Sensor] = []) -> List<Row> {
   var reader = csv.named_reader(text, ',')
   reader.rename_columns(name => name.trim().lower_ascii())
   if not reader.names.has("time") { fail Problem.missing_column("time") }
   for sensor in Sensor.all {
-    if not reader.names.has(sensor.name) { fail Problem.missing_column(sensor.name) }
+    if not reader.names.has(sensor.name) and not may_be_absent.has(sensor) {
+      fail Problem.missing_column(sensor.name)
+    }
   }
 
   var rows = List<Row>()

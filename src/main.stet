@@ -1,4 +1,4 @@
-// castcheck CAST --limits FILE [--grades FILE]
+// castcheck CAST --limits FILE [--grades FILE] [--ignore SENSOR[:FROM:TO]]...
 //
 // This is the only module that touches files. The others take values and return values.
 import cli
@@ -8,19 +8,24 @@ import ./cast_file
 import ./checker { Graded }
 import ./coverage { Verdict }
 import ./grades_file
+import ./ignoring { Request }
 import ./limits { Limits }
 import ./report
 import ./samples { Row }
 
 // Checks a probe's drop. Exits with 0 if it can be kept, and with 1 if it should be repeated.
 data Options {
-  cast: cli.File,     // the samples, as CSV
-  limits: cli.File,   // the limits and the density formula, as JSON
-  grades: cli.File?,  // also save every sample's grade here, as CSV
+  cast: cli.File,             // the samples, as CSV
+  limits: cli.File,           // the limits and the density formula, as JSON
+  grades: cli.File?,          // also save every sample's grade here, as CSV
+  ignore: List<cli.AnyText>,  // rely on this sensor's twin, throughout or between these seconds
 }
 
 Options is cli.Cli {
-  cast as "CAST", limits as "--limits FILE", grades as "--grades FILE"
+  cast as "CAST",
+  limits as "--limits FILE",
+  grades as "--grades FILE",
+  ignore as "--ignore SENSOR[:FROM:TO]"
 }
 
 // Each holds the message for the user.
@@ -37,9 +42,13 @@ fn read_limits(file: cli.File) -> Limits {
   limits.parse(text) catch e { fail Failure.bad_input("{file.text()}: {e}") }
 }
 
-fn read_cast(file: cli.File) -> List<Row> {
+fn read_requests(values: [cli.AnyText]) -> List<Request> {
+  values.map(value => ignoring.parse(value.text())) catch e { fail Failure.bad_input(e.message()) }
+}
+
+fn read_cast(file: cli.File, requests: [Request]) -> List<Row> {
   text = read_text(file)
-  cast_file.parse(text) catch e {
+  cast_file.parse(text, may_be_absent: ignoring.throughout(requests)) catch e {
     reason = match e {
       cast_file.Problem(problem) => problem.message()
       else => "{e}"
@@ -65,8 +74,12 @@ fn save_grades(file: cli.File, cast: [Graded], options: Options) {
 
 fn run(options: Options) -> Verdict {
   // What's proved of the grades and of the verdict holds of those that the user gets.
+  claim before ignoring.apply(read, asked) {
+    read_requests(_) returned asked and read_cast(_, asked) returned read
+  }
+
   claim before checker.check(rows, used) {
-    (any read_cast(_) returned parsed { parsed == rows })
+    (any ignoring.apply(_, _) returned marked { marked == rows })
       and any read_limits(_) returned parsed { parsed == used }
   }
 
@@ -84,8 +97,15 @@ fn run(options: Options) -> Verdict {
     any report.text(_, outcome, _) returned _ { result == outcome.verdict }
   }
 
+  requests = read_requests(options.ignore)
   supplied = read_limits(options.limits)
-  cast = checker.check(read_cast(options.cast), supplied)
+  cast = checker.check(
+    ignoring.apply(read_cast(options.cast, requests), requests) catch ignoring.Problem(problem) {
+      fail Failure.bad_input(problem.message())
+    },
+    supplied,
+  )
+
   found = coverage.assess(cast, supplied.coverage)
   if options.grades is some(file) { save_grades(file, cast, options) }
   io.with_stdout(add => add(report.text(cast, found, supplied.coverage))) catch e {

@@ -364,3 +364,39 @@ test "a fourth gets its steady twin called frozen" with scenarios {
     expect run_on(rows, bottom: 30) == CommandResult { exit_code: 1, stdout: report }
   })
 }
+
+test "an --ignore that can't be used ends with 2, is quoted, and saves nothing" with scenarios {
+  with_tool(() => {
+    command = "cast.csv --limits limits.json --grades out.csv"
+    for value in ["pressure", "salinity_2:5", "-salinity_2"] {
+      expect run_command("{command} --ignore {value}") == refusal(
+        "--ignore \"{value}\": expected SENSOR or SENSOR:FROM:TO, with times in seconds, and one of "
+          + "temperature_1, temperature_2, salinity_1 and salinity_2"
+      )
+    }
+
+    expect run_command("{command} --ignore temperature_2:400:460")
+      == refusal(`--ignore "temperature_2:400:460": those times hold no sample`)
+    expect run_command("{command} --ignore salinity_1::1 --ignore salinity_2:1:")
+      == refusal(`--ignore "salinity_1::1" and "salinity_2:1:" ignore both twins at 1 s`)
+    expect read_file("out.csv") is none
+  })
+}
+
+test "a sensor that's ignored throughout needs no column, and is saved blank" with scenarios {
+  with_tool(() => {
+    write_file("thin.csv", "time,pressure,temperature_2,salinity_1,salinity_2\n0,20,1.5,33,33\n")
+    command = "thin.csv --limits limits.json --grades out.csv"
+    for value in ["temperature_1:0:", "temperature_2", "salinity_1"] {
+      expect run_command("{command} --ignore {value}")
+        == refusal("thin.csv: there's no column named temperature_1")
+    }
+
+    expect run_command("{command} --ignore salinity_2 --ignore temperature_1").exit_code == 1
+    expect read_file("out.csv") == """
+      {header},phase,grade,flags,ignored
+      0,20,,1.5,33,33,descent,good,,temperature_1; salinity_2
+
+      """
+  })
+}

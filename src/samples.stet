@@ -8,6 +8,11 @@ pub type Number = Fixed where -1_000_000_000_000 <= it <= 1_000_000_000_000
 
 pub fn number_text(number: Fixed) -> Text { number.text().without_trailing_zeros() }
 
+// Rounds to six places. Returns none for a blank, a word, NaN, or a fill value such as 1e36.
+pub fn parse_number(text: Str) -> Number? {
+  Number.of(Fixed.read(text) else try Fixed.from_float(try text.to_float(), :half_even))
+}
+
 // The names are also those of the columns in a cast's file.
 pub type Sensor = pressure | temperature_1 | temperature_2 | salinity_1 | salinity_2
 

@@ -6,9 +6,10 @@ import ./checker { Graded, check }
 import ./coverage
 import ./fixtures { example_limits }
 import ./grades_file
+import ./ignoring { Request }
 import ./limits { Count, Limits, Margin, RunLengths }
 import ./report
-import ./samples { Fixed, Number, Row, Sensor }
+import ./samples { Fixed, Number, Quantity, Row, Sensor, Side }
 
 fn number(value: F64) -> Number { Fixed.from_float(value, :half_even) else panic("it's small") }
 
@@ -232,4 +233,108 @@ test "a damaged file is refused or graded" (position: u16, new_byte: u8?) {
   if new_byte is some(byte) { input[at] = byte } else { input.truncate(at) }
   rows = cast_file.parse(input.utf8_lossy()) catch _ { return }
   run_all(rows, example_limits())
+}
+
+data Outage { quantity: Quantity, side: Side, start: Place, length: Place }
+
+// Ignores a sensor for each outage, other than one that would leave no twin.
+fn with_outages(rows: [Row], outages: [Outage]) -> List<Row> {
+  var requests = List<Request>()
+  for outage in outages {
+    request = Request {
+      text: "",
+      quantity: outage.quantity,
+      side: outage.side,
+      from: rows[outage.start].time,
+      to: rows.get(outage.start + outage.length)?.time,
+    }
+
+    _ = ignoring.apply(rows, requests + [request]) catch :both_twins(_, _, _) { continue }
+    requests.push(request)
+  }
+
+  ignoring.apply(rows, requests)
+}
+
+fn report_of(cast: [Graded]) -> Text {
+  plan = example_limits().coverage
+  report.text(cast, coverage.assess(cast, plan), plan)
+}
+
+test "whatever an ignored sensor reads, only its own cell changes" (
+  seed: u16,
+  faults: List<Fault>,
+  outages: [Outage; 3],
+  readings: [Number?; 7],
+) {
+  rows = with_outages(faulty_rows(seed, faults), outages)
+  var changed = copy rows
+  for at, row in rows {
+    for sensor in Sensor.all.filter(sensor => row.ignored.has(sensor)) {
+      set_reading(edit changed[at], sensor, readings[at % 7])
+    }
+  }
+
+  cast = check(rows, example_limits())
+  other = check(changed, example_limits())
+  expect report_of(other) == report_of(cast)
+
+  saved = grades_file.text(other)
+  expect cast_file.parse(saved).map(row => Sensor.all.map(sensor => row.reading(sensor)))
+    == changed.map(row => Sensor.all.map(sensor => row.reading(sensor)))
+  expect saved.lines().map(line => line.split(',').list()[6..].join(","))
+    == grades_file.text(cast).lines().map(line => line.split(',').list()[6..].join(","))
+}
+
+test "the report counts every good lone sample, under the sensor that it rests on" (
+  seed: u16,
+  faults: List<Fault>,
+  outages: [Outage; 3],
+) {
+  cast = check(with_outages(faulty_rows(seed, faults), outages), example_limits())
+  text = report_of(cast)
+  listed = (text.cut_text("Trusted on one sensor alone\n").1 else "").cut_text("\n\n").0
+  for quantity in Quantity.all {
+    for side in Side.all {
+      lines = listed.lines().filter(line => line.contains(quantity.sensor(side).name))
+      counts =
+        lines.map(line => line.words().list().last_items(2)[0].to_int() else panic("a count"))
+      expect counts.sum() == cast.count(graded => {
+        graded.assessment.grade == :good and graded.row.ignored.has(quantity.sensor(side.other()))
+      })
+    }
+  }
+}
+
+test "ignoring a healthy sensor costs no sample, and leaves its layer unconfirmed at worst" (
+  seed: u16,
+  outages: [Outage; 3],
+) {
+  rows = healthy_rows(seed)
+  whole = check(rows, example_limits())
+  cast = check(with_outages(rows, outages), example_limits())
+  for at, graded in cast {
+    expect graded.assessment.grade == whole[at].assessment.grade
+    expect graded.assessment.flags().map(flag => flag.label().replace("unconfirmed ", ""))
+      == whole[at].assessment.flags().map(flag => flag.label())
+  }
+}
+
+test "with one twin of each pair ignored throughout, nothing is seen by both or blamed by a twin" (
+  seed: u16,
+  faults: List<Fault>,
+  temperature: Side,
+  salinity: Side,
+) {
+  var rows = faulty_rows(seed, faults)
+  for edit row in rows { row.ignored = samples.Ignored { temperature, salinity } }
+  text = report_of(check(rows, example_limits()))
+  for words in ["Seen by both", "pair only", "diverging", "mismatched"] {
+    expect not text.contains(words)
+  }
+
+  for quantity in Quantity.all {
+    expect not text.contains("spike in {quantity.name}")
+    expect not text.contains("frozen {quantity.name}")
+  }
 }

@@ -37,3 +37,21 @@ code=0
 [ "$code" = 1 ]
 [ "$(grep -c 'shifted pressure .* 4 samples  *rejected' report)" = 24400 ]
 [ "$(grep -c 'pressure' report)" = 24400 ]
+
+# Ignoring the stuck sensor, at the times that the report gave for it, saves the drop.
+code=0
+"$PROGRAM" cast.csv --limits limits.json > report || code=$?
+times=$(awk '$1 == "frozen" { print $7 ":" $9 }' report)
+"$PROGRAM" cast.csv --limits limits.json --ignore "salinity_2:$times" --grades grades.csv > report
+grep -q '^KEEP THE DROP: 0 dbar lost' report
+[ "$(awk '$1 == "salinity_1" { print $(NF - 1) }' report | tr -d ,)" \
+  = "$(grep -c ',good,,salinity_2$' grades.csv)" ]
+
+# So does ignoring it throughout, with 6,000 more options that take turns between the temperatures.
+options=$(awk 'BEGIN {
+  for (t = 0; t < 6000; t++) printf "--ignore temperature_%d:%d:%d.99\n", t % 2 + 1, t, t
+}')
+"$PROGRAM" cast.csv --limits limits.json --ignore salinity_2 $options --grades grades.csv > report
+[ "$(awk '$1 == "salinity_1" { print $(NF - 1) }' report | tr -d ,)" \
+  = "$(grep -c ',good,' grades.csv)" ]
+[ "$(grep -c 'Seen by both\|frozen\|spike' report)" = 0 ]

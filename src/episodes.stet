@@ -1,7 +1,7 @@
 // Gathers neighboring samples that have the same finding, so that a report needs one line for them.
 import ./checker { Graded }
 import ./grades { Finding }
-import ./samples { Number, Quantity, Sensor, Side }
+import ./samples { Ignored, Number, Quantity, Sensor, Side }
 
 pub data Span { low: Number, high: Number }
 
@@ -95,6 +95,9 @@ fn stretches_on(cast: [Graded], quantity: Quantity, side: Side) -> List<LoneStre
 
 // Returns them in the order that they began, with temperature first in a tie.
 pub fn lone_stretches(cast: [Graded]) -> List<LoneStretch> {
+  // This spares most casts three passes.
+  if cast.all(graded => graded.row.ignored == Ignored {}) { return [] }
+
   var found = List<LoneStretch>()
   for quantity in Quantity.all {
     for side in Side.all { found += stretches_on(cast, quantity, side) }

@@ -48,6 +48,8 @@ fn evidence(cast: [Graded], worst: Grade) -> Evidence {
   }
 
   var samples = List<Sample>(), places = List<Size>()
+  samples.reserve(cast.size)
+  places.reserve(cast.size)
   for place, graded in cast {
     if Int(graded.assessment.grade) > Int(worst) { continue }
     samples.push(graded.row.sample() else panic("a row with a missing reading is rejected"))

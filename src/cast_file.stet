@@ -1,6 +1,6 @@
 // Reads a cast from CSV.
 import csv
-import ./samples { Number, Row, Sensor, parse_number }
+import ./samples { Number, Row, Sensor, is_as_read, parse_number }
 
 pub type Problem =
   | missing_column(Text)
@@ -26,6 +26,8 @@ fn number_in(reader: csv.Reader, column: Str) -> Number? {
 // A damaged reading costs only its own sample. A damaged time fails the whole file, since the order
 // of the samples is then in doubt.
 pub fn parse(text: Str, may_be_absent: [Sensor] = []) -> List<Row> {
+  claim if succeeds { is_as_read(result) }
+
   var reader = csv.named_reader(text, ',')
   reader.rename_columns(name => name.trim().lower_ascii())
   if not reader.names.has("time") { fail Problem.missing_column("time") }

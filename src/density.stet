@@ -3,7 +3,7 @@
 // marked.
 import ./grades { Finding, Mark }
 import ./limits { DensityLimits }
-import ./samples { Fixed, Sample, Side }
+import ./samples { Fixed, Ignored, Sample, Side }
 
 // Densities are exact products of two six-place numbers, so they count in units of 10^-12 kg/m³.
 fn product(a: Fixed, b: Fixed) -> i128 { i128(a.units) * b.units }
@@ -58,8 +58,27 @@ fn has_stand_in(sample: Sample) -> Bool {
   sample.is_lone(:temperature) or sample.is_lone(:salinity)
 }
 
+spec fn are_lone_depths(depths: [Fixed], samples: [Sample]) -> Bool {
+  (every sample in samples { not has_stand_in(sample) or depths.has(sample.pressure) })
+    and every depth in depths {
+      any sample in samples { has_stand_in(sample) and sample.pressure == depth }
+    }
+}
+
+fn depths_of_lone(samples: [Sample]) -> List<Fixed> {
+  claim are_lone_depths(result, samples) and result.is_sorted()
+
+  samples
+    .filter_map(sample => if has_stand_in(sample) { Fixed(sample.pressure) } else { none })
+    .sorted()
+}
+
 // Whether a lone sample is this one, or among those that it's compared with.
 fn is_near_lone(samples: [Sample], at: Size, lone_depths: [Fixed], span: Fixed) -> Bool {
+  proved require at < samples.size and span >= 0
+  proved require are_lone_depths(lone_depths, samples) and lone_depths.is_sorted()
+  claim result == may_rest_on_stand_in(samples, at, span)
+
   if at > 0 and has_stand_in(samples[at - 1]) { return true }
   if at + 1 < samples.size and has_stand_in(samples[at + 1]) { return true }
 
@@ -68,16 +87,25 @@ fn is_near_lone(samples: [Sample], at: Size, lone_depths: [Fixed], span: Fixed) 
   first < lone_depths.size and lone_depths[first] <= depth + span
 }
 
+spec fn may_rest_on_stand_in(samples: [Sample], at: Int, span: Fixed) -> Bool {
+  0 <= at < samples.size and any other, sample in samples {
+    sample.ignored != Ignored {}
+      and ((other - at).abs() <= 1 or (sample.pressure - samples[at].pressure).abs() <= span)
+  }
+}
+
 // The samples are those of the descent, so each is deeper than the one before.
 pub fn find(samples: [Sample], limits: DensityLimits) -> List<Mark> {
   claim every mark in result { mark.finding.source() == :density }
 
+  // An inversion is unconfirmed just if there's a lone sample at it, next to it or within the span.
+  claim every mark in result {
+    (mark.finding == :unconfirmed_inversion) == may_rest_on_stand_in(samples, mark.at, limits.span)
+  }
+
   in_first = inverted(samples, :first, limits)
   in_second = inverted(samples, :second, limits)
-  lone_depths: List<Fixed> = samples.filter_map(sample => {
-    if has_stand_in(sample) { Fixed(sample.pressure) } else { none }
-  })
-
+  lone_depths = depths_of_lone(samples)
   var marks = List<Mark>()
   for at in 0..samples.size {
     finding = finding_for(in_first[at], in_second[at]) else continue

@@ -19,19 +19,36 @@ pub spec fn twins_agree(sample: Sample, limits: Limits) -> Bool {
     and (sample.salinity.first - sample.salinity.second).abs() <= limits.salinity.difference
 }
 
+// None of these samples is lone in the quantity.
+fn find_in_pairs(samples: [Sample], quantity: Quantity, limits: Limits) -> List<Mark> {
+  claim every mark in result { mark.finding.source() == :twins }
+  claim every at, sample in samples {
+    is_marked(result, at) or not disagrees(sample, quantity, limits)
+  }
+
+  mark_runs(
+    samples,
+    sample => disagrees(sample, quantity, limits),
+    run => judge(run, quantity, limits),
+  )
+}
+
+fn find_in(samples: [Sample], quantity: Quantity, limits: Limits) -> List<Mark> {
+  claim every mark in result { mark.finding.source() == :twins }
+  claim every at, sample in samples {
+    is_marked(result, at) or not disagrees(sample, quantity, limits)
+  }
+
+  mark_among(
+    samples,
+    sample => not sample.is_lone(quantity),
+    paired => find_in_pairs(paired, quantity, limits),
+  )
+}
+
 pub fn find(samples: [Sample], limits: Limits) -> List<Mark> {
   claim every mark in result { mark.finding.source() == :twins }
   claim every at, sample in samples { is_marked(result, at) or twins_agree(sample, limits) }
 
-  Quantity.all.flat_map(quantity => {
-    mark_among(
-      samples,
-      sample => not sample.is_lone(quantity),
-      paired => mark_runs(
-        paired,
-        sample => disagrees(sample, quantity, limits),
-        run => judge(run, quantity, limits),
-      ),
-    )
-  })
+  Quantity.all.flat_map(quantity => find_in(samples, quantity, limits))
 }

@@ -77,10 +77,31 @@ pub fn flagged(cast: [Graded]) -> List<Episode> {
 // they're part of the descent, so that's the episode's finding.
 pub data LoneStretch { sensor: Sensor, episode: Episode }
 
+spec fn rests_on(graded: Graded, quantity: Quantity, side: Side) -> Bool {
+  graded.assessment.grade == :good and graded.row.ignored.has(quantity.sensor(side.other()))
+}
+
+spec fn counted(stretches: [LoneStretch], sensor: Sensor) -> Int {
+  stretches.sum(stretch => if stretch.sensor == sensor { Int(stretch.episode.count) } else { 0 })
+}
+
 fn stretches_on(cast: [Graded], quantity: Quantity, side: Side) -> List<LoneStretch> {
+  claim every sensor: Sensor {
+    counted(result, sensor)
+      == if sensor == quantity.sensor(side) {
+        cast.count(graded => rests_on(graded, quantity, side))
+      } else {
+        0
+      }
+  }
+
   sensor = quantity.sensor(side)
   var found = List<LoneStretch>(), open: Episode? = none
-  for graded in cast {
+  for at, graded in cast {
+    invariant every other: Sensor { other == sensor or counted(found, other) == 0 }
+    invariant counted(found, sensor) + (open?.count else 0)
+      == cast[..at].count(done => rests_on(done, quantity, side))
+
     if graded.assessment.grade != :good { continue }
     if graded.row.ignored.side(quantity) == side.other() {
       open = extended(open, :motion(:descent), graded)
@@ -95,6 +116,11 @@ fn stretches_on(cast: [Graded], quantity: Quantity, side: Side) -> List<LoneStre
 
 // Returns them in the order that they began, with temperature first in a tie.
 pub fn lone_stretches(cast: [Graded]) -> List<LoneStretch> {
+  // Every good lone sample is counted once, under the sensor that it rests on.
+  claim every quantity: Quantity, side: Side {
+    counted(result, quantity.sensor(side)) == cast.count(graded => rests_on(graded, quantity, side))
+  }
+
   // This spares most casts three passes.
   if cast.all(graded => graded.row.ignored == Ignored {}) { return [] }
 

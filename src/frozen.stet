@@ -40,6 +40,8 @@ fn judge_flat(run: [Sample], quantity: Quantity, limits: Limits) -> Finding? {
 
 // None of these samples is lone in the quantity.
 fn find_in_pairs(samples: [Sample], quantity: Quantity, limits: Limits) -> List<Mark> {
+  claim every mark in result { mark.finding.source() == :freezes }
+
   var marks = List<Mark>()
   for side in Side.all {
     marks += mark_runs(
@@ -57,21 +59,30 @@ fn find_in_pairs(samples: [Sample], quantity: Quantity, limits: Limits) -> List<
     + mark_runs(samples, sample => sample.pair(quantity), run => judge_flat(run, quantity, limits))
 }
 
-// Nor is there one to vouch for a lone sensor. Its run may go on into samples that aren't lone, but
+// The sensor is ignored in none of these samples. Its run may go on into some that aren't lone, but
 // those are judged by its twin.
-fn find_in_lone(samples: [Sample], quantity: Quantity, side: Side, limits: Limits) -> List<Mark> {
-  if not samples.any(sample => sample.ignored.side(quantity) == side.other()) { return [] }
+fn flat_marks(in_use: [Sample], quantity: Quantity, side: Side, limits: Limits) -> List<Mark> {
+  claim every mark in result { mark.finding.source() == :freezes }
 
+  marks = mark_runs(
+    in_use,
+    sample => sample.reading(quantity, side),
+    run => judge_flat(run, quantity, limits),
+  )
+
+  prove every mark in marks { mark.finding == :flat(quantity) }
+  marks.filter(mark => in_use[mark.at].is_lone(quantity))
+}
+
+// A lone sensor that holds still has no twin to vouch for it, or to show that it's frozen.
+fn find_in_lone(samples: [Sample], quantity: Quantity, side: Side, limits: Limits) -> List<Mark> {
+  claim every mark in result { mark.finding.source() == :freezes }
+
+  if not samples.any(sample => sample.ignored.side(quantity) == side.other()) { return [] }
   mark_among(
     samples,
     sample => sample.ignored.side(quantity) != side,
-    in_use => {
-      mark_runs(
-        in_use,
-        sample => sample.reading(quantity, side),
-        run => judge_flat(run, quantity, limits),
-      ).filter(mark => in_use[mark.at].is_lone(quantity))
-    },
+    in_use => flat_marks(in_use, quantity, side, limits),
   )
 }
 

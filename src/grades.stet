@@ -120,11 +120,31 @@ pub fn mark_among(
   is_seen: fn(Sample) -> Bool,
   find: fn([Sample]) -> List<Mark>,
 ) -> List<Mark> {
+  // Every finding is the test's, and a sample that it saw keeps any mark that it was given.
+  claim every mark in result {
+    any found in find(samples.filter(is_seen)) { found.finding == mark.finding }
+  }
+
+  claim every at, sample in samples {
+    not is_seen(sample) or is_marked(result, at) or any place, seen in samples.filter(is_seen) {
+      seen == sample and not is_marked(find(samples.filter(is_seen)), place)
+    }
+  }
+
   // Most casts have nothing to pass over, and needn't be copied.
-  if samples.all(is_seen) { return find(samples) }
+  if samples.all(is_seen) {
+    prove samples.filter(is_seen) == samples
+    return find(samples)
+  }
 
   var seen = List<Sample>(), places = List<Size>()
   for place, sample in samples {
+    invariant seen == samples[..place].filter(is_seen) and places.size == seen.size
+    invariant every done in 0..place {
+      not is_seen(samples[done])
+        or any at in 0..places.size { places[at] == done and seen[at] == samples[done] }
+    }
+
     if not is_seen(sample) { continue }
     seen.push(sample)
     places.push(place)

@@ -1,5 +1,5 @@
 // Reads the values of `--ignore`, and marks the samples that they hold.
-import ./samples { Number, Quantity, Row, Sensor, Side, number_text, parse_number }
+import ./samples { Number, Quantity, Row, Sensor, Side, is_as_read, number_text, parse_number }
 
 // One value of the option. Both times are included, and none leaves that end open.
 pub data Request { text: Text, quantity: Quantity, side: Side, from: Number?, to: Number? }
@@ -63,14 +63,60 @@ fn clash(request: Request, requests: [Request], time: Number) -> Problem {
   :both_twins(earlier.text, request.text, time)
 }
 
-// The rows are as they were read, so their times rise, and none has an ignored sensor yet.
+spec fn Request.holds(self, time: Number) -> Bool { (@from else time) <= time <= (@to else time) }
+
+spec fn is_asked(requests: [Request], quantity: Quantity, side: Side, time: Number) -> Bool {
+  any request in requests {
+    request.quantity == quantity and request.side == side and request.holds(time)
+  }
+}
+
+// The rows are the same, but that each sensor is ignored just where a request asks for that.
+spec fn is_applied(requests: [Request], before: [Row], after: [Row]) -> Bool {
+  after.size == before.size
+    and (every at, row in after { row == Row { ..before[at], ignored: row.ignored } })
+    and every row in after, quantity: Quantity, side: Side {
+      (row.ignored.side(quantity) == side) == is_asked(requests, quantity, side, row.time)
+    }
+}
+
+spec fn can_apply(requests: [Request], rows: [Row]) -> Bool {
+  (every request in requests {
+    any row in rows { request.holds(row.time) }
+  })
+    and every row in rows, quantity: Quantity {
+      not (is_asked(requests, quantity, :first, row.time)
+        and is_asked(requests, quantity, :second, row.time))
+    }
+}
+
 pub fn apply(take rows: List<Row>, requests: [Request]) -> List<Row> {
-  for request in requests {
+  proved require is_as_read(rows)
+
+  claim if succeeds { is_applied(requests, old rows, result) }
+  claim succeeds == can_apply(requests, old rows)
+
+  for count, request in requests {
+    invariant is_applied(requests[..count], old rows, rows)
+    invariant every done in requests[..count] {
+      any row in old rows { done.holds(row.time) }
+    }
+
     first = rows.partition_point(row => not request.has_begun(row.time))
     end = rows.partition_point(row => not request.has_ended(row.time))
     if first >= end { fail Problem.no_samples(request.text) }
 
+    spec before = rows
     for at in first..end {
+      invariant rows.size == before.size
+      invariant every place, row in rows { row == Row { ..before[place], ignored: row.ignored } }
+
+      invariant every place in 0..rows.size, quantity: Quantity, side: Side {
+        (rows[place].ignored.side(quantity) == side)
+          == (before[place].ignored.side(quantity) == side
+            or (first <= place < at and quantity == request.quantity and side == request.side))
+      }
+
       if rows[at].ignored.side(request.quantity) == request.side.other() {
         fail clash(request, requests, rows[at].time)
       }

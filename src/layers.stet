@@ -15,6 +15,17 @@ fn has_changed(above: Sample, below: [Sample], quantity: Quantity, limits: Limit
 pub fn find(samples: [Sample], limits: Limits) -> List<Mark> {
   claim every mark in result { mark.finding.source() == :layers }
 
+  // A step is put down to both sensors only if both gave every reading that shows it.
+  claim every mark in result, quantity: Quantity {
+    if mark.finding == :step(quantity) {
+      every at, sample in samples {
+        if mark.at - 1 <= at <= mark.at + limits.samples.spike {
+          sample.ignored.side(quantity) is none
+        }
+      }
+    }
+  }
+
   var marks = List<Mark>()
   for at in 1..samples.size - limits.samples.spike {
     // Across a gap in the data, a gentle gradient would look sharp.

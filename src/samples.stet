@@ -75,6 +75,8 @@ pub data Sample {
   salinity: Pair,
   ignored: Ignored = Ignored {},
 }
+  where (ignored.temperature is none or temperature.first == temperature.second)
+    and (ignored.salinity is none or salinity.first == salinity.second)
 
 pub fn Row.sample(self) -> Sample? {
   claim if result is some(sample) {
@@ -125,3 +127,9 @@ pub fn Sample.reading(self, quantity: Quantity, side: Side) -> Number {
 
 // Whether one sensor gave both readings of the quantity, because its twin is ignored.
 pub fn Sample.is_lone(self, quantity: Quantity) -> Bool { @ignored.side(quantity) is not none }
+
+// A cast as it's read from its file: its times rise, and no sensor is ignored yet.
+pub spec fn is_as_read(rows: [Row]) -> Bool {
+  (every at in 0..rows.size, later in at + 1..rows.size { rows[at].time < rows[later].time })
+    and every row in rows { row.ignored == Ignored {} }
+}

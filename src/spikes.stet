@@ -135,6 +135,12 @@ fn Window.comes_back(self, quantity: Quantity, side: Side, later: Sample, limit:
 }
 
 fn Window.is_blip(self, quantity: Quantity, limit: Fixed) -> Bool {
+  claim every side: Side {
+    if limit >= 0 and @brief_jump(quantity, side, limit) == :alone and not @is_witnessed(quantity) {
+      result
+    }
+  }
+
   // A lone sensor is judged by itself, or a twin that's far off just before or after would hide it.
   if @now.ignored.side(quantity) is some(ignored) {
     return @after.any(later => @comes_back(quantity, ignored.other(), later, limit))
@@ -155,6 +161,10 @@ fn Window.findings(self, limits: Limits) -> List<Finding> {
   claim every quantity: Quantity, side: Side {
     result.has(:spike(quantity.sensor(side)))
       == @is_spike(quantity, side, limits.of(quantity).spike)
+  }
+
+  claim every quantity: Quantity {
+    result.has(:blip(quantity)) == @is_blip(quantity, limits.of(quantity).spike)
   }
 
   var found = List<Finding>()

@@ -11,7 +11,7 @@ import ./limits { Limits }
 import ./motion
 import ./pressure
 import ./ranges
-import ./samples { Row, Sample }
+import ./samples { Row, Sample, Sensor }
 import ./shifts
 import ./spikes
 
@@ -255,4 +255,32 @@ pub fn check(rows: [Row], limits: Limits) -> List<Graded> {
   proof motion_was_followed(cast, limits)
   proof twins_were_compared(cast, limits)
   cast
+}
+
+// The two rows are the same, but for what their ignored sensors read.
+spec fn differ_only_in_ignored(row: Row, other: Row) -> Bool {
+  row.time == other.time and row.ignored == other.ignored and every sensor: Sensor {
+    row.ignored.has(sensor) or row.reading(sensor) == other.reading(sensor)
+  }
+}
+
+spec fn are_graded_alike(cast: [Graded], other: [Graded]) -> Bool {
+  cast.size == other.size and every at in 0..cast.size {
+    cast[at].assessment.grade == other[at].assessment.grade
+      and every finding: Finding { cast[at].has(finding) == other[at].has(finding) }
+  }
+}
+
+// Whatever the ignored sensors read, every sample gets the same findings and the same grade.
+pub proof fn ignored_readings_have_no_say(rows: [Row], others: [Row], limits: Limits) {
+  require rows.size == others.size
+  require every at, row in rows { differ_only_in_ignored(row, others[at]) }
+
+  claim if check(rows, limits) returns cast and check(others, limits) returns other {
+    are_graded_alike(cast, other)
+  }
+
+  if check(rows, limits) returns cast and check(others, limits) returns other {
+    casts_agree(cast, other, limits)
+  }
 }

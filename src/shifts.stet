@@ -51,6 +51,13 @@ fn is_lasting(samples: [Sample], from: Size, to: Size, limits: Limits) -> Bool {
 
   width = limits.samples.spike
   around = steps(samples[from - width..from + 1]) + steps(samples[to..to + width + 1])
+  prove every at: Int {
+    if is_beside(at, from, to, limits) {
+      step_after(samples, at)
+        == around[if at < from { at - from + width } else { at - to + width }].units
+    }
+  }
+
   unevenness = (around.max() else panic("a long run has steps"))
     - (around.min() else panic("a long run has steps"))
   change = (samples[to].pressure - samples[from].pressure).abs()

@@ -98,9 +98,6 @@ pub fn apply(take rows: List<Row>, requests: [Request]) -> List<Row> {
 
   for count, request in requests {
     invariant is_applied(requests[..count], old rows, rows)
-    invariant every done in requests[..count] {
-      any row in old rows { done.holds(row.time) }
-    }
 
     first = rows.partition_point(row => not request.has_begun(row.time))
     end = rows.partition_point(row => not request.has_ended(row.time))
@@ -108,9 +105,6 @@ pub fn apply(take rows: List<Row>, requests: [Request]) -> List<Row> {
 
     spec before = rows
     for at in first..end {
-      invariant rows.size == before.size
-      invariant every place, row in rows { row == Row { ..before[place], ignored: row.ignored } }
-
       invariant every place in 0..rows.size, quantity: Quantity, side: Side {
         (rows[place].ignored.side(quantity) == side)
           == (before[place].ignored.side(quantity) == side

@@ -106,6 +106,8 @@ proof fn evidence_agrees(
   claim one.places == two.places and one.samples == two.samples
 
   prove every at in 0..cast.size { cast[at].is_left_for(test) == other[at].is_left_for(test) }
+
+  // Each list has the other's places, and both are in order, so they're the same list.
   prove every place in one.places { two.places.has(place) }
   prove every place in two.places { one.places.has(place) }
 

@@ -16,7 +16,8 @@ That prints [examples/report.txt](examples/report.txt), which begins:
       59.04 to 62.61 dbar
       87.45 to 104.16 dbar
 
-`--grades` is optional, and saves every sample with its phase, grade and flags. The exit code is 0
+`--grades` is optional, and saves every sample with its phase, grade and flags. `--ignore` lets you
+[carry on with a healthy sensor](#carrying-on-with-one-sensor) when its twin fails. The exit code is 0
 to keep the drop, 1 to repeat it, 2 for input that can't be used, and 3 if output couldn't be saved.
 
 ## The cast
@@ -79,9 +80,55 @@ reach* of another if the probe could get there in the time between them, at `max
 - If only one of a shift's ends is seen, the rest of the cast is lost.
 - More than `samples.spike` glitches in one sensor can still get its steady twin called frozen.
 
+## Carrying on with one sensor
+A fault's line in the report gives the sensor and its times:
+
+    frozen salinity_2  89.4 to 103.09 dbar  165 to 178 s  12 samples  rejected
+
+To rely on its twin there, run the check again with that name and those times, in seconds:
+
+    tmp/main examples/cast.csv --limits examples/limits.json --ignore salinity_2:165:178
+
+Those depths are then no longer lost, and the report says that they have no second witness:
+
+    Trusted on one sensor alone
+      salinity_1  89.4 to 103.09 dbar  165 to 178 s  12 samples
+
+**Ignoring the wrong twin can keep a drop on bad data.** The program can't tell which of two diverging
+twins is right, so a line such as `diverging temperature ... 220 to 229 s` names neither. In the example,
+adding either `--ignore temperature_1:220:229` or `--ignore temperature_2:220:229` gets the drop kept.
+Look at the readings, and at what else you know of the sensors, before you choose.
+
+| Value | The sensor is ignored |
+|-|-|
+| `salinity_2` | throughout, and its column may be absent |
+| `salinity_2:165:178` | from 165 to 178 s, both included |
+| `salinity_2:165:` or `salinity_2::178` | from 165 s to the end, or from the start to 178 s |
+
+Any of the four temperature and salinity sensors can be named. The option may be repeated, and one
+sensor's times may overlap. Any other value is refused, and so are times that hold no sample, and
+options that ignore both twins at any sample. The exit code is then 2, and nothing is saved.
+
+A sample is *lone* in temperature or salinity where one of those twins is ignored. That costs it
+nothing, and if it's good it covers its depth. The twin's reading stands in for the ignored one, and
+the tests run as above, but for these changes. They count among the samples that each test is given.
+
+| Test | With lone samples |
+|-|-|
+| Range | The ignored sensor is skipped |
+| Spikes | A lone sensor that jumps and comes back makes a **blip**. What would be a spike is a blip too, if any of the next `samples.spike` samples is lone in that quantity |
+| Freezes, Twins | They pass over the samples that are lone in that quantity, so runs carry on across them. But a lone sample is **flat** if it's among `samples.frozen` or more equal readings in a row from its sensor, counted wherever that sensor isn't ignored |
+| Layers | A step is an **unconfirmed step** if its sample, the one before, or any of the next `samples.spike` is lone in that quantity. It stays good |
+| Density | Any inversion is an **unconfirmed inversion** if its sample, the one before or after, or any within `span` above or below is lone in either quantity. It stays suspect |
+
+Unconfirmed findings are listed under "Could be the sensors or the water". Each line under "Trusted on
+one sensor alone" is a stretch of good samples that rest on the named sensor, and only a good sample
+that doesn't rest on it ends the stretch. The saved grades get a last column, `ignored`, which names
+each sample's ignored sensors. Their readings are saved like any others, and an absent column is blank.
+
 ## What's proved and what's tested
-The proofs hold for every cast and all limits. They begin once the files have been read, and cover
-the runs that finish.
+The proofs hold for every cast and all limits. They begin once the files and the options have been
+read, and cover the runs that finish.
 
 **Grades**
 - Every sample comes back once and unchanged. Its findings are exactly those that the tests made for
@@ -89,11 +136,12 @@ the runs that finish.
 - Each test is given just the samples that no earlier test rejected, in order, and Layers and Density
   just those that are still good. So a rejected sample is never blamed by a later test.
 - A sample that's flagged as a shifted pressure is rejected, and has no phase and no other flag.
-- A good sample has all its readings, each from `min` to `max`, and its twins are within `difference`.
+- A good sample has every reading that isn't ignored, each from `min` to `max`, and its twins are within
+  `difference` unless one of them is ignored.
 - Every good sample is in the descent, and each sample of the descent is deeper than every earlier
   one that has a known phase other than soak. So the good samples only get deeper.
 
-**Single tests,** of the samples that each is given
+**Single tests,** of the samples that each is given, with any stand-ins
 - A change in temperature or salinity is never called a spike if the twin saw at least half of it at
   once, or if one twin or the other keeps over half of it for `samples.spike` more samples. The change
   is measured from the latest sample that the spike test didn't mark.
@@ -101,6 +149,7 @@ the runs that finish.
   `samples.spike` more samples. But one that's over before the twin has moved can be (see NOTES.md).
 - Where both twins hold a level for three samples, but for one reading in the middle that's over four
   times `spike` away, that reading is a spike, unless the spike test marked the sample before it.
+  If one of the next `samples.spike` samples is lone in that quantity, it's a blip instead.
 - If a lasting jump leaves a sample that isn't called shifted, and no stuck sensor is catching up, every
   sample from its landing is called shifted, until a lasting jump goes the other way and lands within
   reach of that sample.
@@ -114,6 +163,16 @@ the runs that finish.
   some time when the sensor was giving that reading. A false one can still be, as in a missed shift.
 - A sample is in the descent just if it's deeper than all the others since the soak, and none below
   `soak.max_pressure` is called soak.
+
+**Ignored sensors**
+- A sensor is ignored at just the samples that an option's times hold, so with no option none is. Options
+  that are well formed are refused just if one holds no sample, or they ignore both twins at a sample.
+- Whatever the ignored sensors read, every sample gets the same findings and the same grade.
+- A jump is never called a spike if any of the next `samples.spike` samples is lone in that quantity.
+- A step is never left as confirmed if its sample, the one before, or any of the next `samples.spike` is
+  lone in that quantity. An inversion is unconfirmed just if there's a lone sample at it, next to it, or
+  within `span`.
+- The counts of a sensor's stretches add up to the number of good samples that rest on it.
 
 **The decision**
 - No listed range has a good sample inside it, and every planned range wider than `max_spacing` that
@@ -131,9 +190,12 @@ the runs that finish.
   rejected in place of the descent.
 - Which of a twin's samples can be set aside in the test for a freeze. This and the whole rule for
   shifts are compared with slow models.
+- Blips and flat readings of a lone sensor, and that runs carry on across lone samples.
+- Where a stretch on one sensor ends, its depths and times, and the order of the stretches.
+- That an ignored reading changes nothing in the report's text, and only its own cell in the saved grades.
 - Whether a fault makes a sample suspect or rejected, and where the soak ends.
-- Reading the files, the rest of the report's text, including its list of ranges, and the text of the
-  saved grades.
+- Reading the files and the options, the rest of the report's text, including its lists of ranges and
+  stretches and each finding's heading, and the text of the saved grades.
 - That no input crashes the program. Overflow and indexes are checked as it runs.
 
 The tests include simulated casts with swell and random faults, and a cast of 292,800 samples, which

@@ -25,6 +25,13 @@ diff "$examples/report.txt" out
 expect_text grades.csv 'descent,rejected,spike in temperature_1'
 [ "$(wc -l < grades.csv)" = "$(wc -l < "$examples/cast.csv")" ]
 
+# README.md shows this option, and warns that ignoring either diverging twin keeps the drop.
+for twin in temperature_1 temperature_2; do
+  expect_exit 0 "$PROGRAM" "$examples/cast.csv" --limits "$examples/limits.json" \
+    --ignore salinity_2:165:178 --ignore "$twin:220:229"
+  expect_text out 'salinity_1     89.4 to 103.09 dbar  165 to 178 s  12 samples'
+done
+
 expect_exit 2 "$PROGRAM" missing --limits "$examples/limits.json"
 expect_text err 'no such file or folder'
 

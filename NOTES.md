@@ -1,8 +1,7 @@
 # Notes
 
 ## Open questions
-- **May a sensor's column be absent if it's ignored by times that take in the whole cast?** Only for `SENSOR` and `SENSOR::`, which mean the same. With any time given, the column is needed.
-- **Is a stray quote in an ignored cell a reading, and so without a say?** It's taken as damage to the file, which is still refused, since the cells after it are then in doubt.
+None.
 
 ## Rules that must always hold
 1. Every sample gets exactly one grade, the worst that any test gave it.
@@ -56,3 +55,5 @@
   - The test for shifts finds all the runs and lasting jumps before it rejects anything. So a long run in the soak zone rules out a later false opening, even if that run is in a shift.
   - A stuck sensor's catching up begins no shift, but it can end one. Nor does it show a false opening, so an opening that holds still until the soak zone is within reach is left to the pressure test.
   - A sample that the range test rejected is never called shifted. In the report it splits a shift into two lines, and is listed at the pressure that it read, if that's in range.
+- **May a sensor's column be absent if it's ignored by times that take in the whole cast?** Only for `SENSOR` and `SENSOR::`, which mean the same. With any time given, the column is needed.
+- **Is a stray quote in an ignored cell a reading, and so without a say?** It's taken as damage to the file, which is still refused, since the cells after it are then in doubt.

@@ -1,7 +1,8 @@
 # Notes
 
 ## Open questions
-None.
+- **What does the profile give for a sensor that's ignored?** Its mean over just the row's samples where it isn't ignored, or a blank if there are none. The count is still of all the row's samples. The ticket asks for the mean of each column of the saved grades, but those hold ignored readings, so that would break rule 9. The twin's reading in its place would break rule 10.
+- **Are the grades still saved when the profile is refused or can't be saved?** Yes, by rule 13. They're saved first. If that fails, the run ends with the grades' exit code, and the message adds that the profile wasn't saved.
 
 ## Rules that must always hold
 1. Every sample gets exactly one grade, the worst that any test gave it.
@@ -15,6 +16,8 @@ None.
 9. An ignored reading has no say: whatever it reads, nothing changes but its own cell in the saved grades.
 10. One sensor is never passed off as two: every good lone sample is counted under "Trusted on one sensor alone", and nothing that rests on a stand-in is reported as seen by both sensors.
 11. Without `--ignore`, no sample is lone, and none of the rules for lone samples changes an answer.
+12. Every good sample is counted in exactly one row of the profile, and no suspect or rejected sample is in any mean.
+13. Saving the profile changes nothing in the report, the saved grades or the decision.
 
 ## Other rules
 - Numbers in a cast are rounded to six places. A reading that isn't a number, or is beyond ±10¹², is missing, and is left blank in the saved grades.
@@ -38,6 +41,8 @@ None.
 - A cast that never leaves the soak zone is all soak.
 - A file holds one drop. If the probe goes down twice, only water deeper than the first drop counts as descent.
 - `--grades` replaces an existing file, unless it's one of the inputs.
+- `--profile` is compared with `--grades` once the grades are saved, so any spelling or symbolic link is caught. A hard link to the old grades is a separate file by then, and gets the profile.
+- In the profile, a tie goes to the deeper decibar above the surface too, so -0.5 dbar belongs to 0. A mean that rounds to zero is written as 0, with no sign.
 
 ### Decided by the owner
 - **Is a pressure that sticks for good in the soak zone frozen?** No, since the probe may be on deck. The cast is all soak and is to be repeated, but no fault is named.

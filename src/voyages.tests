@@ -8,8 +8,9 @@ import ./fixtures { example_limits }
 import ./grades_file
 import ./ignoring { Request }
 import ./limits { Count, Limits, Margin, RunLengths }
+import ./profile_file
 import ./report
-import ./samples { Fixed, Number, Quantity, Row, Sensor, Side }
+import ./samples { Fixed, Number, Quantity, Row, Sensor, Side, number_text }
 
 fn number(value: F64) -> Number { Fixed.from_float(value, :half_even) else panic("it's small") }
 
@@ -161,11 +162,18 @@ test "the saved grades give back each sample, with its own grade" (seed: u16, fa
   }
 }
 
+fn cell_number(line: Str, column: Int) -> Fixed {
+  Fixed.read(line.split(',').list()[column]) else panic("the cell holds a number")
+}
+
 fn run_all(rows: [Row], supplied: Limits) {
   cast = check(rows, supplied)
   expect grades_file.text(cast).lines().size == rows.size + 1
   expect report.text(cast, coverage.assess(cast, supplied.coverage), supplied.coverage)
     .contains("THE DROP")
+
+  counts = profile_file.text(cast).lines()[1..].map(line => cell_number(line, 5))
+  expect counts.sum() == Fixed(cast.count(graded => graded.assessment.grade == :good))
 }
 
 test "any limits at all give a report" (seed: u16, faults: List<Fault>, supplied: Limits) {
@@ -278,6 +286,7 @@ test "whatever an ignored sensor reads, only its own cell changes" (
   cast = check(rows, example_limits())
   other = check(changed, example_limits())
   expect report_of(other) == report_of(cast)
+  expect profile_file.text(other) == profile_file.text(cast)
 
   saved = grades_file.text(other)
   expect cast_file.parse(saved).map(row => Sensor.all.map(sensor => row.reading(sensor)))
@@ -337,4 +346,39 @@ test "with one twin of each pair ignored throughout, nothing is seen by both or 
     expect not text.contains("spike in {quantity.name}")
     expect not text.contains("frozen {quantity.name}")
   }
+}
+
+fn mean_by_hand(readings: [Fixed]) -> Text {
+  if readings.is_empty() { return "" }
+  total = readings.sum().units
+  ten_thousandths = (total.abs() + 50 * readings.size) / (100 * readings.size)
+  number_text(Fixed.units(total.sign() * ten_thousandths * 100))
+}
+
+// A slow model, which picks the good rows out of the saved grades, and averages their columns.
+fn profile_by_hand(saved_grades: Str) -> Text {
+  good = saved_grades.lines().filter(line => line.contains(",good,"))
+  pressures = good.map(line => (line, cell_number(line, 1)))
+  var text = "pressure,temperature_1,temperature_2,salinity_1,salinity_2,samples\n"
+  for decibar in -1..=6000 {
+    near = pressures.filter(((_, pressure)) => -0.5 <= pressure - Fixed(decibar) < 0.5)
+    if near.is_empty() { continue }
+    means = Sensor.all[1..].map(sensor => {
+      in_use = near.filter(((line, _)) => not line.contains(sensor.name))
+      mean_by_hand(in_use.map(((line, _)) => cell_number(line, 1 + Int(sensor))))
+    })
+
+    text.add("{decibar},{means.join(",")},{near.size}\n")
+  }
+
+  text
+}
+
+test "the profile is what averaging the saved grades by hand gives" (
+  seed: u16,
+  faults: List<Fault>,
+  outages: [Outage; 3],
+) {
+  cast = check(with_outages(faulty_rows(seed, faults), outages[..each(0, 3)]), example_limits())
+  expect profile_file.text(cast) == profile_by_hand(grades_file.text(cast))
 }

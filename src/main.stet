@@ -1,4 +1,4 @@
-// castcheck CAST --limits FILE [--grades FILE] [--ignore SENSOR[:FROM:TO]]...
+// castcheck CAST --limits FILE [--grades FILE] [--profile FILE] [--ignore SENSOR[:FROM:TO]]...
 //
 // This is the only module that touches files. The others take values and return values.
 import cli
@@ -10,6 +10,7 @@ import ./coverage { Verdict }
 import ./grades_file
 import ./ignoring { Request }
 import ./limits { Limits }
+import ./profile_file
 import ./report
 import ./samples { Row }
 
@@ -18,6 +19,7 @@ data Options {
   cast: cli.File,             // the samples, as CSV
   limits: cli.File,           // the limits and the density formula, as JSON
   grades: cli.File?,          // also save every sample's grade here, as CSV
+  profile: cli.File?,         // also save the good samples' means by decibar here, as CSV
   ignore: List<cli.AnyText>,  // rely on this sensor's twin, throughout or between these seconds
 }
 
@@ -25,6 +27,7 @@ Options is cli.Cli {
   cast as "CAST",
   limits as "--limits FILE",
   grades as "--grades FILE",
+  profile as "--profile FILE",
   ignore as "--ignore SENSOR[:FROM:TO]"
 }
 
@@ -59,16 +62,39 @@ fn read_cast(file: cli.File, requests: [Request]) -> List<Row> {
 }
 
 // The cast's file may be the only record of the drop, so it's never written over.
+fn is_input(file: cli.File, options: Options) -> Bool {
+  io.is_same_file(file.path(), options.cast.path())
+    or io.is_same_file(file.path(), options.limits.path())
+}
+
 fn save_grades(file: cli.File, cast: [Graded], options: Options) {
+  // A failure here ends the run, and an earlier run's profile mustn't be taken for this one's.
+  warning = if options.profile is none { "" } else { "; the profile wasn't saved either" }
   {
-    if io.is_same_file(file.path(), options.cast.path())
-        or io.is_same_file(file.path(), options.limits.path()) {
-      fail Failure.bad_input("--grades names one of the input files")
+    if is_input(file, options) {
+      fail Failure.bad_input("--grades names one of the input files{warning}")
     }
 
     io.save_or_print(file.path(), add => add(grades_file.text(cast)))
   } catch io.Error(e) {
-    fail Failure.write_failed("the grades weren't saved: {e.unquoted()}")
+    fail Failure.write_failed("the grades weren't saved: {e.unquoted()}{warning}")
+  }
+}
+
+// Any grades have to be saved first, since two paths can only be compared once their file exists.
+fn save_profile(file: cli.File, cast: [Graded], options: Options) {
+  {
+    if is_input(file, options) {
+      fail Failure.bad_input("--profile names one of the input files")
+    }
+
+    if options.grades is some(grades) and io.is_same_file(file.path(), grades.path()) {
+      fail Failure.bad_input("--profile names the same file as --grades")
+    }
+
+    io.save_or_print(file.path(), add => add(profile_file.text(cast)))
+  } catch io.Error(e) {
+    fail Failure.write_failed("the profile wasn't saved: {e.unquoted()}")
   }
 }
 
@@ -108,6 +134,7 @@ fn run(options: Options) -> Verdict {
 
   found = coverage.assess(cast, supplied.coverage)
   if options.grades is some(file) { save_grades(file, cast, options) }
+  if options.profile is some(file) { save_profile(file, cast, options) }
   io.with_stdout(add => add(report.text(cast, found, supplied.coverage))) catch e {
     fail Failure.write_failed("the report is incomplete: {e.text()}")
   }

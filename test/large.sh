@@ -29,6 +29,15 @@ grep -q 'spike in temperature_1' report
 [ "$(grep -c 'frozen salinity_2 .* rejected' report)" = 1 ]
 [ "$(grep -c 'pressure\|diverging\|inversion' report)" = 0 ]
 
+# The profile counts every good sample at its own decibar, and leaves the report as it was.
+code=0
+"$PROGRAM" cast.csv --limits limits.json --profile profile.csv > again || code=$?
+[ "$code" = 1 ]
+diff report again
+awk -F, '$8 == "good" { counts[int($2 + 0.5)]++ } END { for (p in counts) print p "," counts[p] }' \
+  grades.csv | sort -t, -k1,1n > counts
+sed 1d profile.csv | cut -d, -f1,6 | diff counts -
+
 # The same cast, with the pressure 6 dbar too deep for the middle four of every twelve samples.
 awk -F, -v OFS=, 'NR > 1 && int((NR - 2) % 12 / 4) == 1 { $2 = sprintf("%.3f", $2 + 6) } 1' \
   cast.csv > shifted.csv

@@ -25,6 +25,19 @@ diff "$examples/report.txt" out
 expect_text grades.csv 'descent,rejected,spike in temperature_1'
 [ "$(wc -l < grades.csv)" = "$(wc -l < "$examples/cast.csv")" ]
 
+# Saving the profile changes neither the report nor the grades.
+expect_exit 1 "$PROGRAM" "$examples/cast.csv" --limits "$examples/limits.json" \
+  --grades again.csv --profile profile.csv
+diff "$examples/report.txt" out
+diff grades.csv again.csv
+
+# A link to the grades is refused, even if it leads nowhere until they're saved.
+ln -s new.csv link.csv
+expect_exit 2 "$PROGRAM" "$examples/cast.csv" --limits "$examples/limits.json" \
+  --grades new.csv --profile link.csv
+expect_text err '--profile names the same file as --grades'
+diff grades.csv new.csv
+
 # README.md shows this option, and warns that ignoring either diverging twin keeps the drop.
 for twin in temperature_1 temperature_2; do
   expect_exit 0 "$PROGRAM" "$examples/cast.csv" --limits "$examples/limits.json" \

@@ -41,7 +41,7 @@
 - A cast that never leaves the soak zone is all soak.
 - A file holds one drop. If the probe goes down twice, only water deeper than the first drop counts as descent.
 - `--grades` replaces an existing file, unless it's one of the inputs.
-- `--profile` is compared with `--grades` once the grades are saved, so any spelling or symbolic link is caught. A hard link to the old grades is a separate file by then, and gets the profile.
+- `--profile` is the same file as an input or as `--grades` under any spelling or link, even if the grades' file is new.
 - In the profile, a tie goes to the deeper decibar above the surface too, so -0.5 dbar belongs to 0. A mean that rounds to zero is written as 0, with no sign.
 
 ### Decided by the owner

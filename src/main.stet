@@ -81,14 +81,18 @@ fn save_grades(file: cli.File, cast: [Graded], options: Options) {
   }
 }
 
+fn is_grades(file: cli.File, options: Options) -> Bool {
+  options.grades is some(grades) and io.is_same_file(file.path(), grades.path())
+}
+
 // Any grades have to be saved first, since two paths can only be compared once their file exists.
-fn save_profile(file: cli.File, cast: [Graded], options: Options) {
+fn save_profile(file: cli.File, cast: [Graded], options: Options, was_grades: Bool) {
   {
     if is_input(file, options) {
       fail Failure.bad_input("--profile names one of the input files")
     }
 
-    if options.grades is some(grades) and io.is_same_file(file.path(), grades.path()) {
+    if was_grades or is_grades(file, options) {
       fail Failure.bad_input("--profile names the same file as --grades")
     }
 
@@ -133,8 +137,11 @@ fn run(options: Options) -> Verdict {
   )
 
   found = coverage.assess(cast, supplied.coverage)
+
+  // Saving the grades breaks a hard link, so ask now too. A bad path is reported as it's saved.
+  was_grades = options.profile is some(file) and (is_grades(file, options) catch _ { false })
   if options.grades is some(file) { save_grades(file, cast, options) }
-  if options.profile is some(file) { save_profile(file, cast, options) }
+  if options.profile is some(file) { save_profile(file, cast, options, was_grades) }
   io.with_stdout(add => add(report.text(cast, found, supplied.coverage))) catch e {
     fail Failure.write_failed("the report is incomplete: {e.text()}")
   }

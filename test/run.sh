@@ -31,12 +31,16 @@ expect_exit 1 "$PROGRAM" "$examples/cast.csv" --limits "$examples/limits.json" \
 diff "$examples/report.txt" out
 diff grades.csv again.csv
 
-# A link to the grades is refused, even if it leads nowhere until they're saved.
-ln -s new.csv link.csv
-expect_exit 2 "$PROGRAM" "$examples/cast.csv" --limits "$examples/limits.json" \
-  --grades new.csv --profile link.csv
-expect_text err '--profile names the same file as --grades'
-diff grades.csv new.csv
+# A link to the grades is refused, even one that saving them would break, or would first complete.
+cp grades.csv old.csv
+ln old.csv link-to-old.csv
+ln -s new.csv link-to-new.csv
+for name in old.csv new.csv; do
+  expect_exit 2 "$PROGRAM" "$examples/cast.csv" --limits "$examples/limits.json" \
+    --grades "$name" --profile "link-to-$name"
+  expect_text err '--profile names the same file as --grades'
+  diff grades.csv "link-to-$name"
+done
 
 # README.md shows this option, and warns that ignoring either diverging twin keeps the drop.
 for twin in temperature_1 temperature_2; do

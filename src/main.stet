@@ -121,11 +121,18 @@ fn run(options: Options) -> Verdict {
     any checker.check(_, _) returned checked { checked == saved }
   }
 
+  claim before profile_file.text(averaged) {
+    any checker.check(_, _) returned checked { checked == averaged }
+  }
+
   claim before report.text(shown, outcome, plan) { coverage.assess(shown, plan) returned outcome }
 
   claim if succeeds {
     any report.text(_, outcome, _) returned _ { result == outcome.verdict }
   }
+
+  // There's no report unless a profile that was asked for has been saved.
+  claim before report.text(_, _, _) { options.profile is none or save_profile returned _ }
 
   requests = read_requests(options.ignore)
   supplied = read_limits(options.limits)

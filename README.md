@@ -16,7 +16,8 @@ That prints [examples/report.txt](examples/report.txt), which begins:
       59.04 to 62.61 dbar
       87.45 to 104.16 dbar
 
-`--grades` is optional, and saves every sample with its phase, grade and flags. `--ignore` lets you
+`--grades` is optional, and saves every sample with its phase, grade and flags. `--profile` saves the
+[good readings by depth](#saving-the-profile). `--ignore` lets you
 [carry on with a healthy sensor](#carrying-on-with-one-sensor) when its twin fails. The exit code is 0
 to keep the drop, 1 to repeat it, 2 for input that can't be used, and 3 if output couldn't be saved.
 
@@ -126,6 +127,32 @@ one sensor alone" is a stretch of good samples that rest on the named sensor, an
 that doesn't rest on it ends the stretch. The saved grades get a last column, `ignored`, which names
 each sample's ignored sensors. Their readings are saved like any others, and an absent column is blank.
 
+## Saving the profile
+`--profile FILE` saves a table to plot against depth, as CSV, whether the drop is kept or repeated:
+
+    tmp/main examples/cast.csv --limits examples/limits.json --profile tmp/profile.csv
+
+It begins:
+
+    pressure,temperature_1,temperature_2,salinity_1,salinity_2,samples
+    2,-1.7024,-1.6963,31.1953,31.1967,1
+    3,-1.7013,-1.7009,31.2014,31.1954,1
+    4,-1.7045,-1.6988,31.2006,31.1951,1
+    5,-1.6979,-1.6956,31.2011,31.1943,2
+
+Each good sample belongs to the nearest whole decibar, or to the deeper one in a tie. There's a row for
+each decibar that has one, shallowest first, inside the planned range or not, and nothing is filled in
+between. It gives each sensor's mean, rounded to four places with halves away from zero, and the number
+of samples. With no good sample, there's only the header.
+
+With `--ignore`, a sensor's mean leaves out the samples where it's ignored, and is blank if that's all
+of them. So it can rest on fewer samples than the row counts, and differ from an average of the saved
+grades, which keep the ignored readings.
+
+An existing file is replaced. But if FILE is one of the inputs, or the same file as `--grades`, the exit
+code is 2, and if it can't be saved, it's 3. There's then no report, though the grades are still saved.
+If the grades are refused or can't be saved, the profile isn't saved either.
+
 ## What's proved and what's tested
 The proofs hold for every cast and all limits. They begin once the files and the options have been
 read, and cover the runs that finish.
@@ -183,6 +210,14 @@ read, and cover the runs that finish.
 - The report and the saved grades are made from those same grades and that verdict. The report begins
   with KEEP just if the drop is kept, and a check exits with 0 only then.
 
+**The profile**
+- Every good sample is counted in exactly one row, that of its nearest decibar, or the deeper in a tie.
+  No row has a suspect or rejected sample, or is empty, and the rows only get deeper.
+- A sensor's mean is the exact mean over the row's samples where it isn't ignored, rounded once to four
+  places, halves away from zero. It has none just if it's ignored at all of them.
+- The profile is made from the same grades as the report, the saved grades and the decision. If it's
+  asked for, the report is only made after saving it has succeeded.
+
 **Only tested**
 - That other spikes, and blips, freezes, steps and inversions, are found, and that sound water is
   otherwise left good.
@@ -192,7 +227,10 @@ read, and cover the runs that finish.
   shifts are compared with slow models.
 - Blips and flat readings of a lone sensor, and that runs carry on across lone samples.
 - Where a stretch on one sensor ends, its depths and times, and the order of the stretches.
-- That an ignored reading changes nothing in the report's text, and only its own cell in the saved grades.
+- That an ignored reading changes nothing in the text of the report or the profile, and only its own cell
+  in the saved grades.
+- Writing the profile's rows as CSV, that it never replaces an input or the grades, and that asking for it
+  leaves the text of the report and the saved grades as they were.
 - Whether a fault makes a sample suspect or rejected, and where the soak ends.
 - Reading the files and the options, the rest of the report's text, including its lists of ranges and
   stretches and each finding's heading, and the text of the saved grades.

@@ -158,8 +158,8 @@ The proofs hold for every cast and all limits. They begin once the files and the
 read, and cover the runs that finish.
 
 **Grades**
-- Every sample comes back once and unchanged. Its findings are exactly those that the tests made for
-  it, and its grade is the worst of them.
+- Every sample that was read is graded once, with its readings unchanged. Its findings are exactly those
+  that the tests made for it, and its grade is the worst of them.
 - Each test is given just the samples that no earlier test rejected, in order, and Layers and Density
   just those that are still good. So a rejected sample is never blamed by a later test.
 - A sample that's flagged as a shifted pressure is rejected, and has no phase and no other flag.
@@ -168,7 +168,8 @@ read, and cover the runs that finish.
 - Every good sample is in the descent, and each sample of the descent is deeper than every earlier
   one that has a known phase other than soak. So the good samples only get deeper.
 
-**Single tests,** of the samples that each is given, with any stand-ins
+**Single tests.** These rules count only the samples that the test is given, and a twin's reading stands
+in for an ignored one.
 - A change in temperature or salinity is never called a spike if the twin saw at least half of it at
   once, or if one twin or the other keeps over half of it for `samples.spike` more samples. The change
   is measured from the latest sample that the spike test didn't mark.
@@ -180,26 +181,24 @@ read, and cover the runs that finish.
 - If a lasting jump leaves a sample that isn't called shifted, and no stuck sensor is catching up, every
   sample from its landing is called shifted, until a lasting jump goes the other way and lands within
   reach of that sample.
-- A sample is only called shifted after a lasting jump that hasn't been undone in that way, or before
-  one that never is, and that first brings the long runs into the soak zone. So in a cast with no
-  lasting jump, the later tests get all the samples that Range left.
-- The pressure test rejects no sample twice. Each of its spikes is shown by samples that it hadn't
-  yet rejected, and each freeze by the stuck samples and any one that follows, leaving out spikes.
-  That a freeze is long enough is only tested.
+- A sample is only called shifted if it follows a lasting jump that hasn't been undone in that way, or is
+  in a false opening. So in a cast with no lasting jump, the later tests get all the samples that Range left.
+- The pressure test rejects no sample twice, and none on the evidence of a spike that it has already found.
 - Each pressure that isn't called a spike is within reach of the previous such reading, counting from
-  some time when the sensor was giving that reading. A false one can still be, as in a missed shift.
-- A sample is in the descent just if it's deeper than all the others since the soak, and none below
-  `soak.max_pressure` is called soak.
+  when the sensor began giving that reading. That doesn't make it true: a false pressure that's within
+  reach can be trusted, and get the sound ones after it called spikes (see [REVIEWS.md](REVIEWS.md)).
+- A sample after the soak is in the descent just if it's deeper than every earlier one since the soak.
+  None deeper than `soak.max_pressure` is called soak.
+- A jump is never called a spike if any of the next `samples.spike` samples is lone in that quantity.
+- A step is never left as confirmed if its sample, the one before, or any of the next `samples.spike` is
+  lone in that quantity. An inversion is unconfirmed just if there's a lone sample at it, next to it, or
+  within `span`.
 
 **Ignored sensors**
 - A sensor is ignored at just the samples that an option's times hold, so with no option none is. Options
   that are well formed are refused just if one holds no sample, or they ignore both twins at a sample.
 - Whatever the ignored sensors read, every sample gets the same findings and the same grade.
-- A jump is never called a spike if any of the next `samples.spike` samples is lone in that quantity.
-- A step is never left as confirmed if its sample, the one before, or any of the next `samples.spike` is
-  lone in that quantity. An inversion is unconfirmed just if there's a lone sample at it, next to it, or
-  within `span`.
-- The counts of a sensor's stretches add up to the number of good samples that rest on it.
+- A sensor's counts for "Trusted on one sensor alone" add up to the number of good samples that rest on it.
 
 **The decision**
 - No listed range has a good sample inside it, and every planned range wider than `max_spacing` that
@@ -210,17 +209,19 @@ read, and cover the runs that finish.
 - The report and the saved grades are made from those same grades and that verdict. The report begins
   with KEEP just if the drop is kept, and a check exits with 0 only then.
 
-**The profile**
+**The profile,** as it's worked out. Writing it to the file is only tested.
 - Every good sample is counted in exactly one row, that of its nearest decibar, or the deeper in a tie.
   No row has a suspect or rejected sample, or is empty, and the rows only get deeper.
 - A sensor's mean is the exact mean over the row's samples where it isn't ignored, rounded once to four
   places, halves away from zero. It has none just if it's ignored at all of them.
-- The profile is made from the same grades as the report, the saved grades and the decision. If it's
-  asked for, the report is only made after saving it has succeeded.
+- The profile is made from the same grades as the report, the saved grades and the decision.
 
 **Only tested**
 - That other spikes, and blips, freezes, steps and inversions, are found, and that sound water is
   otherwise left good.
+- That a pressure spike is blamed on the false reading, that one the probe couldn't come back from is
+  found, and that a frozen pressure has lasted long enough.
+- Whether an inversion is in one pair or both.
 - That catching up, or the jump that ends a shift, begins no shift, and that a false opening is
   rejected in place of the descent.
 - Which of a twin's samples can be set aside in the test for a freeze. This and the whole rule for
@@ -229,8 +230,10 @@ read, and cover the runs that finish.
 - Where a stretch on one sensor ends, its depths and times, and the order of the stretches.
 - That an ignored reading changes nothing in the text of the report or the profile, and only its own cell
   in the saved grades.
-- Writing the profile's rows as CSV, that it never replaces an input or the grades, and that asking for it
-  leaves the text of the report and the saved grades as they were.
+- That the profile's file has every row, with each mean in its own column, that it never replaces an input
+  or the grades, and that asking for it leaves the text of the report and the saved grades as they were.
+- That there's no report if the profile can't be saved. The proof only shows that the step which saves
+  it comes first, and gave no error.
 - Whether a fault makes a sample suspect or rejected, and where the soak ends.
 - Reading the files and the options, the rest of the report's text, including its lists of ranges and
   stretches and each finding's heading, and the text of the saved grades.

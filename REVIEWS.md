@@ -84,3 +84,86 @@ These follow from the rules as written, or from a gap that's named, but could hu
   in the bottom row, with no flag.
 - **Should a last line with no line ending be trusted?** A file that's cut off in its last cell is read as
   whole, so a salinity of 33.02 that's cut to `33` on the way down is good, and is in the profile.
+
+## 2027-01-08, second review, of 8f45e08
+Three more bugs were found, and are numbered on from those above. The code hasn't changed since that
+review. This one looked at whether the right sample is blamed, at two faults that meet, and at the
+report's lines. Its cases use the same `try`.
+
+**Tried**
+- 4,800 simulated casts with swell and a thermocline, at 1, 4 and 24 samples a second, with the flags
+  compared against the faults that were put in. That found bugs 4 and 5. Clean casts, one twin's spikes,
+  steps with a late twin or a spike just after, dropouts, one frozen sensor, and shifts that end showed no bug.
+- The inversions in 300 casts, with many ties at `inversion` and `span`. The marked samples matched a slow model.
+- Blank lines, padded cells, a trailing comma, CR line endings, a limit given twice, odd options, input
+  from `/dev/stdin`, and a full or closed output. Each was handled, or refused with a clear message.
+
+### Bugs, worst first
+**4. In a thermocline, a glitch in both sensors is trusted, and a sound neighbor is called the blip.**
+Here the water cools by 0.3 degrees a decibar from 95 to 110 dbar, and both sensors are off by 0.8 at 100.
+
+    cool='t1 = t2 = t1 - 0.3 * (p < 95 ? 0 : p > 110 ? 15 : p - 95)'
+    try "$cool; if (t == 165) t1 = t2 = t1 + 0.8"
+
+- Right: a blip at 100 dbar, and nothing else suspect. The readings go 4, 3.7, **4.2**, 3.1, 2.8, so both
+  sensors jump by more than `spike`, against the gradient, and are back on it at the next sample.
+  NOTES.md says that a brief change that both see is suspect.
+- Got: "blip in temperature  99 dbar". The sound 3.7 is left out of the profile, while the false 4.2 is
+  good, has no flag, and is in the kept drop's profile in place of 3.4.
+- A glitch the other way is trusted too. It's listed as part of a real step, and the blip is put at 101 dbar:
+
+      try "$cool; if (t == 165) t1 = t2 = t1 - 0.8"
+
+- With `--ignore`, an ordinary spike in one sensor is enough. So this goes further than the question above
+  about a lone glitch before a step, where no sound sample is blamed.
+
+      try "$cool; if (t == 165) t1 += 0.8" --ignore temperature_2
+
+- At one sample a second, 20 of 100 simulated glitches of 0.8 to 3, in both twins in a thermocline, stayed good.
+
+**5. A single pressure spike toward the surface passes as swell, and sound pressures are called spikes.**
+Unlike bug 1, this needs no burst or second spike, and a smooth run follows at once. Here the spike comes
+just after six seconds of missing salinity:
+
+    try 'if (t >= 116 && t < 122) s2 = ""; if (t == 122) p = 43'
+
+- Right: one spike, at 122 s, and KEEP with 8 dbar lost, as when the 43 is 900. NOTES.md says that a
+  pressure within reach is still a spike if the readings then "jump to a smooth run that fits the earlier
+  track better". The run 58, 59, 60, … is exactly on the earlier track, and the 43 is 14 dbar off it.
+- Got: REPEAT, with 12 dbar lost. The 43 is a reversal, and the four sound pressures after it are spikes.
+- At 24 samples a second, one such reading after a dropout got as many as 104 sound ones called spikes.
+- A spike of three samples, which `samples.spike` allows, needs no dropout. Here two of the false pressures
+  are a reversal, and the sound one at 168 s is a spike. With `p += 6`, just the three are blamed.
+
+      try 'if (t >= 165 && t < 168) p -= 6'
+
+**6. The report calls a sample good when its grade is suspect.**
+
+    try 'if (t >= 165) s1 = s2 = s1 - 0.5'
+
+- Right: the sample at 165 s isn't shown as good. SPEC.md gives each sample exactly one grade, the worst,
+  and the saved grades have this one as suspect, for an inversion.
+- Got: "step in salinity  100 dbar  165 s  1 sample  good", though the same report lists 96 to 103 dbar as
+  having no trustworthy data. Neither the report nor README.md says that the last word isn't the sample's grade.
+- In the same way, this lists a rejected sample at 175 s as "1 sample  suspect". The totals and the decision
+  are right in both cases.
+
+      try 'if (t >= 165 && t < 185) s2 += 0.1; if (t == 175) t1 = t2 = t1 + 1'
+
+### For the owner to decide
+These follow from the rules as written, but could hurt.
+
+- **Should a thick layer of impossibly light water be trusted?** Only the samples within `span` of its top
+  are suspect. In `try 'if (t >= 165 && t < 200) s1 = s2 = s1 - 10'`, both salinities read 23 for 33 over
+  35 dbar, as a shared blockage might make them. That's 8 kg/m³ lighter than the water above. The drop is
+  kept, the change is "likely real", and 32 of those rows are in the profile.
+- **Should a pressure that's briefly stale cost the rest of the cast?** Its return to the truth is taken for
+  a shift that never ends, since only exactly equal readings can be catching up. In
+  `try 'if (t >= 116 && t < 120) s2 = ""; if (t == 120) p = 50.01'`, one false reading gets the next 359
+  samples rejected, and the drop repeated. With 50 for 50.01, it's kept. A stuck sensor that flickers by
+  0.001 dbar does the same: `try 'if (t > 165 && t < 173) p = 100 + t % 2 / 1000'`.
+- **Should overshooting the soak depth swap the soak for the descent?** In
+  `try 'if (t < 22) p = t < 17 ? t : 32 - t; if (t < 30) { s1 = s2 = 32 + t / 30; t1 = t2 = 8 - t / 10 }'`,
+  the probe touches 16 dbar before it soaks at 10, and its sensors take 30 s to settle. The unsettled
+  readings are trusted, and the soak and the real descent to 15 dbar are one reversal. The drop is kept with
+  nothing lost, and the profile has 7.5 degrees for 5 at 5 dbar.

@@ -827,3 +827,92 @@ test "if the grades aren't saved, the message says that the profile wasn't eithe
     expect read_file("profile.csv") is none
   })
 }
+
+// Samples a second apart, in water that cools and gets saltier by 0.001 a decibar.
+fn rows_through(pressures: [Fixed]) -> List<Row> {
+  List.filled_by(pressures.size, at => {
+    drift = pressures[at].div(1000, :down)
+    Row {
+      time: Fixed(at),
+      pressure: pressures[at],
+      temperature_1: Fixed(5) - drift,
+      temperature_2: Fixed(5.002) - drift,
+      salinity_1: Fixed(33) + drift,
+      salinity_2: Fixed(33.002) + drift,
+    }
+  })
+}
+
+fn warm(edit row: Row, degrees: Fixed) {
+  raise(edit row.temperature_1, degrees)
+  raise(edit row.temperature_2, degrees)
+}
+
+// The water cools by another 0.3 degrees a decibar, from 10 to 25 dbar.
+fn thermocline() -> List<Row> {
+  var rows = rows_through(sinking(1, 32))
+  for at, edit row in rows { warm(edit row, Fixed(-0.3) * (at - 9).clamp(0, 15)) }
+  rows
+}
+
+// Checks the rows with no soak zone and a plan from 4 dbar, and saves the profile.
+fn run_profiling(rows: [Row], bottom: Int, options: Str = "") -> CommandResult {
+  write_drop(rows, Sensor.all)
+  write_plan(top: 4, bottom, max_lost: 10)
+  run_command("drop.csv --limits plan.json --profile profile.csv {options}".trim())
+}
+
+fn profile_depths() -> List<Fixed> {
+  profile = read_file("profile.csv") else panic("it was saved")
+  profile.lines()[1..].map(line => Fixed.read(line.cut(',').0) else panic("it's a pressure"))
+}
+
+test "a glitch in a thermocline is the blip, and its neighbors are plotted" with scenarios {
+  with_tool(() => {
+    var rows = thermocline()
+    warm(edit rows[15], 0.8)
+    report = """
+      KEEP THE DROP: 0 dbar lost from 4 to 30 dbar, with 10 allowed
+      32 samples: 31 good, 1 suspect, 0 rejected
+
+      Ship and probe motion
+        descent  1 to 32 dbar  0 to 31 s  32 samples
+
+      Could be the sensors or the water
+        blip in temperature  16 dbar  15 s  1 sample  suspect
+
+      Seen by both sensors, so likely real
+        step in temperature  11 to 15 dbar  10 to 14 s  5 samples  good
+        step in temperature  17 to 25 dbar  16 to 24 s  9 samples  good
+
+      """
+    expect run_profiling(rows, 30) == CommandResult { exit_code: 0, stdout: report }
+    expect profile_depths() == sinking(1, 15) + sinking(17, 32)
+  })
+}
+
+test "so is a lone sensor's glitch that goes the same way as the thermocline" with scenarios {
+  with_tool(() => {
+    var rows = thermocline()
+    raise(edit rows[15].temperature_1, -0.8)
+    report = """
+      KEEP THE DROP: 0 dbar lost from 4 to 30 dbar, with 10 allowed
+      32 samples: 31 good, 1 suspect, 0 rejected
+
+      Trusted on one sensor alone
+        temperature_1  1 to 32 dbar  0 to 31 s  31 samples
+
+      Ship and probe motion
+        descent  1 to 32 dbar  0 to 31 s  32 samples
+
+      Could be the sensors or the water
+        unconfirmed step in temperature  11 to 15 dbar  10 to 14 s  5 samples  good
+        blip in temperature              16 dbar        15 s        1 sample   suspect
+        unconfirmed step in temperature  17 to 25 dbar  16 to 24 s  9 samples  good
+
+      """
+    expect run_profiling(rows, 30, "--ignore temperature_2")
+      == CommandResult { exit_code: 0, stdout: report }
+    expect profile_depths() == sinking(1, 15) + sinking(17, 32)
+  })
+}

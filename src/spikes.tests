@@ -163,3 +163,61 @@ test "it's still a spike if they're lone only in the other quantity" {
   samples = with_ignored(with_pairs(:temperature, [0, 9, 0], [0; 3]), :salinity, "222")
   expect picture(3, find(samples, example_limits())) == ".s."
 }
+
+type Spacing = Int where 5 <= it <= 15      // In tenths of a decibar.
+type Steepness = Int where -10 <= it <= 10  // In tenths for each decibar.
+type Excess = Int where 3 <= it <= 30
+
+// Both twins read uniform water, then a steady gradient from sample 8 to 22, then uniform water.
+fn in_gradient(quantity: Quantity, steepness: Steepness, spacings: [Spacing; 30]) -> List<Sample> {
+  depths = List.filled_by(30, at => spacings[..at].sum(spacing => Int(spacing)))
+  readings = List.filled_by(30, at => steepness * depths[at.clamp(8, 22)])
+  var made = with_pairs(quantity, readings, readings, unit: 0.01)
+  for at, edit sample in made { sample.pressure = Fixed(0.1) * depths[at] }
+  made
+}
+
+fn raise(edit sample: Sample, quantity: Quantity, amount: Fixed) {
+  edit pair = if quantity == :temperature { sample.temperature } else { sample.salinity }
+  pair.first += amount
+  pair.second += amount
+}
+
+test "anywhere in a gradient, a glitch that turns the readings back is all that's blamed" (
+  quantity: Quantity,
+  steepness: Steepness,
+  spacings: [Spacing; 30],
+  excess: Excess,
+  is_lone: Bool,
+) {
+  sound = with_ignored(
+    in_gradient(quantity, steepness, spacings),
+    quantity,
+    (if is_lone { "2" } else { "." }).repeat(30),
+  )
+
+  expect find(sound, example_limits()) == []
+
+  // The water changes by up to 1.5 times its steepness from one sample to the next.
+  size = Fixed(0.15) * steepness.abs() + Fixed(0.1) * excess
+  for direction in [1, -1] {
+    for width in 1..=3 {
+      for first in 9..=22 - width {
+        var glitched = copy sound
+        for edit sample in glitched[first..first + width] {
+          raise(edit sample, quantity, size * direction)
+        }
+
+        expect find(glitched, example_limits())
+          == List.filled_by(width, count => Mark { at: first + count, finding: :blip(quantity) })
+      }
+    }
+  }
+}
+
+test "water that only changes one way has no blip, however uneven its gradient" (
+  steps: [Extra; 20],
+) {
+  readings = List.filled_by(20, at => steps[..at].sum(step => step * step))
+  expect spikes(readings, readings) == ".".repeat(20)
+}

@@ -32,6 +32,7 @@
 - A jump isn't a spike if the twin then stays nearer to the new reading than to the old. So a jump toward a twin that's far off, or one just before a step in the same direction, may only be a mismatch.
 - Where the twin follows a jump, one sensor's swing past the old level doesn't count as coming back.
 - The first and last samples of the descent can't be spikes or blips. One twin's jump there is a mismatch, but a lone sensor's stays good unless it makes an inversion.
+- A gradient is measured against pressure, and not time. If one sample of a wide glitch in a gradient is rejected as a spike, even in the other quantity, the rest are blips only if they're a glitch without it.
 - Whether a lone sensor jumped and came back is judged by its own readings, even if its twin isn't ignored at the samples around it and reads something else there.
 - A lone sample that's good splits a freeze or a divergence into two lines of the report, though the run carries on across it.
 - Steps and inversions are looked for only among samples that are still good. A step isn't reported across a gap wider than `max_spacing`.

@@ -42,7 +42,7 @@ values suit the example, which has one sample a second, so set your own.
 | | The **descent**: each sample that's deeper than all the others since the soak | good |
 | | A **pause** at the deepest point so far, a **reversal** above it, and the **ascent** after the bottom | rejected |
 | Spikes | A **spike**: one sensor jumps by more than `spike`, without its twin, and within `samples.spike` samples there's one where both are at least halfway back | rejected |
-| | A **blip**: both jump and come back, even if one is late, so it may be a thin layer | suspect |
+| | A **blip**: both jump and come back, even if one is late, so it may be a thin layer. In a gradient they come back to its line, as [below](#glitches-in-a-gradient) | suspect |
 | Freezes | A **frozen** sensor: the same for `samples.frozen` samples, while its twin varies by more than `noise`, unless up to `samples.spike` samples, anywhere in the run, can be set aside so that the rest are most of it, vary by no more than `noise`, and agree within `difference` | rejected |
 | | A **flat** pair: both are unchanged for that long | suspect |
 | Twins | **Diverging**: they're more than `difference` apart for `samples.diverging` samples | rejected |
@@ -76,7 +76,27 @@ reach* of another if the probe could get there in the time between them, at `max
   every sample before its landing is rejected instead. The search for shifts goes on from there. A cast
   needn't begin in the soak zone.
 
+### Glitches in a gradient
+In a thermocline the readings never come back to their old level, and a glitch makes its neighbors stand
+out too. So where they turn back, **the false ones are those without which the gradient is straightest.**
+That goes for temperature and salinity, rising or falling. Up to `samples.spike` readings in a row from
+one sensor may be a glitch if:
+
+- They begin or end with a jump of more than `spike` against the gradient. A gradient is shown by two of
+  the four steps beside them, each larger than `noise`, and at least half as steep as the straight line
+  between the readings on either side. That line itself mustn't go against it by more than `spike`.
+- Each is more than `spike` off that line. So is the first from the line of the step before, and the last
+  from that of the step after. Their jumps change direction no more than three times.
+
+Of rivals that overlap or touch, the one that leaves the least change of slope is taken. A sample is a blip
+if it's in a glitch in each sensor that's in use, and isn't a spike. The samples that lead up to a glitch
+haven't "come back" to it, unless the gradient is at least as straight without them instead.
+
 ### What these rules can get wrong
+- A glitch that's too small to turn a gradient back by more than `spike` stays good. A real layer that
+  does turn it back, and is thin enough, is a blip.
+- Within a few samples of a gradient's end, or of a step, a glitch or part of one can be missed, and
+  sound samples next to it can be called blips.
 - A shift that's small, or hidden by heavy swell, can be missed.
 - If only one of a shift's ends is seen, the rest of the cast is lost.
 - More than `samples.spike` glitches in one sensor can still get its steady twin called frozen.
@@ -218,7 +238,7 @@ in for an ignored one.
 
 **Only tested**
 - That other spikes, and blips, freezes, steps and inversions, are found, and that sound water is
-  otherwise left good.
+  otherwise left good. That includes which readings are blamed in a gradient.
 - That a pressure spike is blamed on the false reading, that one the probe couldn't come back from is
   found, and that a frozen pressure has lasted long enough.
 - Whether an inversion is in one pair or both.

@@ -1,5 +1,6 @@
 // The test for brief jumps in temperature and salinity.
 import ./grades { Finding, Mark, is_last_unmarked, is_marked }
+import ./gradients { Tracker }
 import ./limits { Limits }
 import ./samples { Fixed, Quantity, Sample, Side }
 
@@ -134,29 +135,56 @@ fn Window.comes_back(self, quantity: Quantity, side: Side, later: Sample, limit:
     and remaining.abs() < @jump(quantity, side).abs()
 }
 
-fn Window.is_blip(self, quantity: Quantity, limit: Fixed) -> Bool {
+// Whether these sensors all jump and come back together. A reading that's only back because it's a
+// glitch in a gradient doesn't count.
+fn Window.all_come_back(
+  self,
+  quantity: Quantity,
+  sides: [Side],
+  tracker: Tracker,
+  limits: Limits,
+) -> Bool {
+  for count, later in @after {
+    if sides.all(side => @comes_back(quantity, side, later, limits.of(quantity).spike))
+        and not sides.any(side => tracker.foresees_glitch(count + 1, quantity, side, limits)) {
+      return true
+    }
+  }
+
+  false
+}
+
+fn Window.is_blip(self, quantity: Quantity, tracker: Tracker, limits: Limits) -> Bool {
   claim every side: Side {
-    if limit >= 0 and @brief_jump(quantity, side, limit) == :alone and not @is_witnessed(quantity) {
+    if @brief_jump(quantity, side, limits.of(quantity).spike) == :alone
+        and not @is_witnessed(quantity) {
       result
     }
   }
 
   // A lone sensor is judged by itself, or a twin that's far off just before or after would hide it.
   if @now.ignored.side(quantity) is some(ignored) {
-    return @after.any(later => @comes_back(quantity, ignored.other(), later, limit))
+    return tracker.is_in_glitch(quantity, ignored.other())
+      or @all_come_back(quantity, [ignored.other()], tracker, limits)
   }
 
+  limit = limits.of(quantity).spike
   for side in Side.all {
     kind = @brief_jump(quantity, side, limit) else continue
     if kind == :joined or not @is_witnessed(quantity) { return true }
   }
 
-  @after.any(later => Side.all.all(side => {
-    @twin_saw(quantity, side) and @comes_back(quantity, side, later, limit)
-  }))
+  if Side.all.all(
+    side => tracker.is_in_glitch(quantity, side) and not @is_spike(quantity, side, limit)
+  ) {
+    return true
+  }
+
+  Side.all.all(side => @twin_saw(quantity, side))
+    and @all_come_back(quantity, Side.all, tracker, limits)
 }
 
-fn Window.findings(self, limits: Limits) -> List<Finding> {
+fn Window.findings(self, tracker: Tracker, limits: Limits) -> List<Finding> {
   claim every finding in result { finding.source() == :spikes }
   claim every quantity: Quantity, side: Side {
     result.has(:spike(quantity.sensor(side)))
@@ -164,13 +192,13 @@ fn Window.findings(self, limits: Limits) -> List<Finding> {
   }
 
   claim every quantity: Quantity {
-    result.has(:blip(quantity)) == @is_blip(quantity, limits.of(quantity).spike)
+    result.has(:blip(quantity)) == @is_blip(quantity, tracker, limits)
   }
 
   var found = List<Finding>()
   for quantity in Quantity.all {
     limit = limits.of(quantity).spike
-    if @is_blip(quantity, limit) { found.push(:blip(quantity)) }
+    if @is_blip(quantity, tracker, limits) { found.push(:blip(quantity)) }
     for side in Side.all {
       if @is_spike(quantity, side, limit) { found.push(:spike(quantity.sensor(side))) }
     }
@@ -287,11 +315,17 @@ spec fn is_judged(
   }
 }
 
-fn findings_at(samples: [Sample], before: Size, at: Size, limits: Limits) -> List<Finding> {
+fn findings_at(
+  samples: [Sample],
+  before: Size,
+  at: Size,
+  tracker: Tracker,
+  limits: Limits,
+) -> List<Finding> {
   proved require before < at < samples.size
   claim is_judged(samples, before, at, result, limits)
 
-  window(samples, before, at, limits).findings(limits)
+  window(samples, before, at, limits).findings(tracker, limits)
 }
 
 // The first and last samples have evidence on only one side, so they're never marked.
@@ -331,14 +365,17 @@ pub fn find(samples: [Sample], limits: Limits) -> List<Mark> {
     }
   }
 
-  var marks = List<Mark>(), before: Size = 0
+  if samples.is_empty() { return [] }
+  var marks = List<Mark>(), before: Size = 0, tracker = Tracker.new(samples)
   for at in 1..samples.size {
     invariant before < at and is_last_unmarked(marks, before, at)
     invariant every mark in marks { mark.at < at }
 
-    found = findings_at(samples, before, at, limits)
+    tracker.search(limits)
+    found = findings_at(samples, before, at, tracker, limits)
     marks += found.map(finding => Mark { at, finding })
     if found.is_empty() { before = at }
+    tracker.advance(found)
   }
 
   marks

@@ -1,4 +1,5 @@
 import ./fixtures { example_limits, picture, with_ignored, with_pairs }
+import ./samples { Pair }
 
 // Readings are in tenths. The limit is two tenths, and a spike lasts up to 3 samples.
 fn marks_in(first: [Int], second: [Int], quantity: Quantity = :temperature) -> List<Mark> {
@@ -178,9 +179,9 @@ fn in_gradient(quantity: Quantity, steepness: Steepness, spacings: [Spacing; 30]
 }
 
 fn raise(edit sample: Sample, quantity: Quantity, amount: Fixed) {
-  edit pair = if quantity == :temperature { sample.temperature } else { sample.salinity }
-  pair.first += amount
-  pair.second += amount
+  reading = sample.reading(quantity, :first) + amount
+  pair = Pair { first: reading, second: reading }
+  if quantity == :temperature { sample.temperature = pair } else { sample.salinity = pair }
 }
 
 test "anywhere in a gradient, a glitch that turns the readings back is all that's blamed" (
@@ -220,4 +221,47 @@ test "water that only changes one way has no blip, however uneven its gradient" 
 ) {
   readings = List.filled_by(20, at => steps[..at].sum(step => step * step))
   expect spikes(readings, readings) == ".".repeat(20)
+}
+
+test "a glitch is found where a gradient begins or ends, and so are two close together" {
+  for (readings, expected) in [
+    ([0, 0, 0, 8, -3, -6, -9, -12, -15, -15], "...b......"),
+    ([0, 0, 0, -8, -3, -6, -9, -12, -15, -15], "...b......"),
+    ([0, -3, -6, -9, -12, -7, -15, -15, -15, -15], ".....b...."),
+    ([0, -3, -6, -9, -12, -23, -15, -15, -15, -15], ".....b...."),
+    ([0, -3, -6, -9, -12, -15, -7, -15, -15, -15], "......b..."),
+    ([0, -3, -6, -1, -12, -7, -18, -21, -24, -27], "...b.b...."),
+    ([0, 5, -6, -9, -12, -15, -18, -21, -16, -27], ".b......b."),
+  ] {
+    expect spikes(readings, readings) == expected
+  }
+}
+
+test "a layer's edge isn't taken for a gradient, and stays good in one" {
+  for (readings, expected) in [
+    ([0, 0, 0, 5, 0, 10, 10, 10, 10], "...b....."),
+    ([0, 0, 0, 14, 9, 9, 9, 9, 9], "........."),
+    ([0, 3, 6, 9, 20, 23, 26, 29, 32], "........."),
+  ] {
+    expect spikes(readings, readings) == expected
+  }
+}
+
+test "nor are two blips, though the water between them wavers" {
+  readings = [0, 0, 0, 7, 0, 0, 0, 4, 0, -1, -2]
+  expect spikes(readings, readings) == "...b...b..."
+}
+
+test "a spike doesn't hide a glitch that follows it in a gradient" {
+  twin = [0, -3, -6, -9, -1, -15, -18, -21]
+  expect spikes([0, -3, -6, each(-40, 40), -1, -15, -18, -21], twin) == "...sb..."
+}
+
+test "a rejected sample isn't evidence against the rest of its glitch" {
+  readings = [0, -3, -6, -1, -4, -15, -18, -21]
+  var samples = with_pairs(:temperature, readings, readings)
+  expect picture(8, find(samples, example_limits())) == "...bb..."
+
+  samples[3].salinity.first = 9
+  expect picture(8, find(samples, example_limits())) == "...s...."
 }

@@ -1,0 +1,197 @@
+// Finds glitches in a gradient, for the spike test. The readings there never come back to their old
+// level, and a sound one that's next to a glitch stands out from its neighbors too. So the false
+// ones are those without which the gradient is straightest.
+import ./grades { Finding }
+import ./limits { Limits }
+import ./samples { Fixed, Quantity, Sample, Sensor, Side }
+
+// A gradient is judged by this many steps on each side of a glitch.
+const steps_beside = 2
+
+// Readings whose jumps change direction more often than this are noise, and not one glitch. That
+// also keeps the search short when a sensor gives nothing but noise.
+const max_turns = 3
+
+data Point { pressure: Fixed, reading: Fixed }
+
+// Slopes are only compared with each other, and never with a limit, so they needn't be exact.
+fn slope(from: Point, to: Point) -> F64 {
+  F64((to.reading - from.reading).units) / F64((to.pressure - from.pressure).units)
+}
+
+// One sensor's readings. Place 0 is the first of `below`, and -1 is the last of `above`.
+data Trace { above: [Sample], below: [Sample], quantity: Quantity, side: Side, limits: read Limits }
+
+fn Trace.has(self, at: Int) -> Bool { -@above.size <= at < @below.size }
+
+fn Trace.point(self, at: Int) -> Point {
+  sample = if at < 0 { @above[@above.size + at] } else { @below[at] }
+  Point { pressure: sample.pressure, reading: sample.reading(@quantity, @side) }
+}
+
+fn Trace.limit(self) -> Fixed { @limits.of(@quantity).spike }
+
+fn Trace.change(self, from: Int, to: Int) -> Fixed { @point(to).reading - @point(from).reading }
+
+// Returns 1 for a rise of more than the limit, -1 for such a fall, and otherwise 0.
+fn Trace.jump(self, from: Int, to: Int) -> Int {
+  change = @change(from, to)
+  if change.abs() > @limit() { change.units.sign() } else { 0 }
+}
+
+// The slope from this reading to the next. Beyond the ends of the descent, no gradient is assumed.
+fn Trace.step(self, at: Int) -> F64 {
+  if @has(at) and @has(at + 1) { slope(@point(at), @point(at + 1)) } else { 0 }
+}
+
+// Whether the reading is within the limit of the straight line through two others, if they exist.
+fn Trace.is_in_line(self, at: Int, from: Int, to: Int) -> Bool {
+  if not (@has(from) and @has(to)) { return false }
+  depth = i128((@point(at).pressure - @point(from).pressure).units)
+  span = i128((@point(to).pressure - @point(from).pressure).units)
+  (span * @change(from, at).units - depth * @change(from, to).units).abs()
+    <= span.abs() * @limit().units
+}
+
+// Whether the water around a run rises, for a direction of 1, or else falls. It takes two steps to
+// show that, since one may be a layer's edge or another glitch.
+fn Trace.is_in_gradient(self, start: Size, end: Size, direction: Int) -> Bool {
+  if @jump(start - 1, end) == -direction { return false }
+
+  least = slope(@point(start - 1), @point(end)).abs() / 2
+  var steep = 0
+  for count in 0..steps_beside {
+    for at in [start - 2 - count, end + count] {
+      if not (@has(at) and @has(at + 1)) { continue }
+      if @change(at, at + 1) * direction > @limits.of(@quantity).noise
+          and @step(at).abs() >= least {
+        steep += 1
+      }
+    }
+  }
+
+  steep >= 2
+}
+
+// Whether a run begins or ends with a jump against the gradient. So water that only changes one way
+// is never doubted.
+fn Trace.turns_back(self, start: Size, end: Size) -> Bool {
+  [start, end].any(edge => {
+    jump = @jump(edge - 1, edge)
+    jump != 0 and @is_in_gradient(start, end, -jump)
+  })
+}
+
+fn Trace.is_off_throughout(self, start: Size, end: Size) -> Bool {
+  for at in start..end {
+    if @is_in_line(at, start - 1, end) { return false }
+  }
+
+  true
+}
+
+// How much the slope would change, at its two ends together, without this run.
+fn Trace.bend(self, start: Size, end: Size) -> F64 {
+  across = slope(@point(start - 1), @point(end))
+  (@step(start - 2) - across).abs() + (@step(end) - across).abs()
+}
+
+// A run of readings that may be false, and that stops just before `end`.
+data Glitch { end: Size, bend: F64 }
+
+// Returns the likeliest glitch that begins here, supposing that the readings before it are sound.
+fn Trace.glitch_from(self, start: Size) -> Glitch? {
+  if @is_in_line(start, start - 2, start - 1) { return none }
+
+  var best: Glitch? = none, heading = @jump(start - 1, start), turns = 0
+  for end in start + 1..@below.size {
+    jump = @jump(end - 1, end)
+    if jump * heading < 0 { turns += 1 }
+    if jump != 0 { heading = jump }
+    if end - start > @limits.samples.spike or turns > max_turns { break }
+    if not @turns_back(start, end) or @is_in_line(end - 1, end, end + 1) { continue }
+
+    bend = @bend(start, end)
+    if best is some(other) and other.bend <= bend { continue }
+    if @is_off_throughout(start, end) { best = Glitch { end, bend } }
+  }
+
+  best
+}
+
+// Returns how many readings are false from place 0 on. None is if a rival that begins among them,
+// or at the reading that they'd be judged by, leaves the gradient straighter.
+fn Trace.false_readings(self) -> Size {
+  glitch = @glitch_from(0) else return 0
+  for start in 1..=glitch.end {
+    if @glitch_from(start) is some(rival) and rival.bend < glitch.bend { return 0 }
+  }
+
+  glitch.end
+}
+
+// Follows the spike test down the cast.
+pub type Tracker {
+  above: List<Sample>,            // The latest samples that the test found nothing wrong with.
+  below: [Sample],                // The sample that's being judged, and all after it.
+  left: [Size; Sensor.all.size],  // How many of those are in each sensor's present glitch.
+}
+
+// Begins at the second sample, since the first has no evidence before it.
+pub fn Tracker.new(samples: [Sample]) -> Tracker {
+  Tracker { above: [samples[0]], below: samples[1..], left: [0; Sensor.all.size] }
+}
+
+fn Tracker.trace(self, quantity: Quantity, side: Side, limits: Limits) -> Trace {
+  Trace { above: @above, below: @below, quantity, side, limits }
+}
+
+// Looks for glitches that begin at the sample that's being judged.
+pub fn Tracker.search(edit self, limits: Limits) {
+  for quantity in Quantity.all {
+    for side in Side.all {
+      if @is_in_glitch(quantity, side) { continue }
+      @left[Int(quantity.sensor(side))] = @trace(quantity, side, limits).false_readings()
+    }
+  }
+}
+
+// Moves on from a sample with these findings. If it's rejected, it's no evidence against the rest
+// of its glitch, which has to be found again without it.
+pub fn Tracker.advance(edit self, found: [Finding]) {
+  if found.is_empty() { @above.push(@below[0]) }
+  if @above.size > steps_beside + 1 { _ = @above.remove(0) }
+  @below = @below[1..]
+
+  is_rejected = found.any(finding => finding.grade() == :rejected)
+  for edit count in @left {
+    count = if is_rejected or count == 0 { 0 } else { count - 1 }
+  }
+}
+
+pub fn Tracker.is_in_glitch(self, quantity: Quantity, side: Side) -> Bool {
+  @left[Int(quantity.sensor(side))] > 0
+}
+
+// Whether the reading this many samples on is likelier to be false than those that lead up to it.
+pub fn Tracker.foresees_glitch(
+  self,
+  ahead: Size,
+  quantity: Quantity,
+  side: Side,
+  limits: Limits,
+) -> Bool {
+  trace = @trace(quantity, side, limits)
+  for start in 1..=ahead {
+    if trace.glitch_from(start) is some(glitch)
+        and glitch.end > ahead
+        and glitch.bend < trace.bend(0, ahead) {
+      return true
+    }
+
+    // A later glitch couldn't explain a turn that the readings have already made.
+    if trace.jump(start - 1, start) == -trace.jump(-1, 0) { break }
+  }
+
+  false
+}

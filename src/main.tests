@@ -916,3 +916,44 @@ test "so is a lone sensor's glitch that goes the same way as the thermocline" wi
     expect profile_depths() == sinking(1, 15) + sinking(17, 32)
   })
 }
+
+test "six wild pressures in the soak are six spikes, though one is within reach" with scenarios {
+  with_tool(() => {
+    var rows = rows_through(List.filled(30, Fixed(10)) + sinking(2, 9).reversed() + sinking(3, 40))
+    for at, wild in [900, 300, 700, 25, 800, 400] { rows[10 + at].pressure = Fixed(wild) }
+    report = """
+      KEEP THE DROP: 0 dbar lost from 4 to 40 dbar, with 10 allowed
+      76 samples: 39 good, 0 suspect, 37 rejected
+
+      Ship and probe motion
+        soak     3 to 10 dbar  0 to 36 s   31 samples
+        descent  2 to 40 dbar  37 to 75 s  39 samples
+
+      Likely sensor faults
+        spike in pressure  depth unknown  10 to 15 s  6 samples  rejected
+
+      """
+    expect run_on(rows, 40) == CommandResult { exit_code: 0, stdout: report }
+  })
+}
+
+test "a burst on the way up adds no depth to the profile" with scenarios {
+  with_tool(() => {
+    var rows = rows_through(sinking(1, 40) + sinking(15, 39).reversed())
+    for at, wild in [900, 300, 700, 500, 800, 55, 600, 400] { rows[45 + at].pressure = Fixed(wild) }
+    report = """
+      KEEP THE DROP: 0 dbar lost from 4 to 40 dbar, with 10 allowed
+      65 samples: 40 good, 0 suspect, 25 rejected
+
+      Ship and probe motion
+        descent  1 to 40 dbar   0 to 39 s   40 samples
+        ascent   15 to 39 dbar  40 to 64 s  17 samples
+
+      Likely sensor faults
+        spike in pressure  depth unknown  45 to 52 s  8 samples  rejected
+
+      """
+    expect run_profiling(rows, 40) == CommandResult { exit_code: 0, stdout: report }
+    expect profile_depths() == sinking(1, 40)
+  })
+}

@@ -249,6 +249,35 @@ spec fn is_reachable(samples: [Sample], marks: [Mark], at: Int, limits: Limits) 
   }
 }
 
+// The next smooth run after this reading begins at `end`, and doesn't directly follow another.
+spec fn is_in_burst(samples: [Sample], at: Int, end: Int, limits: Limits) -> Bool {
+  0 <= at < end
+    and runs_smoothly(samples, end, limits)
+    and (every between in at..end { not runs_smoothly(samples, between, limits) })
+    and not runs_smoothly(samples, end - 1 - limits.samples.spike, limits)
+}
+
+// A burst lies between smooth runs, and the probe could have got from `before` to the later one,
+// but not by way of `at`. A reading that only repeats `before` is left to the rule for a stuck
+// sensor.
+spec fn is_dead_end(samples: [Sample], before: Int, at: Int, limits: Limits) -> Bool {
+  0 <= before < at < samples.size
+    and (any earlier in 0..before + 1 { runs_smoothly(samples, earlier, limits) })
+    and samples[at].pressure != samples[before].pressure
+    and any end in at + 1..samples.size {
+      is_in_burst(samples, at, end, limits)
+        and not is_too_fast(samples[before], samples[end], limits)
+        and is_too_fast(samples[at], samples[end], limits)
+    }
+}
+
+// These two readings aren't spikes, and all between them are.
+spec fn are_trusted_in_turn(marks: [Mark], before: Int, at: Int) -> Bool {
+  not is_spike(marks, before)
+    and not is_spike(marks, at)
+    and every between in before + 1..at { is_spike(marks, between) }
+}
+
 // The very first reading may be the false one, so those before `start` are judged going back from
 // there.
 fn opening_spikes(samples: [Sample], start: Size, limits: Limits) -> List<Mark> {
@@ -291,6 +320,11 @@ pub fn find(samples: [Sample], limits: Limits) -> List<Mark> {
   // However bad the record is, the readings that get through are a track that a probe could follow.
   claim every earlier in 0..samples.size, at in earlier + 1..samples.size {
     is_spike(result, earlier) or is_spike(result, at) or is_reachable(samples, result, at, limits)
+  }
+
+  // Nor does that track go anywhere in a burst that the probe couldn't have got back from in time.
+  claim every before in 0..samples.size, at in before + 1..samples.size {
+    if are_trusted_in_turn(result, before, at) { not is_dead_end(samples, before, at, limits) }
   }
 
   if samples.is_empty() { return [] }

@@ -133,3 +133,36 @@ test "a record that never runs smoothly still has its spikes found" {
 test "an opening spike is found though the first smooth run is a long way off" {
   expect faults([1, 16, 3, 4, 900, 6, 7, 8, 9]) == ".s..s...."
 }
+
+type Heading = Int where -3 <= it <= 3
+type BurstSize = Int where 2 <= it <= 30
+type Error = Int where -60 <= it <= 60
+
+test "a burst of any length costs no sound reading after it, and leaves no depth out of their reach" (
+  heading: Heading,
+  size: BurstSize,
+  errors: [Error; 30],
+  wild_first: Bool,
+  seconds_lost: Break,
+) {
+  end = 6 + size
+  var record = at_pressures(List.filled(end + 6, 0))
+  for at, edit sample in record {
+    if at >= 6 { sample.time += Fixed(seconds_lost) }
+    sample.pressure = Fixed(200) + sample.time * heading
+  }
+
+  // Every other reading is wild, and so is the last, so that no part of the burst runs smoothly.
+  for at in 6..end {
+    is_wild = (at % 2 == 0) == wild_first or at == end - 1
+    record[at].pressure += Fixed(if is_wild { 900 + 100 * at } else { errors[at - 6] })
+  }
+
+  drawn = picture(record.size, find(record, example_limits()))
+  expect drawn.starts_with("......") and drawn.ends_with("......")
+  for at, sample in record[..end] {
+    if drawn[at] == '.' {
+      expect (record[end].pressure - sample.pressure).abs() <= (record[end].time - sample.time) * 4
+    }
+  }
+}

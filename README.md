@@ -36,7 +36,7 @@ values suit the example, which has one sample a second, so set your own.
 |-|-|-|
 | Range | A cell with no number, or a reading outside `min` to `max` | rejected |
 | Shifts | A **shifted pressure**: it jumps and stays off, as [below](#shifted-pressures) | rejected |
-| Pressure | A **spike** that the probe couldn't reach, or come back from, at `max_speed` dbar a second | rejected |
+| Pressure | A **spike** that the probe couldn't reach, or come back from, at `max_speed` dbar a second, as [below](#pressure-spikes) | rejected |
 | | A **frozen** reading: the same for `samples.frozen` samples, though the probe was moving | rejected |
 | Motion | The **soak**: all before the top of the run down that first passes `soak.max_pressure`. A rise of up to `swell_height` dbar, or a delay of up to `swell_period` seconds, is part of that run | rejected |
 | | The **descent**: each sample that's deeper than all the others since the soak | good |
@@ -76,6 +76,15 @@ reach* of another if the probe could get there in the time between them, at `max
   every sample before its landing is rejected instead. The search for shifts goes on from there. A cast
   needn't begin in the soak zone.
 
+### Pressure spikes
+A pressure is a spike if it's out of reach of the last trusted one. But time brings false readings within
+reach, so they're also judged by the next *smooth run*, which is `samples.spike` steps in a row that are
+each within reach. That run is only evidence if it begins within reach of the last trusted pressure.
+
+- In a *burst*, **a reading is trusted only if it's within reach of both sides:** the last trusted pressure
+  and the start of the run. A burst is whatever lies between two smooth runs, however long. The last
+  `samples.spike` readings before it are judged in the same way, since one may be the first false one.
+
 ### Glitches in a gradient
 In a thermocline the readings never come back to their old level, and a glitch makes its neighbors stand
 out too. So where they turn back, **the false ones are those without which the gradient is straightest.**
@@ -99,6 +108,9 @@ haven't "come back" to it, unless the gradient is at least as straight without t
   sound samples next to it can be called blips.
 - A shift that's small, or hidden by heavy swell, can be missed.
 - If only one of a shift's ends is seen, the rest of the cast is lost.
+- A false pressure that's within reach of both sides of its burst can be trusted, and so can one in a burst
+  that no smooth run follows. If the run after a burst is itself false, sound readings before it can be
+  called spikes.
 - More than `samples.spike` glitches in one sensor can still get its steady twin called frozen.
 
 ## Carrying on with one sensor
@@ -206,7 +218,9 @@ in for an ignored one.
 - The pressure test rejects no sample twice, and none on the evidence of a spike that it has already found.
 - Each pressure that isn't called a spike is within reach of the previous such reading, counting from
   when the sensor began giving that reading. That doesn't make it true: a false pressure that's within
-  reach can be trusted, and get the sound ones after it called spikes (see [REVIEWS.md](REVIEWS.md)).
+  reach can be trusted, and get the sound ones after it called spikes.
+- In a burst after the first smooth run, such a reading is also within reach of the next smooth run,
+  provided that the previous such reading is, and that the two differ.
 - A sample after the soak is in the descent just if it's deeper than every earlier one since the soak.
   None deeper than `soak.max_pressure` is called soak.
 - A jump is never called a spike if any of the next `samples.spike` samples is lone in that quantity.
@@ -240,7 +254,8 @@ in for an ignored one.
 - That other spikes, and blips, freezes, steps and inversions, are found, and that sound water is
   otherwise left good. That includes which readings are blamed in a gradient.
 - That a pressure spike is blamed on the false reading, that one the probe couldn't come back from is
-  found, and that a frozen pressure has lasted long enough.
+  found if it's outside a burst or repeats the reading before, and that a frozen pressure has lasted long
+  enough.
 - Whether an inversion is in one pair or both.
 - That catching up, or the jump that ends a shift, begins no shift, and that a false opening is
   rejected in place of the descent.

@@ -67,6 +67,28 @@ fn is_detour(samples: [Sample], from: Sample, at: Size, limits: Limits) -> Bool 
   out.distance > direct.distance and in_one_step.exceeds(top_speed(limits))
 }
 
+// Time brings wild readings within reach of the last trusted one, so those in a burst are judged by
+// the smooth run after it too, which begins at `end`. If that directly follows another smooth run,
+// there's no burst, and either might be the false one.
+fn is_stranded(samples: [Sample], before: Size, at: Size, end: Size, limits: Limits) -> Bool {
+  proved require before < at < samples.size and is_next_run(samples, at, end, limits)
+  claim result == is_dead_end(samples, before, at, limits)
+
+  at < end < samples.size
+    and not can_reach(samples[at], samples[end], limits)
+    and can_reach(samples[before], samples[end], limits)
+    and not (end > limits.samples.spike
+      and is_steady(samples, end - 1 - limits.samples.spike, limits))
+}
+
+// Whether the first of these readings carries on a level that, with them, is long enough to be a
+// freeze. The jump after them is then the sensor catching up.
+fn extends_freeze(latest: Sample, level: [Size], burst: [Sample], limits: Limits) -> Bool {
+  needed = limits.samples.frozen - level.size
+  burst[0].pressure == latest.pressure
+    and (needed <= 0 or burst.count(sample => sample.pressure == latest.pressure) >= needed)
+}
+
 // A sensor that never recovers has no jump to give it away, but the water does.
 fn is_other_water(first: Sample, later: Sample, limits: Limits) -> Bool {
   Quantity.all.any(quantity => Side.all.all(side => {
@@ -80,11 +102,11 @@ fn frozen_marks(level: [Size], limits: Limits) -> List<Mark> {
   level.map(at => Mark { at, finding: :frozen(:pressure) })
 }
 
-fn first_steady(samples: [Sample], limits: Limits) -> Size? {
-  claim if result is some(start) { runs_smoothly(samples, start, limits) }
-  claim every at in 0..(result else samples.size) { not runs_smoothly(samples, at, limits) }
+fn first_steady(samples: [Sample], from: Size, limits: Limits) -> Size? {
+  claim if result is some(start) { from <= start and runs_smoothly(samples, start, limits) }
+  claim every at in from..(result else samples.size) { not runs_smoothly(samples, at, limits) }
 
-  for at in 0..samples.size {
+  for at in from..samples.size {
     if is_steady(samples, at, limits) { return at }
   }
 
@@ -233,7 +255,8 @@ spec fn is_shown(samples: [Sample], rejected: [Mark], mark: Mark, limits: Limits
     and (is_false_opening(samples, rejected, mark.at, limits) or any before in 0..mark.at {
       (every each in rejected { each.at < mark.at })
         and is_last_unmarked(rejected, before, mark.at)
-        and is_false_after(samples, before, mark.at, limits)
+        and (is_false_after(samples, before, mark.at, limits)
+          or is_dead_end(samples, before, mark.at, limits))
     })
 }
 
@@ -249,33 +272,43 @@ spec fn is_reachable(samples: [Sample], marks: [Mark], at: Int, limits: Limits) 
   }
 }
 
-// The next smooth run after this reading begins at `end`, and doesn't directly follow another.
-spec fn is_in_burst(samples: [Sample], at: Int, end: Int, limits: Limits) -> Bool {
-  0 <= at < end
-    and runs_smoothly(samples, end, limits)
-    and (every between in at..end { not runs_smoothly(samples, between, limits) })
-    and not runs_smoothly(samples, end - 1 - limits.samples.spike, limits)
+// The first smooth run from `at` on begins at `end`, which is the size if there's none.
+spec fn is_next_run(samples: [Sample], at: Int, end: Int, limits: Limits) -> Bool {
+  at <= end
+    and (end == samples.size or runs_smoothly(samples, end, limits))
+    and every between in at..end { not runs_smoothly(samples, between, limits) }
 }
 
-// A burst lies between smooth runs, and the probe could have got from `before` to the later one,
-// but not by way of `at`. A reading that only repeats `before` is left to the rule for a stuck
-// sensor.
+// The probe could have got from `before` to the next smooth run, but not by way of `at`. That's in
+// a burst, since the run doesn't directly follow another.
 spec fn is_dead_end(samples: [Sample], before: Int, at: Int, limits: Limits) -> Bool {
-  0 <= before < at < samples.size
-    and (any earlier in 0..before + 1 { runs_smoothly(samples, earlier, limits) })
-    and samples[at].pressure != samples[before].pressure
-    and any end in at + 1..samples.size {
-      is_in_burst(samples, at, end, limits)
-        and not is_too_fast(samples[before], samples[end], limits)
-        and is_too_fast(samples[at], samples[end], limits)
-    }
+  opaque
+  0 <= before < at and any end in at + 1..samples.size {
+    is_next_run(samples, at, end, limits)
+      and not runs_smoothly(samples, end - 1 - limits.samples.spike, limits)
+      and not is_too_fast(samples[before], samples[end], limits)
+      and is_too_fast(samples[at], samples[end], limits)
+  }
 }
 
-// These two readings aren't spikes, and all between them are.
-spec fn are_trusted_in_turn(marks: [Mark], before: Int, at: Int) -> Bool {
-  not is_spike(marks, before)
-    and not is_spike(marks, at)
-    and every between in before + 1..at { is_spike(marks, between) }
+// From `first` up to `end`, no reading that isn't a spike is a dead end from the previous such one.
+// One that only repeats it may be frozen instead.
+spec fn has_no_dead_end(
+  samples: [Sample],
+  marks: [Mark],
+  first: Int,
+  end: Int,
+  limits: Limits,
+) -> Bool {
+  opaque
+  0 <= first and end <= samples.size and every before in first..end, at in before + 1..end {
+    if is_dead_end(samples, before, at, limits)
+        and samples[at].pressure != samples[before].pressure {
+      is_spike(marks, before)
+        or is_spike(marks, at)
+        or any between in before + 1..at { not is_spike(marks, between) }
+    }
+  }
 }
 
 // The very first reading may be the false one, so those before `start` are judged going back from
@@ -322,17 +355,20 @@ pub fn find(samples: [Sample], limits: Limits) -> List<Mark> {
     is_spike(result, earlier) or is_spike(result, at) or is_reachable(samples, result, at, limits)
   }
 
-  // Nor does that track go anywhere in a burst that the probe couldn't have got back from in time.
-  claim every before in 0..samples.size, at in before + 1..samples.size {
-    if are_trusted_in_turn(result, before, at) { not is_dead_end(samples, before, at, limits) }
+  // After a smooth run, that track goes nowhere in a burst that it couldn't get back from in time.
+  claim every first in 0..samples.size {
+    if runs_smoothly(samples, first, limits) {
+      has_no_dead_end(samples, result, first, samples.size, limits)
+    }
   }
 
   if samples.is_empty() { return [] }
-  start = first_steady(samples, limits) else longest_run(samples, limits)
+  start = first_steady(samples, 0, limits) else longest_run(samples, limits)
   var marks = opening_spikes(samples, start, limits)
 
   // The latest accepted sample, after those just before it that have the same reading.
   var level: List<Size> = [start]
+  var next_run = start  // Where the next smooth run begins, or the size if there's none.
   for at in start + 1..samples.size {
     // Each mark so far had its evidence, and `level` holds no rejected sample.
     invariant are_shown(samples, marks, limits)
@@ -343,24 +379,37 @@ pub fn find(samples: [Sample], limits: Limits) -> List<Mark> {
         or is_reachable(samples, marks, done, limits)
     }
 
+    invariant next_run < at or is_next_run(samples, at, next_run, limits)
+    invariant has_no_dead_end(samples, marks, start, at, limits)
+
+    if next_run < at {
+      next_run = first_steady(samples, at, limits) else samples.size
+    }
+
     sample = samples[at]
-    latest = samples[level[level.size - 1]]
+    before = level[level.size - 1]
+    latest = samples[before]
     is_jump = not can_reach(latest, sample, limits)
 
     // A sensor that was stuck jumps to where the probe has got to in the meantime.
     is_catching_up =
       is_jump and can_reach(samples[level[0]], sample, limits) and is_steady(samples, at, limits)
-    if (is_jump and not is_catching_up) or is_detour(samples, latest, at, limits) {
-      prove is_false_after(samples, level[level.size - 1], at, limits)
+    is_astray = is_stranded(samples, before, at, next_run, limits)
+      and not extends_freeze(latest, level, samples[at..next_run], limits)
+    if (is_jump and not is_catching_up) or is_astray or is_detour(samples, latest, at, limits) {
+      prove is_astray or is_false_after(samples, before, at, limits)
+      proof spike_is_no_dead_end(samples, marks, start, at, limits)
       proof mark_is_added(samples, marks, Mark { at, finding: :spike(:pressure) }, limits)
       marks.push(Mark { at, finding: :spike(:pressure) })
       continue
     }
 
     prove is_reachable(samples, marks, at, limits)
+    proof track_goes_on(samples, marks, start, before, at, limits)
     if is_catching_up {
       frozen = frozen_marks(level, limits)
       proof freeze_is_added(samples, marks, level, at, frozen, limits)
+      proof freeze_is_no_dead_end(samples, marks, frozen, start, at + 1, limits)
       marks += frozen
     }
 
@@ -375,6 +424,7 @@ pub fn find(samples: [Sample], limits: Limits) -> List<Mark> {
       and level.any(at => is_other_water(stopped, samples[at], limits)) {
     frozen = frozen_marks(level, limits)
     proof freeze_is_added(samples, marks, level, samples.size, frozen, limits)
+    proof freeze_is_no_dead_end(samples, marks, frozen, start, samples.size, limits)
     marks += frozen
   }
 

@@ -166,3 +166,22 @@ test "a burst of any length costs no sound reading after it, and leaves no depth
     }
   }
 }
+
+test "a reading in a burst is kept if it's within reach of both sides" {
+  before = [10, 11, 12, 13, 900, 300, 700]
+  expect faults(before + [each(8, 17, 29), 800, 400, 20, 21, 22, 23]) == "....sss.ss...."
+  expect faults(before + [each(7, -1), 800, 400, 20, 21, 22, 23]) == "....ssssss...."
+}
+
+test "a run that's out of reach of the last trusted reading is no evidence against a burst" {
+  expect faults([10, 11, 12, 13, 900, 15, 800, 90, 91, 92, 93]) == "....s.sssss"
+}
+
+test "a stuck reading between spikes is still frozen, though the sensor then catches up" {
+  expect faults([7, 8, 9, 10, 10, 10, 10, 10, 10, 90, 10, 10, 21, 22, 23, 24]) == "...ffffffsff...."
+}
+
+test "but one that's repeated too few times for that is a spike like any other" {
+  expect faults([10, 10, 10, 10, 900, 11, 800, 19, 700, 19, 600, 10, 10, 10, 10])
+    == "....s.s.sss...."
+}

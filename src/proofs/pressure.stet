@@ -37,3 +37,49 @@ proof fn freeze_is_added(
     prove is_stuck(samples, marks + most, mark.at, level[0], level[level.size - 1], end, limits)
   }
 }
+
+proof fn spike_is_no_dead_end(
+  samples: [Sample],
+  marks: [Mark],
+  first: Int,
+  at: Size,
+  limits: Limits,
+) {
+  require has_no_dead_end(samples, marks, first, at, limits) and at < samples.size
+  claim has_no_dead_end(
+    samples,
+    marks + [Mark { at, finding: :spike(:pressure) }],
+    first,
+    at + 1,
+    limits,
+  )
+}
+
+proof fn track_goes_on(
+  samples: [Sample],
+  marks: [Mark],
+  first: Int,
+  before: Int,
+  at: Int,
+  limits: Limits,
+) {
+  require has_no_dead_end(samples, marks, first, at, limits) and 0 <= before < at < samples.size
+  require not is_spike(marks, before)
+    and every between in before + 1..at { is_spike(marks, between) }
+  require samples[at].pressure == samples[before].pressure
+    or not is_dead_end(samples, before, at, limits)
+  claim has_no_dead_end(samples, marks, first, at + 1, limits)
+}
+
+proof fn freeze_is_no_dead_end(
+  samples: [Sample],
+  marks: [Mark],
+  added: [Mark],
+  first: Int,
+  end: Int,
+  limits: Limits,
+) {
+  require has_no_dead_end(samples, marks, first, end, limits)
+  require every mark in added { mark.finding == :frozen(:pressure) }
+  claim has_no_dead_end(samples, marks + added, first, end, limits)
+}

@@ -957,3 +957,30 @@ test "a burst on the way up adds no depth to the profile" with scenarios {
     expect profile_depths() == sinking(1, 40)
   })
 }
+
+test "a pressure spike toward the surface, just after a dropout, is one spike" with scenarios {
+  with_tool(() => {
+    var rows = rows_through(sinking(1, 45))
+    for edit row in rows[20..26] { row.salinity_2 = none }
+    rows[26].pressure = 13
+    report = """
+      KEEP THE DROP: 8 dbar lost from 4 to 45 dbar, with 10 allowed
+      45 samples: 38 good, 0 suspect, 7 rejected
+
+      Depths without trustworthy data
+        20 to 28 dbar
+
+      Ship and probe motion
+        descent  1 to 45 dbar  0 to 44 s  38 samples
+
+      Likely sensor faults
+        missing salinity_2  21 to 26 dbar  20 to 25 s  6 samples  rejected
+        spike in pressure   depth unknown  26 s        1 sample   rejected
+
+      """
+    write_drop(rows, Sensor.all)
+    write_file("plan.json", example_limits_json.replace(`"bottom": 200`, `"bottom": 45`))
+    expect run_command("drop.csv --limits plan.json")
+      == CommandResult { exit_code: 0, stdout: report }
+  })
+}

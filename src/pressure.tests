@@ -138,6 +138,17 @@ type Heading = Int where -3 <= it <= 3
 type BurstSize = Int where 2 <= it <= 30
 type Error = Int where -60 <= it <= 60
 
+// A steady track from 200 dbar, with a break in the record before sample 6.
+fn steady_track(size: Int, heading: Heading, seconds_lost: Break) -> List<Sample> {
+  var record = at_pressures(List.filled(size, 0))
+  for at, edit sample in record {
+    if at >= 6 { sample.time += Fixed(seconds_lost) }
+    sample.pressure = Fixed(200) + sample.time * heading
+  }
+
+  record
+}
+
 test "a burst of any length costs no sound reading after it, and leaves no depth out of their reach" (
   heading: Heading,
   size: BurstSize,
@@ -146,11 +157,7 @@ test "a burst of any length costs no sound reading after it, and leaves no depth
   seconds_lost: Break,
 ) {
   end = 6 + size
-  var record = at_pressures(List.filled(end + 6, 0))
-  for at, edit sample in record {
-    if at >= 6 { sample.time += Fixed(seconds_lost) }
-    sample.pressure = Fixed(200) + sample.time * heading
-  }
+  var record = steady_track(end + 6, heading, seconds_lost)
 
   // Every other reading is wild, and so is the last, so that no part of the burst runs smoothly.
   for at in 6..end {
@@ -184,4 +191,22 @@ test "a stuck reading between spikes is still frozen, though the sensor then cat
 test "but one that's repeated too few times for that is a spike like any other" {
   expect faults([10, 10, 10, 10, 900, 11, 800, 19, 700, 19, 600, 10, 10, 10, 10])
     == "....s.s.sss...."
+}
+
+test "on a steady track, a spike either way is all that's blamed, if it ends with a jump" (
+  heading: Heading,
+  seconds_lost: Break,
+) {
+  for width in 1..=3 {
+    for error in -60..=60 {
+      var record = steady_track(14, heading, seconds_lost)
+      for edit sample in record[6..6 + width] { sample.pressure += Fixed(error) }
+      if (heading - error).abs() <= 4 { continue }
+
+      // A reading that hasn't changed is taken for a stuck sensor's.
+      if record[6..6 + width].any(sample => sample.pressure == record[5].pressure) { continue }
+      expect picture(14, find(record, example_limits()))
+        == "......{"s".repeat(width)}{".".repeat(8 - width)}"
+    }
+  }
 }

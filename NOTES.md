@@ -37,7 +37,7 @@
 - A lone sample that's good splits a freeze or a divergence into two lines of the report, though the run carries on across it.
 - Steps and inversions are looked for only among samples that are still good. A step isn't reported across a gap wider than `max_spacing`.
 - Pressure is called frozen if it then jumps to catch up, or if it stays stuck to the end of the file, below the soak zone, and at any time in that run both twins have changed by more than `spike`. Otherwise it's a pause. A stand-in counts as a twin here, so a lone sensor can show the change.
-- A pressure that's within reach is still a spike if, within `samples.spike` samples, the readings jump to a smooth run that fits the earlier track better. Before the first smooth run, only reach counts.
+- A pressure that repeats the last trusted one is never blamed for being off the earlier track. That track goes back no further than the first smooth run, or a stuck sensor's catching up. Before the first smooth run, only reach counts.
 - In a burst, a pressure that repeats the last trusted one, and is out of reach of the run that follows, is frozen and not a spike if there are `samples.frozen` such readings in all. Either way it's rejected.
 - Pressure is judged forward and backward from the first smooth run, which is `samples.spike` steps in a row within `max_speed`. If a cast has none, it's judged from its longest run, or the first of several.
 - A cast that never leaves the soak zone is all soak.

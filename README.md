@@ -84,6 +84,13 @@ each within reach. That run is only evidence if it begins within reach of the la
 - In a *burst*, **a reading is trusted only if it's within reach of both sides:** the last trusted pressure
   and the start of the run. A burst is whatever lies between two smooth runs, however long. The last
   `samples.spike` readings before it are judged in the same way, since one may be the first false one.
+- Where up to `samples.spike` readings end in a jump to the run, **one that's farther from the earlier
+  track than the run is, is a spike,** whether it's too deep or too shallow. The track carries on from the
+  last trusted pressure at the probe's mean speed before it, over at least as long as it then takes to
+  reach the run, if the record allows. A reading that's not right at the jump must share over half of it.
+  Since swell can mislead the track, so is a reading that the probe would have had to move faster to get
+  to than the run. If that's not right at the jump, it must be farther away too, and by more than one
+  step's reach from the last trusted pressure.
 
 ### Glitches in a gradient
 In a thermocline the readings never come back to their old level, and a glitch makes its neighbors stand
@@ -111,6 +118,9 @@ haven't "come back" to it, unless the gradient is at least as straight without t
 - A false pressure that's within reach of both sides of its burst can be trusted, and so can one in a burst
   that no smooth run follows. If the run after a burst is itself false, sound readings before it can be
   called spikes.
+- After a long dropout, or where the winch changes speed, the earlier track is a poor guide. A false
+  pressure can then still pass as swell, and get sound ones called spikes. One that's near the last
+  trusted pressure can be taken for a pause, or the return from it for a shift.
 - More than `samples.spike` glitches in one sensor can still get its steady twin called frozen.
 
 ## Carrying on with one sensor

@@ -51,20 +51,60 @@ fn next_jump(samples: [Sample], at: Size, limits: Limits) -> Size? {
   none
 }
 
-// A spike may be within reach itself, if it's small or some time has passed, and put the sample
-// after it out of reach. Of the two sides of that jump, the one to blame is the one that the probe
-// would have had to move faster to get to. A reading that's not right at the jump has to be farther
-// off too, and by more than one step could take the probe, or it may just be on its way.
-fn is_detour(samples: [Sample], from: Sample, at: Size, limits: Limits) -> Bool {
-  end = next_jump(samples, at, limits) else return false
-  if not is_steady(samples, end, limits) { return false }
-
+// Of the two sides of the jump at `end`, the one to blame is the one that the probe would have had
+// to move faster to get to. A reading that's not right at the jump has to be farther off too, and
+// by more than one step could take the probe, or it may just be on its way.
+fn is_detour(samples: [Sample], from: Sample, at: Size, end: Size, limits: Limits) -> Bool {
   out = speed(from, samples[at])
   direct = speed(from, samples[end])
   if end == at + 1 { return out.exceeds(direct) }
 
   in_one_step = Speed { ..speed(samples[end - 1], samples[end]), distance: out.distance }
   out.distance > direct.distance and in_one_step.exceeds(top_speed(limits))
+}
+
+// How far a reading is from the straight track through two others, times the time between those.
+fn offset(earlier: Sample, latest: Sample, sample: Sample) -> i128 {
+  claim result == scaled_offset(earlier, latest, sample)
+
+  i128((sample.pressure - latest.pressure).units) * (latest.time - earlier.time).units
+    - i128((latest.pressure - earlier.pressure).units) * (sample.time - latest.time).units
+}
+
+// A spike against the probe's motion makes no detour, since it stays near the last trusted reading.
+// But it's farther from the earlier track than the smooth run at `end` is. That track is
+// measured over as long a time as it has to bridge, so that swell evens out. A reading that's not
+// right at the jump has to share over half of it.
+fn leaves_track(samples: [Sample], track: [Size], at: Size, end: Size, limits: Limits) -> Bool {
+  // A reading that hasn't changed is left to the rule for a stuck sensor.
+  latest = samples[track[track.size - 1]]
+  if samples[at].pressure == latest.pressure or not can_reach(latest, samples[end], limits) {
+    return false
+  }
+
+  ahead = samples[end].time - latest.time
+  earlier =
+    samples[track.last_where(place => latest.time - samples[place].time >= ahead) else track[0]]
+  own = offset(earlier, latest, samples[at])
+  run = offset(earlier, latest, samples[end])
+  own.abs() > run.abs()
+    and 2 * (own - run).abs() > (offset(earlier, latest, samples[end - 1]) - run).abs()
+}
+
+// A spike may be within reach itself, if it's small or some time has passed, and put the smooth run
+// after it out of reach. `track` has the places of the readings that were trusted before it.
+fn is_odd_one_out(samples: [Sample], track: [Size], at: Size, limits: Limits) -> Bool {
+  proved require track.size > 0 and track[track.size - 1] < at
+  claim if result {
+    is_false_after(samples, track[track.size - 1], at, limits) or any earlier in track {
+      is_off_track(samples, earlier, track[track.size - 1], at, limits)
+    }
+  }
+
+  end = next_jump(samples, at, limits) else return false
+  if not is_steady(samples, end, limits) { return false }
+  is_detour(samples, samples[track[track.size - 1]], at, end, limits)
+    or leaves_track(samples, track, at, end, limits)
 }
 
 // Time brings wild readings within reach of the last trusted one, so those in a burst are judged by
@@ -185,6 +225,30 @@ spec fn is_false_after(samples: [Sample], before: Int, at: Int, limits: Limits) 
     })
 }
 
+spec fn scaled_offset(earlier: Sample, latest: Sample, sample: Sample) -> Int {
+  opaque
+  (sample.pressure.units - latest.pressure.units) * (latest.time.units - earlier.time.units)
+    - (latest.pressure.units - earlier.pressure.units) * (sample.time.units - latest.time.units)
+}
+
+// A smooth run begins with a jump, and is nearer than the reading to the track from `earlier` to
+// `before`.
+spec fn is_off_track(
+  samples: [Sample],
+  earlier: Int,
+  before: Int,
+  at: Int,
+  limits: Limits,
+) -> Bool {
+  0 <= earlier < samples.size and 0 <= before < samples.size and any end in at + 1..samples.size {
+    ends_in_jump(samples, at, end, limits)
+      and runs_smoothly(samples, end, limits)
+      and not is_too_fast(samples[before], samples[end], limits)
+      and scaled_offset(samples[earlier], samples[before], samples[at]).abs()
+        > scaled_offset(samples[earlier], samples[before], samples[end]).abs()
+  }
+}
+
 spec fn is_spike(marks: [Mark], at: Int) -> Bool {
   any mark in marks { mark.at == at and mark.finding == :spike(:pressure) }
 }
@@ -256,7 +320,11 @@ spec fn is_shown(samples: [Sample], rejected: [Mark], mark: Mark, limits: Limits
       (every each in rejected { each.at < mark.at })
         and is_last_unmarked(rejected, before, mark.at)
         and (is_false_after(samples, before, mark.at, limits)
-          or is_dead_end(samples, before, mark.at, limits))
+          or is_dead_end(samples, before, mark.at, limits)
+          or any earlier in 0..before + 1 {
+            not is_marked(rejected, earlier)
+              and is_off_track(samples, earlier, before, mark.at, limits)
+          })
     })
 }
 
@@ -368,7 +436,8 @@ pub fn find(samples: [Sample], limits: Limits) -> List<Mark> {
 
   // The latest accepted sample, after those just before it that have the same reading.
   var level: List<Size> = [start]
-  var next_run = start  // Where the next smooth run begins, or the size if there's none.
+  var track: List<Size> = [start]  // All that were accepted since the sensor last caught up.
+  var next_run = start             // Where the next smooth run begins, or the size if there's none.
   for at in start + 1..samples.size {
     // Each mark so far had its evidence, and `level` holds no rejected sample.
     invariant are_shown(samples, marks, limits)
@@ -377,6 +446,11 @@ pub fn find(samples: [Sample], limits: Limits) -> List<Mark> {
       is_spike(marks, earlier)
         or is_spike(marks, done)
         or is_reachable(samples, marks, done, limits)
+    }
+
+    invariant track.size > 0 and track[track.size - 1] == level[level.size - 1]
+    invariant every place in track {
+      place <= level[level.size - 1] and not is_marked(marks, place)
     }
 
     invariant next_run < at or is_next_run(samples, at, next_run, limits)
@@ -396,8 +470,10 @@ pub fn find(samples: [Sample], limits: Limits) -> List<Mark> {
       is_jump and can_reach(samples[level[0]], sample, limits) and is_steady(samples, at, limits)
     is_astray = is_stranded(samples, before, at, next_run, limits)
       and not extends_freeze(latest, level, samples[at..next_run], limits)
-    if (is_jump and not is_catching_up) or is_astray or is_detour(samples, latest, at, limits) {
-      prove is_astray or is_false_after(samples, before, at, limits)
+    if (is_jump and not is_catching_up) or is_astray or is_odd_one_out(samples, track, at, limits) {
+      prove is_astray
+        or is_false_after(samples, before, at, limits)
+        or any earlier in track { is_off_track(samples, earlier, before, at, limits) }
       proof spike_is_no_dead_end(samples, marks, start, at, limits)
       proof mark_is_added(samples, marks, Mark { at, finding: :spike(:pressure) }, limits)
       marks.push(Mark { at, finding: :spike(:pressure) })
@@ -411,10 +487,12 @@ pub fn find(samples: [Sample], limits: Limits) -> List<Mark> {
       proof freeze_is_added(samples, marks, level, at, frozen, limits)
       proof freeze_is_no_dead_end(samples, marks, frozen, start, at + 1, limits)
       marks += frozen
+      track.clear()
     }
 
     if sample.pressure != latest.pressure { level.clear() }
     level.push(at)
+    track.push(at)
   }
 
   // In the soak zone, the probe may be lying on deck while the air warms it. Below it, the whole

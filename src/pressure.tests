@@ -210,3 +210,13 @@ test "on a steady track, a spike either way is all that's blamed, if it ends wit
     }
   }
 }
+
+test "a reading that's on the earlier track isn't blamed for a false run after it" {
+  var record = steady_track(12, 1, 6)
+  for edit sample in record[7..] { sample.pressure += 9 }
+  expect picture(12, find(record, example_limits())).starts_with(".......s")
+}
+
+test "nor is a sensor that sticks briefly and catches up" {
+  expect faults([2, 4, 6, 8, 10, 10, 10, 16, 18, 20, 22]) == "..........."
+}

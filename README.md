@@ -83,7 +83,8 @@ each within reach. That run is only evidence if it begins within reach of the la
 
 - In a *burst*, **a reading is trusted only if it's within reach of both sides:** the last trusted pressure
   and the start of the run. A burst is whatever lies between two smooth runs, however long. The last
-  `samples.spike` readings before it are judged in the same way, since one may be the first false one.
+  `samples.spike` readings before it are judged in the same way, since one may be the first false one,
+  unless they only repeat the last trusted pressure.
 - Where up to `samples.spike` readings end in a jump to the run, **one that's farther from the earlier
   track than the run is, is a spike,** whether it's too deep or too shallow. The track carries on from the
   last trusted pressure at the probe's mean speed before it, over at least as long as it then takes to

@@ -121,12 +121,17 @@ fn is_stranded(samples: [Sample], before: Size, at: Size, end: Size, limits: Lim
       and is_steady(samples, end - 1 - limits.samples.spike, limits))
 }
 
-// Whether the first of these readings carries on a level that, with them, is long enough to be a
-// freeze. The jump after them is then the sensor catching up.
-fn extends_freeze(latest: Sample, level: [Size], burst: [Sample], limits: Limits) -> Bool {
+// Whether the jump at `end` is a stuck sensor's catching up, and this reading is one of its
+// repeats. In the burst itself, that takes enough of them for a freeze.
+fn is_left_stuck(samples: [Sample], level: [Size], at: Size, end: Size, limits: Limits) -> Bool {
+  pressure = samples[level[level.size - 1]].pressure
+  if samples[at].pressure != pressure { return false }
+  if at >= limits.samples.spike and is_steady(samples, at - limits.samples.spike, limits) {
+    return true
+  }
+
   needed = limits.samples.frozen - level.size
-  burst[0].pressure == latest.pressure
-    and (needed <= 0 or burst.count(sample => sample.pressure == latest.pressure) >= needed)
+  needed <= 0 or samples[at..end].count(sample => sample.pressure == pressure) >= needed
 }
 
 // A sensor that never recovers has no jump to give it away, but the water does.
@@ -360,7 +365,7 @@ spec fn is_dead_end(samples: [Sample], before: Int, at: Int, limits: Limits) -> 
 }
 
 // From `first` up to `end`, no reading that isn't a spike is a dead end from the previous such one.
-// One that only repeats it may be frozen instead.
+// One that only repeats it may be a stuck sensor's.
 spec fn has_no_dead_end(
   samples: [Sample],
   marks: [Mark],
@@ -469,7 +474,7 @@ pub fn find(samples: [Sample], limits: Limits) -> List<Mark> {
     is_catching_up =
       is_jump and can_reach(samples[level[0]], sample, limits) and is_steady(samples, at, limits)
     is_astray = is_stranded(samples, before, at, next_run, limits)
-      and not extends_freeze(latest, level, samples[at..next_run], limits)
+      and not is_left_stuck(samples, level, at, next_run, limits)
     if (is_jump and not is_catching_up) or is_astray or is_odd_one_out(samples, track, at, limits) {
       prove is_astray
         or is_false_after(samples, before, at, limits)

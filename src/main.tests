@@ -984,3 +984,38 @@ test "a pressure spike toward the surface, just after a dropout, is one spike" w
       == CommandResult { exit_code: 0, stdout: report }
   })
 }
+
+// Writes drop.csv, with a column of remarks. Each comes with its sample's number, counted from 1.
+fn write_with_remarks(rows: [Row], remarks: [(Int, Str)]) {
+  write_drop(rows, Sensor.all)
+  var lines = (read_file("drop.csv") else panic("it was written")).lines().map(line => "{line},")
+  lines[0] += "remark"
+  for (number, remark) in remarks { lines[number] += remark }
+  write_file("drop.csv", "{lines.join("\n")}\n")
+}
+
+fn expect_open_quote_on(line: Int) {
+  write_plan(top: 4, bottom: 30, max_lost: 10)
+  for options in ["", " --ignore salinity_2"] {
+    expect run_command(
+      "drop.csv --limits plan.json --grades out.csv --profile profile.csv{options}"
+    ) == refusal("drop.csv: a quote isn't closed, on line {line}")
+    expect read_file("out.csv") is none and read_file("profile.csv") is none
+  }
+}
+
+test "two stray quotes for readings refuse the file, and hide no samples" with scenarios {
+  with_tool(() => {
+    write_drop(rows_through(sinking(1, 30)), Sensor.all)
+    sound = read_file("drop.csv") else panic("it was written")
+    write_file("drop.csv", sound.replace("33.013000\n", "\"\n").replace("33.023000\n", "\"\n"))
+    expect_open_quote_on(12)
+  })
+}
+
+test "so do two in a column that isn't used" with scenarios {
+  with_tool(() => {
+    write_with_remarks(rows_through(sinking(1, 30)), [(11, `"winch slow`), (21, `ice 12"`)])
+    expect_open_quote_on(12)
+  })
+}

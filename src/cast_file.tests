@@ -38,3 +38,37 @@ test "a file that isn't a whole cast is refused" {
   expect parse(header) fails Problem.no_samples
   expect parse("{header}0,1,2\n") fails csv.ParseError { line: 2, kind: :wrong_cell_count }
 }
+
+table Remark | cell: Str           | fault: csv.ErrorKind? {
+  plain      | "calm"              | none
+  quoted     | `"ice, 12"" thick"` | none
+  opening    | `"winch slow`       | :unclosed_quote
+  escaped    | `"ice 12""`         | :unclosed_quote
+  lone       | `"`                 | :unclosed_quote
+  inches     | `ice 12"`           | :bare_quote
+}
+
+test "each line after the header is a sample, or the first that leaves a quote open is named" (
+  remarks: [Remark; 5],
+  is_first_column: Bool,
+) {
+  var text = ""
+  ending = each("\n", "\r\n")
+  for at, remark in remarks {
+    cells: Text = if at == 0 { header.trim() } else { "{at},1,2,3,4,5" }
+    text += if is_first_column { "{remark.cell},{cells}" } else { "{cells},{remark.cell}" }
+    text += ending
+  }
+
+  for at, remark in remarks {
+    kind = remark.fault else continue
+    _ = parse(text) catch csv.ParseError(error) {
+      expect error == csv.ParseError { line: at + 1, kind }
+      return
+    }
+
+    panic("the file was accepted")
+  }
+
+  expect parse(text).map(row => row.time) == [1, 2, 3, 4]
+}

@@ -239,7 +239,9 @@ test "a damaged file is refused or graded" (position: u16, new_byte: u8?) {
   var input = copy example_cast
   at = Int(position) % input.size
   if new_byte is some(byte) { input[at] = byte } else { input.truncate(at) }
-  rows = cast_file.parse(input.utf8_lossy()) catch _ { return }
+  text = input.utf8_lossy()
+  rows = cast_file.parse(text) catch _ { return }
+  expect rows.size == text.lines().count(line => not line.is_empty()) - 1
   run_all(rows, example_limits())
 }
 

@@ -22,6 +22,7 @@
 ## Other rules
 - Numbers in a cast are rounded to six places. A reading that isn't a number, or is beyond ±10¹², is missing, and is left blank in the saved grades.
 - A bad or repeated time, a row with the wrong number of cells, a stray quote, two columns of the same name (even unused or ignored ones), or a cast with no samples refuses the whole file. A byte that isn't UTF-8 spoils only its own cell.
+- A line ends with LF or CR LF. An open quote is reported ahead of a bad time, column or row that comes before it.
 - Column names may be in any case. Limits with an unknown name, or whose soak zone reaches the planned bottom, are refused.
 - In `--ignore`, a sensor's name is in lower case, and a time is read and rounded like the cast's, but may have no spaces around it. Twins' times may overlap where there's no sample. A sample counts here even if it's later rejected.
 - A value that's exactly on a limit passes. A run of exactly `samples.frozen` or `samples.diverging` samples is long enough to be flagged.

@@ -26,6 +26,10 @@ A CSV file with the columns `time` (seconds, always rising), `pressure` (decibar
 `temperature_2`, `salinity_1` and `salinity_2`, in any order. Other columns are ignored. Depths are
 given in decibars (dbar), and one is about a metre.
 
+Each sample is one line. A cell may be quoted, as in `"ice, 12"" thick"`, but **a quote must close on the
+line where it opens,** in the header and in every column, even an unused or ignored one. Otherwise the
+file is refused, with a message that gives that line. The exit code is then 2, and nothing is saved.
+
 ## The tests
 They run in this order, and none sees a sample that an earlier one rejected. A sample is **good**,
 **suspect** or **rejected**, and only good ones are trustworthy. The names in `code` are from the
@@ -281,6 +285,7 @@ in for an ignored one.
 - That there's no report if the profile can't be saved. The proof only shows that the step which saves
   it comes first, and gave no error.
 - Whether a fault makes a sample suspect or rejected, and where the soak ends.
+- That every line of an accepted file, but for the header and empty ones, is read as a sample.
 - Reading the files and the options, the rest of the report's text, including its lists of ranges and
   stretches and each finding's heading, and the text of the saved grades.
 - That no input crashes the program. Overflow and indexes are checked as it runs.

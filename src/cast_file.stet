@@ -23,11 +23,29 @@ fn number_in(reader: csv.Reader, column: Str) -> Number? {
   parse_number(cell.trim())
 }
 
+// CSV lets a quoted cell run on over several lines, which would hide their samples. So the text is
+// read as if it ended with the first line that has an unpaired quote, where the reader refuses it.
+fn refuse_open_quote(text: Str) {
+  if not text.has('"') { return }
+
+  var start = 0
+  for line in text.split('\n') {
+    if line.count("\"") % 2 == 1 {
+      var reader = csv.reader(text[..start + line.size], ',')
+      while reader.next() {}
+      panic("CSV can't have an unpaired quote")
+    }
+
+    start += line.size + 1
+  }
+}
+
 // A damaged reading costs only its own sample. A damaged time fails the whole file, since the order
 // of the samples is then in doubt.
 pub fn parse(text: Str, may_be_absent: [Sensor] = []) -> List<Row> {
   claim if succeeds { is_as_read(result) }
 
+  refuse_open_quote(text)
   var reader = csv.named_reader(text, ',')
   reader.rename_columns(name => name.trim().lower_ascii())
   if not reader.names.has("time") { fail Problem.missing_column("time") }

@@ -1019,3 +1019,47 @@ test "so do two in a column that isn't used" with scenarios {
     expect_open_quote_on(12)
   })
 }
+
+test "a finding's line ends with its samples' final grades" with scenarios {
+  with_tool(() => {
+    var rows = rows_through(sinking(1, 50))
+    for at, edit row in rows {
+      fresher: Fixed = if at < 7 { 0 } else if at < 25 { -0.5 } else { -0.56 }
+      raise(edit row.salinity_1, fresher)
+      raise(edit row.salinity_2, fresher)
+      warm(edit row, Fixed(-0.3) * (at - 18).clamp(0, 6))
+    }
+
+    for edit row in rows[35..41] { raise(edit row.salinity_2, 0.1) }
+    warm(edit rows[37], 1)
+    write_with_remarks(rows, [(4, `"ice, 12"" thick"`)])
+    write_plan(top: 4, bottom: 50, max_lost: 10)
+    report = """
+      REPEAT THE DROP: 20 dbar lost from 4 to 50 dbar, with 10 allowed
+      50 samples: 33 good, 11 suspect, 6 rejected
+
+      Depths without trustworthy data
+        4 to 11 dbar
+        23 to 29 dbar
+        35 to 42 dbar
+
+      Ship and probe motion
+        descent  1 to 50 dbar  0 to 49 s  50 samples
+
+      Likely sensor faults
+        diverging salinity  36 to 41 dbar  35 to 40 s  6 samples  rejected
+
+      Could be the sensors or the water
+        blip in temperature  38 dbar  37 s  1 sample  rejected
+
+      Seen by both sensors, so likely real
+        inversion in both pairs  5 to 10 dbar   4 to 9 s    6 samples  suspect
+        step in salinity         8 dbar         7 s         1 sample   suspect
+        step in temperature      20 to 25 dbar  19 to 24 s  6 samples  good and suspect
+        inversion in both pairs  24 to 28 dbar  23 to 27 s  5 samples  suspect
+
+      """
+    expect run_command("drop.csv --limits plan.json")
+      == CommandResult { exit_code: 1, stdout: report }
+  })
+}

@@ -73,3 +73,37 @@ test "that section is left out if no lone sample is good" {
   lines = report_on(check(rows, example_limits()), example_limits().coverage)
   expect not lines.has("Trusted on one sensor alone")
 }
+
+// These are flagged by different tests, and so can be found at the same sample.
+table Flag  | finding: Finding {
+  step      | :step(:salinity)
+  blip      | :blip(:temperature)
+  inversion | :inversion
+  diverging | :diverging(:salinity)
+}
+
+test "each finding's line ends with just the grades that its samples have, best first" (
+  flags: [List<Flag>; 8],
+) {
+  rows = clean_rows(7)
+  cast = List.filled_by(8, at => {
+    var assessment = Assessment.new()
+    for flag in flags[at] { assessment.add(flag.finding) }
+    Graded { row: rows[at], assessment }
+  })
+
+  lines = report_on(cast, example_limits().coverage)
+  for flag in Flag.all {
+    runs = cast.split_where(graded => not graded.assessment.findings.has(flag.finding))
+    expected = runs.filter(run => not run.is_empty()).map(run => {
+      names = ["good", "suspect", "rejected"].filter(name => {
+        run.any(graded => graded.assessment.grade.name == name)
+      })
+
+      "{run.size.with_noun("sample", "samples")} {names.join(" and ")}"
+    })
+
+    shown = lines.filter(line => line.starts_with(flag.finding.label()))
+    expect shown.map(line => Text(line.cut_text(" s ").1 else "")) == expected
+  }
+}

@@ -5,7 +5,7 @@
 - **Are the grades still saved when the profile is refused or can't be saved?** Yes, by rule 13. They're saved first. If that fails, the run ends with the grades' exit code, and the message adds that the profile wasn't saved.
 
 ## Rules that must always hold
-1. Every sample gets exactly one grade, the worst that any test gave it.
+1. Every sample in a file that's accepted gets exactly one grade, the worst that any test gave it, and the report never shows it with another.
 2. A sharp, lasting change seen by both sensors is never called a spike.
 3. Samples already rejected are never used as evidence against their neighbors.
 4. Water that the probe has already stirred is never trusted: a descent sample is deeper than all of the descent before it.

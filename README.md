@@ -54,6 +54,10 @@ values suit the example, which has one sample a second, so set your own.
 | Layers | A **step**: both sensors change by more than `spike`, and stay changed | good |
 | Density | An **inversion**: water that's heavier by more than `density.inversion` kg/m³ than the next sample, or any within `span` dbar below. Both samples are marked | suspect |
 
+A finding's line in the report ends with the final grade of the samples that it counts, which is worse than
+the one above if another test found worse. Where they differ, it gives each, best first, as in
+`good and suspect`.
+
 Density is a constant + `per_degree` × temperature + `per_salinity` × salinity, for each pair of
 sensors. The constant cancels, so it isn't asked for.
 
@@ -287,7 +291,7 @@ in for an ignored one.
 - Whether a fault makes a sample suspect or rejected, and where the soak ends.
 - That every line of an accepted file, but for the header and empty ones, is read as a sample.
 - Reading the files and the options, the rest of the report's text, including its lists of ranges and
-  stretches and each finding's heading, and the text of the saved grades.
+  stretches and each finding's heading and grades, and the text of the saved grades.
 - That no input crashes the program. Overflow and indexes are checked as it runs.
 
 The tests include simulated casts with swell and random faults, and a cast of 292,800 samples, which

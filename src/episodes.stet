@@ -1,6 +1,6 @@
 // Gathers neighboring samples that have the same finding, so that a report needs one line for them.
 import ./checker { Graded }
-import ./grades { Finding }
+import ./grades { Finding, Grade }
 import ./samples { Ignored, Number, Quantity, Sensor, Side }
 
 pub data Span { low: Number, high: Number }
@@ -10,7 +10,11 @@ pub data Episode {
   count: Size,
   times: Span,
   depths: Span?,  // This is none if the pressure itself was at fault throughout.
+  has_grade: [Bool; Grade.all.size],  // Whether any of its samples has each grade.
 }
+
+// The final grades of its samples, best first. Another test may have given worse than its finding.
+pub fn Episode.grades(self) -> List<Grade> { Grade.all.filter(grade => @has_grade[Int(grade)]) }
 
 fn widened(span: Span?, value: Number) -> Span {
   known = span else return Span { low: value, high: value }
@@ -27,11 +31,14 @@ fn known_depth(graded: Graded) -> Number? {
 
 fn extended(episode: Episode?, finding: Finding, graded: Graded) -> Episode {
   depths = episode?.depths
+  var has_grade = episode?.has_grade else [false; Grade.all.size]
+  has_grade[Int(graded.assessment.grade)] = true
   Episode {
     finding,
     count: (episode?.count else 0) + 1,
     times: widened(episode?.times, graded.row.time),
     depths: if known_depth(graded) is some(depth) { widened(depths, depth) } else { depths },
+    has_grade,
   }
 }
 

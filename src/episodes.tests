@@ -1,8 +1,15 @@
 import ./checker { check }
 import ./fixtures { clean_rows, example_limits }
 
+// An episode of rejected samples.
 fn episode(finding: Finding, count: Size, low: Number, high: Number) -> Episode {
-  Episode { finding, count, times: Span { low, high }, depths: Span { low, high } }
+  Episode {
+    finding,
+    count,
+    times: Span { low, high },
+    depths: Span { low, high },
+    has_grade: [false, false, true],
+  }
 }
 
 test "neighbors with the same finding are one episode, and episodes are in order of time" {

@@ -103,7 +103,8 @@ pub fn text(cast: [Graded], found: Coverage, plan: CoverageLimits) -> Text {
   flagged = episodes.flagged(cast)
   for cause in Cause.all {
     rows = flagged.filter(episode => cause_of(episode.finding) == cause).map(episode => {
-      cells(episode.finding.label(), episode) + [episode.finding.grade().name]
+      grades = episode.grades().map(grade => grade.name).join(" and ")
+      cells(episode.finding.label(), episode) + [grades]
     })
 
     report += section(cause.heading, rows)

@@ -1,8 +1,7 @@
 # Notes
 
 ## Open questions
-- **What does the profile give for a sensor that's ignored?** Its mean over just the row's samples where it isn't ignored, or a blank if there are none. The count is still of all the row's samples. The ticket asks for the mean of each column of the saved grades, but those hold ignored readings, so that would break rule 9. The twin's reading in its place would break rule 10.
-- **Are the grades still saved when the profile is refused or can't be saved?** Yes, by rule 13. They're saved first. If that fails, the run ends with the grades' exit code, and the message adds that the profile wasn't saved.
+- **Which readings belong to a burst of false pressures?** The ticket doesn't say where one begins, and its first reading may be within reach, as after a dropout. So the last `samples.spike` readings before the first jump count too, except for a stuck sensor's repeats. That can cost as many sound readings, but only if the smooth run after the burst is false.
 
 ## Rules that must always hold
 1. Every sample in a file that's accepted gets exactly one grade, the worst that any test gave it, and the report never shows it with another.
@@ -65,3 +64,5 @@
   - A sample that the range test rejected is never called shifted. In the report it splits a shift into two lines, and is listed at the pressure that it read, if that's in range.
 - **May a sensor's column be absent if it's ignored by times that take in the whole cast?** Only for `SENSOR` and `SENSOR::`, which mean the same. With any time given, the column is needed.
 - **Is a stray quote in an ignored cell a reading, and so without a say?** It's taken as damage to the file, which is still refused, since the cells after it are then in doubt.
+- **What does the profile give for a sensor that's ignored?** Its mean over just the row's samples where it isn't ignored, or a blank if there are none. The count is still of all the row's samples. The ticket asks for the mean of each column of the saved grades, but those hold ignored readings, so that would break rule 9. The twin's reading in its place would break rule 10.
+- **Are the grades still saved when the profile is refused or can't be saved?** Yes, by rule 13. They're saved first. If that fails, the run ends with the grades' exit code, and the message adds that the profile wasn't saved.

@@ -1,4 +1,6 @@
 # Reviews
+Each review describes the program as it was then. Bugs 1, 2, 4, 5 and 6 have since been fixed. The owner
+has left bug 3 and the other findings as they are.
 
 ## 2027-01-08, of 2f63a7e
 Three bugs were found, none of them in `--profile` itself.

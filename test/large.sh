@@ -64,3 +64,27 @@ options=$(awk 'BEGIN {
 [ "$(awk '$1 == "salinity_1" { print $(NF - 1) }' report | tr -d ,)" \
   = "$(grep -c ',good,' grades.csv)" ]
 [ "$(grep -c 'Seen by both\|frozen\|spike' report)" = 0 ]
+
+# The same cast with a remark in quotes on every line, and then with the last one left open.
+sed 's/$/,"ice, 12"" thick"/' cast.csv > quoted.csv
+"$PROGRAM" quoted.csv --limits limits.json --ignore salinity_2 --grades grades.csv > report
+[ "$(wc -l < grades.csv)" = "$(wc -l < cast.csv)" ]
+code=0
+sed '$s/"$//' quoted.csv > open.csv
+"$PROGRAM" open.csv --limits limits.json 2> message || code=$?
+[ "$code" = 2 ]
+grep -q "a quote isn't closed, on line 292801\$" message
+
+# Ten minutes of wild pressures. Most are within reach of one side or the other, but none of both.
+awk -F, -v OFS=, 'NR > 10000 && NR <= 24400 { $2 = 2000 + NR % 2 * 50 } 1' cast.csv > burst.csv
+code=0
+"$PROGRAM" burst.csv --limits limits.json > report || code=$?
+[ "$code" = 1 ]
+grep -q 'spike in pressure .* 14,\{0,1\}400 samples  *rejected' report
+
+# Sensors that give nothing but noise don't stall the search for glitches, even with a wide window.
+awk -F, -v OFS=, 'NR > 1 { $3 = $4 = 5 + 10 * rand(); $5 = $6 = 30 + 5 * rand() } 1' cast.csv > noise.csv
+sed 's/"spike": 3/"spike": 1000/' limits.json > wide.json
+code=0
+"$PROGRAM" noise.csv --limits wide.json > report || code=$?
+[ "$code" = 1 ]

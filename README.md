@@ -107,9 +107,10 @@ out too. So where they turn back, **the false ones are those without which the g
 That goes for temperature and salinity, rising or falling. Up to `samples.spike` readings in a row from
 one sensor may be a glitch if:
 
-- They begin or end with a jump of more than `spike` against the gradient. A gradient is shown by two of
-  the four steps beside them, each larger than `noise`, and at least half as steep as the straight line
-  between the readings on either side. That line itself mustn't go against it by more than `spike`.
+- They begin with a jump of more than `spike`, and that jump, or one that ends them, is against the
+  gradient. A gradient is shown by two of the four steps beside them, each larger than `noise`, and at
+  least half as steep as the straight line between the readings on either side. That line itself mustn't
+  go against it by more than `spike`.
 - Each is more than `spike` off that line. So is the first from the line of the step before, and the last
   from that of the step after. Their jumps change direction no more than three times.
 

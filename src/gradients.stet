@@ -101,9 +101,10 @@ data Glitch { end: Size, bend: F64 }
 
 // Returns the likeliest glitch that begins here, supposing that the readings before it are sound.
 fn Trace.glitch_from(self, start: Size) -> Glitch? {
-  if @is_in_line(start, start - 2, start - 1) { return none }
+  var heading = @jump(start - 1, start)
+  if heading == 0 or @is_in_line(start, start - 2, start - 1) { return none }
 
-  var best: Glitch? = none, heading = @jump(start - 1, start), turns = 0
+  var best: Glitch? = none, turns = 0
   for end in start + 1..@below.size {
     jump = @jump(end - 1, end)
     if jump * heading < 0 { turns += 1 }

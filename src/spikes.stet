@@ -144,8 +144,11 @@ fn Window.all_come_back(
   tracker: Tracker,
   limits: Limits,
 ) -> Bool {
+  limit = limits.of(quantity).spike
+  if sides.any(side => @jump(quantity, side).abs() <= limit) { return false }
+
   for count, later in @after {
-    if sides.all(side => @comes_back(quantity, side, later, limits.of(quantity).spike))
+    if sides.all(side => @comes_back(quantity, side, later, limit))
         and not sides.any(side => tracker.foresees_glitch(count + 1, quantity, side, limits)) {
       return true
     }

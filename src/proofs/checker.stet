@@ -105,12 +105,14 @@ proof fn evidence_agrees(
   require one.is_for(test, cast) and two.is_for(test, other)
   claim one.places == two.places and one.samples == two.samples
 
+  // The earlier tests agree, so they left the same samples.
   prove every at in 0..cast.size { cast[at].is_left_for(test) == other[at].is_left_for(test) }
 
-  // Each list has the other's places, and both are in order, so they're the same list.
+  // Each list has the other's places.
   prove every place in one.places { two.places.has(place) }
   prove every place in two.places { one.places.has(place) }
 
+  // Both are in order, so they're the same list.
   same_members_sorted(one.places, two.places, (a, b) => a < b)
 }
 

@@ -38,6 +38,7 @@
 - Steps and inversions are looked for only among samples that are still good. A step isn't reported across a gap wider than `max_spacing`.
 - Pressure is called frozen if it then jumps to catch up, or if it stays stuck to the end of the file, below the soak zone, and at any time in that run both twins have changed by more than `spike`. Otherwise it's a pause. A stand-in counts as a twin here, so a lone sensor can show the change.
 - A pressure that repeats the last trusted one is never blamed for being off the earlier track. That track goes back no further than the first smooth run, or a stuck sensor's catching up. Before the first smooth run, only reach counts.
+- A pressure spike that's been rejected still breaks a smooth run, and so puts its neighbors in a burst. They're compared only with the last trusted pressure and the next smooth run.
 - In a burst, a pressure that repeats the last trusted one, and is out of reach of the run that follows, is frozen and not a spike if there are `samples.frozen` such readings in all. Either way it's rejected.
 - Pressure is judged forward and backward from the first smooth run, which is `samples.spike` steps in a row within `max_speed`. If a cast has none, it's judged from its longest run, or the first of several.
 - A cast that never leaves the soak zone is all soak.

@@ -97,9 +97,9 @@ each within reach. That run is only evidence if it begins within reach of the la
   track than the run is, is a spike,** whether it's too deep or too shallow. The track carries on from the
   last trusted pressure at the probe's mean speed before it, over at least as long as it then takes to
   reach the run, if the record allows. A reading that's not right at the jump must share over half of it.
-  Since swell can mislead the track, so is a reading that the probe would have had to move faster to get
-  to than the run. If that's not right at the jump, it must be farther away too, and by more than one
-  step's reach from the last trusted pressure.
+- Swell can mislead that track, so such a reading is also a spike if the probe would have had to move
+  faster to get to it than to the run. If it's not right at the jump, it must be farther than the run from
+  the last trusted pressure, and more than one step's reach from that pressure.
 
 ### Glitches in a gradient
 In a thermocline the readings never come back to their old level, and a glitch makes its neighbors stand
@@ -235,7 +235,8 @@ in for an ignored one.
   reach of that sample.
 - A sample is only called shifted if it follows a lasting jump that hasn't been undone in that way, or is
   in a false opening. So in a cast with no lasting jump, the later tests get all the samples that Range left.
-- The pressure test rejects no sample twice, and none on the evidence of a spike that it has already found.
+- The pressure test rejects no sample twice, and none by comparing it with a spike that it has already
+  found. Such a spike can still show that the readings next to it are in a burst, and not a smooth run.
 - Each pressure that isn't called a spike is within reach of the previous such reading, counting from
   when the sensor began giving that reading. That doesn't make it true: a false pressure that's within
   reach can be trusted, and get the sound ones after it called spikes.

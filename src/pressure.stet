@@ -72,9 +72,9 @@ fn offset(earlier: Sample, latest: Sample, sample: Sample) -> i128 {
 }
 
 // A spike against the probe's motion makes no detour, since it stays near the last trusted reading.
-// But it's farther from the earlier track than the smooth run at `end` is. That track is
-// measured over as long a time as it has to bridge, so that swell evens out. A reading that's not
-// right at the jump has to share over half of it.
+// But it's farther from the earlier track than the smooth run at `end` is. That track is measured
+// over as long a time as it has to bridge, so that swell evens out. A reading that's not right at
+// the jump has to share over half of it.
 fn leaves_track(samples: [Sample], track: [Size], at: Size, end: Size, limits: Limits) -> Bool {
   // A reading that hasn't changed is left to the rule for a stuck sensor.
   latest = samples[track[track.size - 1]]

@@ -88,6 +88,7 @@ reach* of another if the probe could get there in the time between them, at `max
 A pressure is a spike if it's out of reach of the last trusted one. But time brings false readings within
 reach, so they're also judged by the next *smooth run*, which is `samples.spike` steps in a row that are
 each within reach. That run is only evidence if it begins within reach of the last trusted pressure.
+For a burst, that counts from when the sensor began giving that reading.
 
 - In a *burst*, **a reading is trusted only if it's within reach of both sides:** the last trusted pressure
   and the start of the run. A burst is whatever lies between two smooth runs, however long. The last

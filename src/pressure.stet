@@ -324,12 +324,12 @@ spec fn is_shown(samples: [Sample], rejected: [Mark], mark: Mark, limits: Limits
     and (is_false_opening(samples, rejected, mark.at, limits) or any before in 0..mark.at {
       (every each in rejected { each.at < mark.at })
         and is_last_unmarked(rejected, before, mark.at)
-        and (is_false_after(samples, before, mark.at, limits)
-          or is_dead_end(samples, before, mark.at, limits)
-          or any earlier in 0..before + 1 {
-            not is_marked(rejected, earlier)
-              and is_off_track(samples, earlier, before, mark.at, limits)
-          })
+        and (is_false_after(samples, before, mark.at, limits) or any earlier in 0..before + 1 {
+          not is_marked(rejected, earlier)
+            and (is_off_track(samples, earlier, before, mark.at, limits)
+              or (samples[earlier].pressure == samples[before].pressure
+                and is_dead_end(samples, earlier, mark.at, limits)))
+        })
     })
 }
 
@@ -473,7 +473,10 @@ pub fn find(samples: [Sample], limits: Limits) -> List<Mark> {
     // A sensor that was stuck jumps to where the probe has got to in the meantime.
     is_catching_up =
       is_jump and can_reach(samples[level[0]], sample, limits) and is_steady(samples, at, limits)
-    is_astray = is_stranded(samples, before, at, next_run, limits)
+
+    // So the run after a burst need only be within reach of where the sensor stuck.
+    is_astray = (is_stranded(samples, before, at, next_run, limits)
+        or is_stranded(samples, level[0], at, next_run, limits))
       and not is_left_stuck(samples, level, at, next_run, limits)
     if (is_jump and not is_catching_up) or is_astray or is_odd_one_out(samples, track, at, limits) {
       prove is_astray

@@ -223,3 +223,11 @@ test "nor is a sensor that sticks briefly and catches up" {
   expect faults([2, 4, 6, 8, 10, 10, 10, 16, 18, 20, 22]) == "..........."
   expect faults([6, 8, 10, 10, 10, 10, 900, 20, 22, 24, 26]) == "......s...."
 }
+
+test "a stale reading just before a burst doesn't get a false one in it trusted" {
+  var record = steady_track(22, -3, 6)
+  record[6].pressure = record[5].pressure
+  for at in 7..16 by 2 { record[at].pressure = 2000 }
+  record[14].pressure += 13
+  expect picture(22, find(record, example_limits())) == ".......sssssssss......"
+}

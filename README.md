@@ -97,7 +97,8 @@ For a burst, that counts from when the sensor began giving that reading.
 - Where up to `samples.spike` readings end in a jump to the run, **one that's farther from the earlier
   track than the run is, is a spike,** whether it's too deep or too shallow. The track carries on from the
   last trusted pressure at the probe's mean speed before it, over at least as long as it then takes to
-  reach the run, if the record allows. A reading that's not right at the jump must share over half of it.
+  reach the run, if the record allows. A reading that's not right at the jump must be off both the track
+  and the run by over half of that jump.
 - Swell can mislead that track, so such a reading is also a spike if the probe would have had to move
   faster to get to it than to the run. If it's not right at the jump, it must be farther than the run from
   the last trusted pressure, and more than one step's reach from that pressure.

@@ -74,7 +74,7 @@ fn offset(earlier: Sample, latest: Sample, sample: Sample) -> i128 {
 // A spike against the probe's motion makes no detour, since it stays near the last trusted reading.
 // But it's farther from the earlier track than the smooth run at `end` is. That track is measured
 // over as long a time as it has to bridge, so that swell evens out. A reading that's not right at
-// the jump has to share over half of it.
+// the jump has to be off both the track and the run by over half of it.
 fn leaves_track(samples: [Sample], track: [Size], at: Size, end: Size, limits: Limits) -> Bool {
   // A reading that hasn't changed is left to the rule for a stuck sensor.
   latest = samples[track[track.size - 1]]
@@ -87,8 +87,8 @@ fn leaves_track(samples: [Sample], track: [Size], at: Size, end: Size, limits: L
     samples[track.last_where(place => latest.time - samples[place].time >= ahead) else track[0]]
   own = offset(earlier, latest, samples[at])
   run = offset(earlier, latest, samples[end])
-  own.abs() > run.abs()
-    and 2 * (own - run).abs() > (offset(earlier, latest, samples[end - 1]) - run).abs()
+  jump = (offset(earlier, latest, samples[end - 1]) - run).abs()
+  own.abs() > run.abs() and 2 * min(own.abs(), (own - run).abs()) > jump
 }
 
 // A spike may be within reach itself, if it's small or some time has passed, and put the smooth run

@@ -231,3 +231,9 @@ test "a stale reading just before a burst doesn't get a false one in it trusted"
   record[14].pressure += 13
   expect picture(22, find(record, example_limits())) == ".......sssssssss......"
 }
+
+test "a reading just before a dropout isn't blamed for the spike after it" {
+  var record = at_pressures([0, 1, 1, 1, 3, 10, 10, 5, 5, 5, 5, 5])
+  for edit sample in record[5..] { sample.time += 12 }
+  expect picture(12, find(record, example_limits())) == ".....ss....."
+}

@@ -108,8 +108,10 @@ proof fn evidence_agrees(
   // The earlier tests agree, so they left the same samples.
   prove every at in 0..cast.size { cast[at].is_left_for(test) == other[at].is_left_for(test) }
 
-  // Each list has the other's places.
+  // So the second list has the first's places.
   prove every place in one.places { two.places.has(place) }
+
+  // And the first has the second's.
   prove every place in two.places { one.places.has(place) }
 
   // Both are in order, so they're the same list.

@@ -1,24 +1,10 @@
-import ./grades { Assessment, Finding }
-import ./samples { Row }
+import ./fixtures { graded_at }
 
 const plan = CoverageLimits { top: 2, bottom: 20, max_spacing: 3, max_lost: 8 }
 
-fn at_depth(depth: Int, finding: Finding = :motion(:descent)) -> Graded {
-  var assessment = Assessment.new()
-  assessment.add(finding)
-  row = Row {
-    time: 0,
-    pressure: Fixed(depth),
-    temperature_1: 0,
-    temperature_2: 0,
-    salinity_1: 0,
-    salinity_2: 0,
-  }
-
-  Graded { row, assessment }
+fn with_good(depths: [Int]) -> Coverage {
+  assess(depths.map(depth => graded_at(Fixed(depth))), plan)
 }
-
-fn with_good(depths: [Int]) -> Coverage { assess(depths.map(depth => at_depth(depth)), plan) }
 
 test "samples as far apart as the spacing allows leave no gap" {
   expect with_good([5, 8, 11, 14, 17]) == Coverage { gaps: [], lost: 0, verdict: :keep }
@@ -42,13 +28,13 @@ test "depths outside the plan aren't lost, and their order doesn't matter" {
 }
 
 test "suspect and rejected samples cover nothing" {
-  cast = [at_depth(5), at_depth(8, :inversion), at_depth(11, :motion(:ascent)), at_depth(17)]
+  cast = [graded_at(5), graded_at(8, :inversion), graded_at(11, :motion(:ascent)), graded_at(17)]
   expect assess(cast, plan).gaps == [Gap { top: 5, bottom: 17 }]
 }
 
 test "a drop with nothing trustworthy is repeated, whatever the allowance" {
   coverage =
-    assess([at_depth(1), at_depth(5, :inversion)], CoverageLimits { ..plan, max_lost: 999 })
+    assess([graded_at(1), graded_at(5, :inversion)], CoverageLimits { ..plan, max_lost: 999 })
   expect coverage
     == Coverage { gaps: [Gap { top: 2, bottom: 20 }], lost: 18, verdict: :nothing_trustworthy }
 }

@@ -1,5 +1,6 @@
 // Casts and limits that the tests share.
-import ./grades { Mark }
+import ./checker { Graded }
+import ./grades { Assessment, Finding, Mark }
 import ./limits { Limits }
 import ./samples { Fixed, Number, Pair, Quantity, Row, Sample, Side }
 
@@ -9,20 +10,47 @@ pub fn example_limits() -> Limits {
   limits.parse(example_limits_json) catch _ { panic("the example is valid") }
 }
 
-// A faultless drop at a decibar a second, through water that slowly cools and gets saltier.
-pub fn clean_rows(bottom: Int) -> List<Row> {
-  List.filled_by(bottom + 1, at => {
-    temperature: Number = Fixed(2) - Fixed.units(5000 * at)
-    salinity: Number = Fixed(32) + Fixed.units(5000 * at)
+// What sound sensors read. The water cools and gets saltier by the same amounts.
+pub data Water {
+  temperature: Fixed = 5,
+  salinity: Fixed = 33,
+  per_sample: Fixed = 0,
+  per_decibar: Fixed = 0,
+  twin_offset: Fixed = 0,  // How much higher each second twin reads than the first.
+}
+
+// Faultless readings of the water, at these pressures.
+pub fn rows_at(pressures: [Fixed], water: Water, seconds_apart: Fixed = 1) -> List<Row> {
+  List.filled_by(pressures.size, at => {
+    by_depth = water.per_decibar.mul(pressures[at], :down) else panic("the numbers are small")
+    change = water.per_sample * at + by_depth
     Row {
-      time: Fixed(at),
-      pressure: Fixed(at),
-      temperature_1: temperature,
-      temperature_2: temperature,
-      salinity_1: salinity,
-      salinity_2: salinity,
+      time: seconds_apart * at,
+      pressure: pressures[at],
+      temperature_1: water.temperature - change,
+      temperature_2: water.temperature - change + water.twin_offset,
+      salinity_1: water.salinity + change,
+      salinity_2: water.salinity + change + water.twin_offset,
     }
   })
+}
+
+// The pressures of a descent at a decibar a sample.
+pub fn sinking(first: Int, last: Int) -> List<Fixed> {
+  List.filled_by(last - first + 1, at => Fixed(first + at))
+}
+
+// A faultless drop from the surface, in which each row's time and pressure are its position.
+pub fn clean_rows(bottom: Int) -> List<Row> {
+  rows_at(sinking(0, bottom), Water { temperature: 2, salinity: 32, per_sample: 0.005 })
+}
+
+// A sample with one finding, for tests in which its time and its water don't matter.
+pub fn graded_at(pressure: Number, finding: Finding = :motion(:descent)) -> Graded {
+  var assessment = Assessment.new()
+  assessment.add(finding)
+  row = Row { time: 0, pressure, temperature_1: 0, temperature_2: 0, salinity_1: 0, salinity_2: 0 }
+  Graded { row, assessment }
 }
 
 // Samples a second apart, in uniform water.

@@ -1,12 +1,16 @@
 // These tests run the real main on a simulated machine.
 import server/scenarios { CommandResult, read_file, run_command, write_file }
-import ./fixtures { example_limits_json }
+import ./fixtures { Water, example_limits_json, rows_at, sinking }
 import ./samples { Fixed, Number, Row, Sensor }
 
 const header = "time,pressure,temperature_1,temperature_2,salinity_1,salinity_2"
 const short_cast = "{header}\n0,20,1.50,1.5,33,33\n1,21,99,1.5,33,\n"
 const example_cast: Str = embed "../examples/cast.csv"
 const example_report: Str = embed "../examples/report.txt"
+
+const drifting_water = Water { per_sample: 0.001 }
+const offset_twins = Water { per_sample: 0.002, twin_offset: 0.001 }
+const layered_water = Water { per_decibar: 0.001, twin_offset: 0.002 }
 
 fn with_tool(scene: fn()) {
   files: [(Str, [u8])] = [("cast.csv", short_cast), ("limits.json", example_limits_json)]
@@ -150,26 +154,6 @@ test "grades that can't be saved end with 3" with scenarios {
   })
 }
 
-// Samples at these pressures, in water that slowly cools and gets saltier.
-fn rows_at(pressures: [Fixed], seconds_apart: Fixed = 1) -> List<Row> {
-  List.filled_by(pressures.size, at => {
-    drift = Fixed.units(1000 * at)
-    Row {
-      time: seconds_apart * at,
-      pressure: pressures[at],
-      temperature_1: Fixed(5) - drift,
-      temperature_2: Fixed(5) - drift,
-      salinity_1: Fixed(33) + drift,
-      salinity_2: Fixed(33) + drift,
-    }
-  })
-}
-
-// The pressures of a descent at a decibar a sample.
-fn sinking(first: Int, last: Int) -> List<Fixed> {
-  List.filled_by(last - first + 1, at => Fixed(first + at))
-}
-
 // Checks the rows with the example's limits, but for the planned bottom.
 fn run_on(rows: [Row], bottom: Int) -> CommandResult {
   lines = rows.map(row => {
@@ -184,7 +168,7 @@ fn run_on(rows: [Row], bottom: Int) -> CommandResult {
 
 test "a pressure that's 6 dbar too deep for 30 s gets the drop repeated" with scenarios {
   with_tool(() => {
-    rows = rows_at(sinking(1, 20) + sinking(27, 56) + sinking(51, 70))
+    rows = rows_at(sinking(1, 20) + sinking(27, 56) + sinking(51, 70), drifting_water)
     report = """
       REPEAT THE DROP: 31 dbar lost from 4 to 70 dbar, with 10 allowed
       70 samples: 40 good, 0 suspect, 30 rejected
@@ -205,7 +189,7 @@ test "a pressure that's 6 dbar too deep for 30 s gets the drop repeated" with sc
 
 test "a shift that never ends costs the rest of the cast" with scenarios {
   with_tool(() => {
-    rows = rows_at(sinking(1, 30) + sinking(25, 54))
+    rows = rows_at(sinking(1, 30) + sinking(25, 54), drifting_water)
     report = """
       REPEAT THE DROP: 20 dbar lost from 4 to 50 dbar, with 10 allowed
       60 samples: 30 good, 0 suspect, 30 rejected
@@ -226,7 +210,7 @@ test "a shift that never ends costs the rest of the cast" with scenarios {
 
 test "the shortest shift needn't cost the drop" with scenarios {
   with_tool(() => {
-    rows = rows_at(sinking(1, 20) + sinking(27, 30) + sinking(25, 40))
+    rows = rows_at(sinking(1, 20) + sinking(27, 30) + sinking(25, 40), drifting_water)
     report = """
       KEEP THE DROP: 5 dbar lost from 4 to 40 dbar, with 10 allowed
       40 samples: 36 good, 0 suspect, 4 rejected
@@ -247,7 +231,7 @@ test "the shortest shift needn't cost the drop" with scenarios {
 
 test "a shifted sample is saved with that flag, and no phase" with scenarios {
   with_tool(() => {
-    _ = run_on(rows_at(sinking(1, 20) + sinking(27, 30)), bottom: 30)
+    _ = run_on(rows_at(sinking(1, 20) + sinking(27, 30), drifting_water), bottom: 30)
     saved = read_file("out.csv") else panic("the grades were saved")
     expect saved.lines()[21] == "20,27,4.98,4.98,33.02,33.02,unknown,rejected,shifted pressure"
   })
@@ -256,7 +240,7 @@ test "a shifted sample is saved with that flag, and no phase" with scenarios {
 test "pressure spikes and a freeze aren't shifts" with scenarios {
   with_tool(() => {
     spiky = sinking(1, 16) + sinking(23, 25) + sinking(20, 26) + [30.5] + sinking(28, 35)
-    rows = rows_at(spiky + List.filled(8, Fixed(36)) + sinking(44, 50))
+    rows = rows_at(spiky + List.filled(8, Fixed(36)) + sinking(44, 50), drifting_water)
     report = """
       REPEAT THE DROP: 13 dbar lost from 4 to 50 dbar, with 10 allowed
       50 samples: 38 good, 0 suspect, 12 rejected
@@ -281,7 +265,7 @@ test "pressure spikes and a freeze aren't shifts" with scenarios {
 test "nor is a jump of just the allowed spacing" with scenarios {
   with_tool(() => {
     pressures = (sinking(2, 34) + sinking(40, 54)).map(halves => halves.div(2, :down))
-    rows = rows_at(pressures, seconds_apart: 0.5)
+    rows = rows_at(pressures, drifting_water, seconds_apart: 0.5)
     report = """
       KEEP THE DROP: 3.5 dbar lost from 4 to 26 dbar, with 10 allowed
       48 samples: 47 good, 0 suspect, 1 rejected
@@ -302,7 +286,7 @@ test "nor is a jump of just the allowed spacing" with scenarios {
 
 test "a false pressure that opens the file doesn't cost a sound drop" with scenarios {
   with_tool(() => {
-    rows = rows_at(List.filled(4, Fixed(900)) + sinking(1, 30))
+    rows = rows_at(List.filled(4, Fixed(900)) + sinking(1, 30), drifting_water)
     report = """
       KEEP THE DROP: 0 dbar lost from 4 to 30 dbar, with 10 allowed
       34 samples: 30 good, 0 suspect, 4 rejected
@@ -320,7 +304,7 @@ test "a false pressure that opens the file doesn't cost a sound drop" with scena
 
 // The first temperature holds still. The second flickers, and is 0.03 off at each glitch.
 fn mixed_layer(glitches: [Int]) -> List<Row> {
-  var rows = rows_at(sinking(1, 30))
+  var rows = rows_at(sinking(1, 30), drifting_water)
   for at, edit row in rows {
     row.temperature_1 = 5
     row.temperature_2 = if glitches.has(at) { 5.03 } else if at % 2 == 1 { 5.002 } else { 5 }
@@ -401,21 +385,6 @@ test "a sensor that's ignored throughout needs no column, and is saved blank" wi
   })
 }
 
-// A descent at a decibar a second from 1 dbar, with each second twin 0.001 above the first.
-fn twin_rows(size: Int) -> List<Row> {
-  List.filled_by(size, at => {
-    drift = Fixed.units(2000 * at)
-    Row {
-      time: Fixed(at),
-      pressure: Fixed(at + 1),
-      temperature_1: Fixed(5) - drift,
-      temperature_2: Fixed(5.001) - drift,
-      salinity_1: Fixed(33) + drift,
-      salinity_2: Fixed(33.001) + drift,
-    }
-  })
-}
-
 fn raise(edit reading: Number?, amount: Fixed) { reading = reading.map(value => value + amount) }
 
 // Writes drop.csv, with a column for each of these sensors.
@@ -448,7 +417,7 @@ fn run_ignoring(rows: [Row], options: Str, bottom: Int = 30, max_lost: Int = 5) 
 
 test "a drop is kept on the healthy sensor after its twin dies" with scenarios {
   with_tool(() => {
-    var rows = twin_rows(30)
+    var rows = rows_at(sinking(1, 30), offset_twins)
     rows[12].salinity_2 = 0
     rows[13].salinity_2 = 99
     for edit row in rows[14..] { row.salinity_2 = none }
@@ -470,7 +439,7 @@ test "a drop is kept on the healthy sensor after its twin dies" with scenarios {
 
 test "a sensor with no twin is still judged, and so is the other pair" with scenarios {
   with_tool(() => {
-    var rows = twin_rows(30)
+    var rows = rows_at(sinking(1, 30), offset_twins)
     for edit row in rows { row.temperature_1 = none }
     raise(edit rows[6].temperature_2, 1)
     rows[12].temperature_2 = none
@@ -502,7 +471,7 @@ test "a sensor with no twin is still judged, and so is the other pair" with scen
 
 test "each stretch on one sensor is listed, across swell and overlapping times" with scenarios {
   with_tool(() => {
-    var rows = twin_rows(34)
+    var rows = rows_at(sinking(1, 34), offset_twins)
     for at, edit row in rows {
       if at >= 10 { raise(edit row.pressure, -2) }
       if at <= 3 or 20 <= at <= 22 { row.temperature_2 = none }
@@ -538,7 +507,7 @@ test "each stretch on one sensor is listed, across swell and overlapping times" 
 
 test "a sensor that sticks is flat where it's lone" with scenarios {
   with_tool(() => {
-    var rows = twin_rows(30)
+    var rows = rows_at(sinking(1, 30), offset_twins)
     for edit row in rows[20..28] { row.temperature_2 = 4.961 }
     report = """
       REPEAT THE DROP: 6 dbar lost from 1 to 30 dbar, with 5 allowed
@@ -564,7 +533,7 @@ test "a sensor that sticks is flat where it's lone" with scenarios {
 
 test "steps and inversions are confirmed only away from lone samples" with scenarios {
   with_tool(() => {
-    var rows = twin_rows(50)
+    var rows = rows_at(sinking(1, 50), offset_twins)
     for at, edit row in rows {
       changes: List<(Int, Fixed)> = [(5, 0.5), (12, -0.042), (22, 0.5), (40, -0.042)]
       salt = changes.filter(change => change.0 <= at).sum(change => change.1)
@@ -610,7 +579,7 @@ test "steps and inversions are confirmed only away from lone samples" with scena
 test "a spike just before lone samples is a blip, and a divergence carries on across them"
     with scenarios {
   with_tool(() => {
-    var rows = twin_rows(40)
+    var rows = rows_at(sinking(1, 40), offset_twins)
     for at in [3, 10] { raise(edit rows[at].temperature_1, 1) }
     for edit row in rows[22..31] { raise(edit row.salinity_2, 0.1) }
     report = """
@@ -648,9 +617,11 @@ test "a spike just before lone samples is a blip, and a divergence carries on ac
 
 test "twins' times can't share an end, and times can't lie past the cast" with scenarios {
   with_tool(() => {
-    expect run_ignoring(twin_rows(12), "--ignore salinity_1::5 --ignore salinity_2:5:")
-      == refusal(`--ignore "salinity_1::5" and "salinity_2:5:" ignore both twins at 5 s`)
-    expect run_ignoring(twin_rows(12), "--ignore temperature_2:400:460")
+    expect run_ignoring(
+      rows_at(sinking(1, 12), offset_twins),
+      "--ignore salinity_1::5 --ignore salinity_2:5:",
+    ) == refusal(`--ignore "salinity_1::5" and "salinity_2:5:" ignore both twins at 5 s`)
+    expect run_ignoring(rows_at(sinking(1, 12), offset_twins), "--ignore temperature_2:400:460")
       == refusal(`--ignore "temperature_2:400:460": those times hold no sample`)
   })
 }
@@ -708,7 +679,7 @@ test "the profile has the good samples' means at each decibar, and can be saved 
 
 test "a drop that's to be repeated has its profile saved, beyond the plan too" with scenarios {
   with_tool(() => {
-    var rows = twin_rows(16)
+    var rows = rows_at(sinking(1, 16), offset_twins)
     for edit row in rows[4..12] { row.salinity_2 = none }
     write_drop(rows, Sensor.all)
     write_plan(top: 2, bottom: 15, max_lost: 5)
@@ -749,7 +720,10 @@ test "a drop that's to be repeated has its profile saved, beyond the plan too" w
 
 test "with no good sample, the header alone replaces an old profile" with scenarios {
   with_tool(() => {
-    write_drop(twin_rows(3).map(row => Row { ..row, salinity_2: none }), Sensor.all)
+    write_drop(
+      rows_at(sinking(1, 3), offset_twins).map(row => Row { ..row, salinity_2: none }),
+      Sensor.all,
+    )
     write_plan(top: 1, bottom: 4, max_lost: 5)
     write_file("profile.csv", "{profile_header}\n1,5,5,33,33,1\n")
     report = """
@@ -828,21 +802,6 @@ test "if the grades aren't saved, the message says that the profile wasn't eithe
   })
 }
 
-// Samples a second apart, in water that cools and gets saltier by 0.001 a decibar.
-fn rows_through(pressures: [Fixed]) -> List<Row> {
-  List.filled_by(pressures.size, at => {
-    drift = pressures[at].div(1000, :down)
-    Row {
-      time: Fixed(at),
-      pressure: pressures[at],
-      temperature_1: Fixed(5) - drift,
-      temperature_2: Fixed(5.002) - drift,
-      salinity_1: Fixed(33) + drift,
-      salinity_2: Fixed(33.002) + drift,
-    }
-  })
-}
-
 fn warm(edit row: Row, degrees: Fixed) {
   raise(edit row.temperature_1, degrees)
   raise(edit row.temperature_2, degrees)
@@ -850,7 +809,7 @@ fn warm(edit row: Row, degrees: Fixed) {
 
 // The water cools by another 0.3 degrees a decibar, from 10 to 25 dbar.
 fn thermocline() -> List<Row> {
-  var rows = rows_through(sinking(1, 32))
+  var rows = rows_at(sinking(1, 32), layered_water)
   for at, edit row in rows { warm(edit row, Fixed(-0.3) * (at - 9).clamp(0, 15)) }
   rows
 }
@@ -919,7 +878,8 @@ test "so is a lone sensor's glitch that goes the same way as the thermocline" wi
 
 test "six wild pressures in the soak are six spikes, though one is within reach" with scenarios {
   with_tool(() => {
-    var rows = rows_through(List.filled(30, Fixed(10)) + sinking(2, 9).reversed() + sinking(3, 40))
+    var rows =
+      rows_at(List.filled(30, Fixed(10)) + sinking(2, 9).reversed() + sinking(3, 40), layered_water)
     for at, wild in [900, 300, 700, 25, 800, 400] { rows[10 + at].pressure = Fixed(wild) }
     report = """
       KEEP THE DROP: 0 dbar lost from 4 to 40 dbar, with 10 allowed
@@ -939,7 +899,7 @@ test "six wild pressures in the soak are six spikes, though one is within reach"
 
 test "a burst on the way up adds no depth to the profile" with scenarios {
   with_tool(() => {
-    var rows = rows_through(sinking(1, 40) + sinking(15, 39).reversed())
+    var rows = rows_at(sinking(1, 40) + sinking(15, 39).reversed(), layered_water)
     for at, wild in [900, 300, 700, 500, 800, 55, 600, 400] { rows[45 + at].pressure = Fixed(wild) }
     report = """
       KEEP THE DROP: 0 dbar lost from 4 to 40 dbar, with 10 allowed
@@ -960,7 +920,7 @@ test "a burst on the way up adds no depth to the profile" with scenarios {
 
 test "a pressure spike toward the surface, just after a dropout, is one spike" with scenarios {
   with_tool(() => {
-    var rows = rows_through(sinking(1, 45))
+    var rows = rows_at(sinking(1, 45), layered_water)
     for edit row in rows[20..26] { row.salinity_2 = none }
     rows[26].pressure = 13
     report = """
@@ -1006,7 +966,7 @@ fn expect_open_quote_on(line: Int) {
 
 test "two stray quotes for readings refuse the file, and hide no samples" with scenarios {
   with_tool(() => {
-    write_drop(rows_through(sinking(1, 30)), Sensor.all)
+    write_drop(rows_at(sinking(1, 30), layered_water), Sensor.all)
     sound = read_file("drop.csv") else panic("it was written")
     write_file("drop.csv", sound.replace("33.013000\n", "\"\n").replace("33.023000\n", "\"\n"))
     expect_open_quote_on(12)
@@ -1015,14 +975,17 @@ test "two stray quotes for readings refuse the file, and hide no samples" with s
 
 test "so do two in a column that isn't used" with scenarios {
   with_tool(() => {
-    write_with_remarks(rows_through(sinking(1, 30)), [(11, `"winch slow`), (21, `ice 12"`)])
+    write_with_remarks(rows_at(sinking(1, 30), layered_water), [
+      (11, `"winch slow`),
+      (21, `ice 12"`),
+    ])
     expect_open_quote_on(12)
   })
 }
 
 test "a finding's line ends with its samples' final grades" with scenarios {
   with_tool(() => {
-    var rows = rows_through(sinking(1, 50))
+    var rows = rows_at(sinking(1, 50), layered_water)
     for at, edit row in rows {
       fresher: Fixed = if at < 7 { 0 } else if at < 25 { -0.5 } else { -0.56 }
       raise(edit row.salinity_1, fresher)

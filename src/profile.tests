@@ -1,13 +1,4 @@
-import ./fixtures { with_ignored, with_pairs }
-import ./grades { Assessment, Finding }
-import ./samples { Row }
-
-fn graded_at(pressure: Number, finding: Finding = :motion(:descent)) -> Graded {
-  var assessment = Assessment.new()
-  assessment.add(finding)
-  row = Row { time: 0, pressure, temperature_1: 0, temperature_2: 0, salinity_1: 0, salinity_2: 0 }
-  Graded { row, assessment }
-}
+import ./fixtures { graded_at, with_ignored, with_pairs }
 
 fn counts(cast: [Graded]) -> List<(Int, Int)> {
   levels(cast).map(level => (level.decibar, level.samples.size))

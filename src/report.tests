@@ -1,5 +1,5 @@
 import ./checker { check }
-import ./fixtures { clean_rows, example_limits }
+import ./fixtures { clean_rows, example_limits, graded_at }
 import ./grades { Assessment }
 
 fn report_on(cast: [Graded], plan: CoverageLimits) -> List<Text> {
@@ -8,9 +8,7 @@ fn report_on(cast: [Graded], plan: CoverageLimits) -> List<Text> {
 
 // Returns the heading that a finding is listed under, and then its label and its grade.
 fn listing(finding: Finding) -> Text {
-  var assessment = Assessment.new()
-  assessment.add(finding)
-  lines = report_on([Graded { row: clean_rows(0)[0], assessment }], example_limits().coverage)
+  lines = report_on([graded_at(0, finding)], example_limits().coverage)
   lines.last_items(2).join(": ").replace(" 0 dbar 0 s 1 sample", ",")
 }
 

@@ -10,6 +10,12 @@ pub fn example_limits() -> Limits {
   limits.parse(example_limits_json) catch _ { panic("the example is valid") }
 }
 
+// Damages a file's text. The test fails unless there's exactly one place to do that.
+pub fn replace_once(text: Str, from: Str, to: Str) -> Text {
+  expect text.count(from) == 1
+  text.replace(from, to)
+}
+
 // What sound sensors read. The water cools and gets saltier by the same amounts.
 pub data Water {
   temperature: Fixed = 5,

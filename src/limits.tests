@@ -1,12 +1,12 @@
-const example: Str = embed "../examples/limits.json"
+import ./fixtures { example_limits_json, replace_once }
 
 fn refusal(from: Str, to: Str) -> Text {
-  _ = parse(example.replace(from, to)) catch e { return "{e}" }
+  _ = parse(replace_once(example_limits_json, from, to)) catch e { return "{e}" }
   "accepted"
 }
 
 test "the example's limits are read exactly" {
-  limits = parse(example)
+  limits = parse(example_limits_json)
   expect limits.temperature.min == -2.5
   expect limits.density.inversion == 0.03
   expect limits.samples.frozen == 8

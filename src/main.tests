@@ -1,6 +1,8 @@
 // These tests run the real main on a simulated machine.
+import json
 import server/scenarios { CommandResult, read_file, run_command, write_file }
-import ./fixtures { Water, example_limits_json, rows_at, sinking }
+import ./fixtures { Water, example_limits, example_limits_json, replace_once, rows_at, sinking }
+import ./limits { CoverageLimits, Margin, SoakLimits }
 import ./samples { Fixed, Number, Row, Sensor }
 
 const header = "time,pressure,temperature_1,temperature_2,salinity_1,salinity_2"
@@ -17,6 +19,46 @@ fn with_tool(scene: fn()) {
   scenarios.run(main, autostart: false, files: files, scene)
 }
 
+// Returns a cast's file, with a column for every sensor but `without`.
+fn csv_of(rows: [Row], without: Sensor? = none) -> Text {
+  sensors = Sensor.all.filter(sensor => sensor != without)
+  lines = rows.map(row => {
+    cells = sensors.map(sensor => row.reading(sensor).map(value => value.text()) else "")
+    "{row.time},{cells.join(",")}\n"
+  })
+
+  "time,{sensors.map(sensor => sensor.name).join(",")}\n{lines.join("")}"
+}
+
+const no_soak = SoakLimits { max_pressure: 0, swell_height: 0, swell_period: 0 }
+
+// Returns the example's limits, but for those that are given.
+fn plan(
+  top: Number? = none,
+  bottom: Number? = none,
+  max_lost: Margin? = none,
+  soak: SoakLimits? = none,
+) -> Limits {
+  example = example_limits()
+  Limits {
+    ..example,
+    soak: soak else example.soak,
+    coverage: CoverageLimits {
+      ..example.coverage,
+      top: top else example.coverage.top,
+      bottom: bottom else example.coverage.bottom,
+      max_lost: max_lost else example.coverage.max_lost,
+    },
+  }
+}
+
+// Saves the cast as drop.csv and the limits as plan.json, and checks them.
+fn run_on(cast: Str, supplied: Limits, options: Str = "") -> CommandResult {
+  write_file("drop.csv", cast)
+  write_file("plan.json", json.encode(supplied))
+  run_command("drop.csv --limits plan.json {options}".trim())
+}
+
 fn refusal(message: Str) -> CommandResult {
   CommandResult { exit_code: 2, stderr: "castcheck: {message}\n" }
 }
@@ -31,9 +73,7 @@ test "the example has one of each fault, and has to be repeated" with scenarios 
 
 test "a drop is kept if its gaps are allowed, and they're still listed" with scenarios {
   with_tool(() => {
-    write_file("example.csv", example_cast)
-    write_file("loose.json", example_limits_json.replace(`"max_lost": 10`, `"max_lost": 36`))
-    result = run_command("example.csv --limits loose.json")
+    result = run_on(example_cast, plan(max_lost: 36))
     expect result.exit_code == 0
     expect result.stdout.starts_with(
       "KEEP THE DROP: 35.92 dbar lost from 4 to 200 dbar, with 36 allowed\n"
@@ -142,7 +182,7 @@ test "input that can't be used ends with 2, and says where" with scenarios {
     expect run_command("cut.csv --limits limits.json")
       == refusal("cut.csv: a row has a different number of cells than the header, on line 4")
 
-    write_file("bad.json", example_limits_json.replace(`"span": 3`, `"span": -3`))
+    write_file("bad.json", replace_once(example_limits_json, `"span": 3`, `"span": -3`))
     expect run_command("cast.csv --limits bad.json")
       == refusal(`bad.json: "density.span": can't be negative`)
   })
@@ -152,18 +192,6 @@ test "grades that can't be saved end with 3" with scenarios {
   with_tool(() => {
     expect run_command("cast.csv --limits limits.json --grades nowhere/out.csv").exit_code == 3
   })
-}
-
-// Checks the rows with the example's limits, but for the planned bottom.
-fn run_on(rows: [Row], bottom: Int) -> CommandResult {
-  lines = rows.map(row => {
-    cells = Sensor.all.map(sensor => "{row.reading(sensor) else panic("it has every reading")}")
-    "{row.time},{cells.join(",")}\n"
-  })
-
-  write_file("drop.csv", "{header}\n{lines.join("")}")
-  write_file("plan.json", example_limits_json.replace(`"bottom": 200`, "\"bottom\": {bottom}"))
-  run_command("drop.csv --limits plan.json --grades out.csv")
 }
 
 test "a pressure that's 6 dbar too deep for 30 s gets the drop repeated" with scenarios {
@@ -183,7 +211,8 @@ test "a pressure that's 6 dbar too deep for 30 s gets the drop repeated" with sc
         shifted pressure  depth unknown  20 to 49 s  30 samples  rejected
 
       """
-    expect run_on(rows, bottom: 70) == CommandResult { exit_code: 1, stdout: report }
+    expect run_on(csv_of(rows), plan(bottom: 70), "--grades out.csv")
+      == CommandResult { exit_code: 1, stdout: report }
   })
 }
 
@@ -204,7 +233,8 @@ test "a shift that never ends costs the rest of the cast" with scenarios {
         shifted pressure  depth unknown  30 to 59 s  30 samples  rejected
 
       """
-    expect run_on(rows, bottom: 50) == CommandResult { exit_code: 1, stdout: report }
+    expect run_on(csv_of(rows), plan(bottom: 50), "--grades out.csv")
+      == CommandResult { exit_code: 1, stdout: report }
   })
 }
 
@@ -225,13 +255,18 @@ test "the shortest shift needn't cost the drop" with scenarios {
         shifted pressure  depth unknown  20 to 23 s  4 samples  rejected
 
       """
-    expect run_on(rows, bottom: 40) == CommandResult { exit_code: 0, stdout: report }
+    expect run_on(csv_of(rows), plan(bottom: 40), "--grades out.csv")
+      == CommandResult { exit_code: 0, stdout: report }
   })
 }
 
 test "a shifted sample is saved with that flag, and no phase" with scenarios {
   with_tool(() => {
-    _ = run_on(rows_at(sinking(1, 20) + sinking(27, 30), drifting_water), bottom: 30)
+    _ = run_on(
+      csv_of(rows_at(sinking(1, 20) + sinking(27, 30), drifting_water)),
+      plan(bottom: 30),
+      "--grades out.csv",
+    )
     saved = read_file("out.csv") else panic("the grades were saved")
     expect saved.lines()[21] == "20,27,4.98,4.98,33.02,33.02,unknown,rejected,shifted pressure"
   })
@@ -258,7 +293,8 @@ test "pressure spikes and a freeze aren't shifts" with scenarios {
         frozen pressure    depth unknown  35 to 42 s  8 samples  rejected
 
       """
-    expect run_on(rows, bottom: 50) == CommandResult { exit_code: 1, stdout: report }
+    expect run_on(csv_of(rows), plan(bottom: 50), "--grades out.csv")
+      == CommandResult { exit_code: 1, stdout: report }
   })
 }
 
@@ -280,7 +316,8 @@ test "nor is a jump of just the allowed spacing" with scenarios {
         spike in pressure  depth unknown  16.5 s  1 sample  rejected
 
       """
-    expect run_on(rows, bottom: 26) == CommandResult { exit_code: 0, stdout: report }
+    expect run_on(csv_of(rows), plan(bottom: 26), "--grades out.csv")
+      == CommandResult { exit_code: 0, stdout: report }
   })
 }
 
@@ -298,7 +335,8 @@ test "a false pressure that opens the file doesn't cost a sound drop" with scena
         shifted pressure  depth unknown  0 to 3 s  4 samples  rejected
 
       """
-    expect run_on(rows, bottom: 30) == CommandResult { exit_code: 0, stdout: report }
+    expect run_on(csv_of(rows), plan(bottom: 30), "--grades out.csv")
+      == CommandResult { exit_code: 0, stdout: report }
   })
 }
 
@@ -324,7 +362,8 @@ test "three glitches in one twin don't cost a mixed layer" with scenarios {
         descent  1 to 30 dbar  0 to 29 s  30 samples
 
       """
-    expect run_on(rows, bottom: 30) == CommandResult { exit_code: 0, stdout: report }
+    expect run_on(csv_of(rows), plan(bottom: 30), "--grades out.csv")
+      == CommandResult { exit_code: 0, stdout: report }
   })
 }
 
@@ -345,7 +384,8 @@ test "a fourth gets its steady twin called frozen" with scenarios {
         frozen temperature_1  1 to 30 dbar  0 to 29 s  30 samples  rejected
 
       """
-    expect run_on(rows, bottom: 30) == CommandResult { exit_code: 1, stdout: report }
+    expect run_on(csv_of(rows), plan(bottom: 30), "--grades out.csv")
+      == CommandResult { exit_code: 1, stdout: report }
   })
 }
 
@@ -387,33 +427,7 @@ test "a sensor that's ignored throughout needs no column, and is saved blank" wi
 
 fn raise(edit reading: Number?, amount: Fixed) { reading = reading.map(value => value + amount) }
 
-// Writes drop.csv, with a column for each of these sensors.
-fn write_drop(rows: [Row], sensors: [Sensor]) {
-  lines = rows.map(row => {
-    cells = sensors.map(sensor => row.reading(sensor).map(value => value.text()) else "")
-    "{row.time},{cells.join(",")}\n"
-  })
-
-  write_file("drop.csv", "time,{sensors.map(sensor => sensor.name).join(",")}\n{lines.join("")}")
-}
-
-// Writes plan.json, with the example's limits but no soak zone.
-fn write_plan(top: Int, bottom: Int, max_lost: Int) {
-  plan = example_limits_json
-    .replace(`15, "swell_height": 2, "swell_period": 12`, `0, "swell_height": 0, "swell_period": 0`)
-    .replace(`"top": 4, "bottom": 200`, "\"top\": {top}, \"bottom\": {bottom}")
-    .replace(`"max_lost": 10`, "\"max_lost\": {max_lost}")
-  write_file("plan.json", plan)
-}
-
-// Checks the rows with no soak zone, and a plan from 1 dbar. A sensor with no readings has no
-// column.
-fn run_ignoring(rows: [Row], options: Str, bottom: Int = 30, max_lost: Int = 5) -> CommandResult {
-  sensors = Sensor.all.filter(sensor => rows.any(row => row.reading(sensor) is not none))
-  write_drop(rows, sensors)
-  write_plan(top: 1, bottom, max_lost)
-  run_command("drop.csv --limits plan.json {options}")
-}
+const strict_plan = plan(top: 1, bottom: 30, max_lost: 5, soak: no_soak)
 
 test "a drop is kept on the healthy sensor after its twin dies" with scenarios {
   with_tool(() => {
@@ -432,7 +446,7 @@ test "a drop is kept on the healthy sensor after its twin dies" with scenarios {
         descent  1 to 30 dbar  0 to 29 s  30 samples
 
       """
-    expect run_ignoring(rows, "--ignore salinity_2:12:")
+    expect run_on(csv_of(rows), strict_plan, "--ignore salinity_2:12:")
       == CommandResult { exit_code: 0, stdout: report }
   })
 }
@@ -440,7 +454,6 @@ test "a drop is kept on the healthy sensor after its twin dies" with scenarios {
 test "a sensor with no twin is still judged, and so is the other pair" with scenarios {
   with_tool(() => {
     var rows = rows_at(sinking(1, 30), offset_twins)
-    for edit row in rows { row.temperature_1 = none }
     raise(edit rows[6].temperature_2, 1)
     rows[12].temperature_2 = none
     rows[17].temperature_2 = 50
@@ -464,7 +477,8 @@ test "a sensor with no twin is still judged, and so is the other pair" with scen
         blip in temperature  7 dbar  6 s  1 sample  suspect
 
       """
-    expect run_ignoring(rows, "--ignore temperature_1")
+    cast = csv_of(rows, without: :temperature_1)
+    expect run_on(cast, strict_plan, "--ignore temperature_1")
       == CommandResult { exit_code: 0, stdout: report }
   })
 }
@@ -500,7 +514,7 @@ test "each stretch on one sensor is listed, across swell and overlapping times" 
         1 reversal  7 to 7.5 dbar  8 to 9 s   2 samples
 
       """
-    expect run_ignoring(rows, "--ignore {values.join(" --ignore ")}")
+    expect run_on(csv_of(rows), strict_plan, "--ignore {values.join(" --ignore ")}")
       == CommandResult { exit_code: 0, stdout: report }
   })
 }
@@ -526,7 +540,7 @@ test "a sensor that sticks is flat where it's lone" with scenarios {
         flat temperature  24 to 28 dbar  23 to 27 s  5 samples  suspect
 
       """
-    expect run_ignoring(rows, "--ignore temperature_1:23:")
+    expect run_on(csv_of(rows), strict_plan, "--ignore temperature_1:23:")
       == CommandResult { exit_code: 1, stdout: report }
   })
 }
@@ -571,7 +585,7 @@ test "steps and inversions are confirmed only away from lone samples" with scena
         step in temperature      23 dbar        22 s        1 sample   good
 
       """
-    expect run_ignoring(rows, "--ignore salinity_2:25:", bottom: 50, max_lost: 10)
+    expect run_on(csv_of(rows), plan(top: 1, bottom: 50, soak: no_soak), "--ignore salinity_2:25:")
       == CommandResult { exit_code: 0, stdout: report }
   })
 }
@@ -606,22 +620,20 @@ test "a spike just before lone samples is a blip, and a divergence carries on ac
         mismatched temperature  11 dbar  10 s  1 sample  suspect
 
       """
-    expect run_ignoring(
-      rows,
+    expect run_on(
+      csv_of(rows),
+      plan(top: 1, bottom: 40, soak: no_soak),
       "--ignore temperature_1:13:15 --ignore salinity_2:25:28",
-      bottom: 40,
-      max_lost: 10,
     ) == CommandResult { exit_code: 0, stdout: report }
   })
 }
 
 test "twins' times can't share an end, and times can't lie past the cast" with scenarios {
   with_tool(() => {
-    expect run_ignoring(
-      rows_at(sinking(1, 12), offset_twins),
-      "--ignore salinity_1::5 --ignore salinity_2:5:",
-    ) == refusal(`--ignore "salinity_1::5" and "salinity_2:5:" ignore both twins at 5 s`)
-    expect run_ignoring(rows_at(sinking(1, 12), offset_twins), "--ignore temperature_2:400:460")
+    rows = rows_at(sinking(1, 12), offset_twins)
+    expect run_on(csv_of(rows), strict_plan, "--ignore salinity_1::5 --ignore salinity_2:5:")
+      == refusal(`--ignore "salinity_1::5" and "salinity_2:5:" ignore both twins at 5 s`)
+    expect run_on(csv_of(rows), strict_plan, "--ignore temperature_2:400:460")
       == refusal(`--ignore "temperature_2:400:460": those times hold no sample`)
   })
 }
@@ -642,11 +654,7 @@ const cold_cast = """
 
   """
 
-fn run_on_cold_cast(options: Str) -> CommandResult {
-  write_file("drop.csv", cold_cast)
-  write_plan(top: 1, bottom: 4, max_lost: 5)
-  run_command("drop.csv --limits plan.json {options}")
-}
+const shallow_plan = plan(top: 1, bottom: 4, max_lost: 5, soak: no_soak)
 
 test "the profile has the good samples' means at each decibar, and can be saved again"
     with scenarios {
@@ -664,7 +672,7 @@ test "the profile has the good samples' means at each decibar, and can be saved 
 
       """
     for _ in 0..2 {
-      expect run_on_cold_cast("--profile profile.csv")
+      expect run_on(cold_cast, shallow_plan, "--profile profile.csv")
         == CommandResult { exit_code: 0, stdout: report }
       expect read_file("profile.csv") == """
         {profile_header}
@@ -681,8 +689,7 @@ test "a drop that's to be repeated has its profile saved, beyond the plan too" w
   with_tool(() => {
     var rows = rows_at(sinking(1, 16), offset_twins)
     for edit row in rows[4..12] { row.salinity_2 = none }
-    write_drop(rows, Sensor.all)
-    write_plan(top: 2, bottom: 15, max_lost: 5)
+    supplied = plan(top: 2, bottom: 15, max_lost: 5, soak: no_soak)
     report = """
       REPEAT THE DROP: 9 dbar lost from 2 to 15 dbar, with 5 allowed
       16 samples: 8 good, 0 suspect, 8 rejected
@@ -698,7 +705,7 @@ test "a drop that's to be repeated has its profile saved, beyond the plan too" w
 
       """
     for options in ["--profile profile.csv --grades grades.csv", "--grades alone.csv"] {
-      expect run_command("drop.csv --limits plan.json {options}")
+      expect run_on(csv_of(rows), supplied, options)
         == CommandResult { exit_code: 1, stdout: report }
     }
 
@@ -720,11 +727,7 @@ test "a drop that's to be repeated has its profile saved, beyond the plan too" w
 
 test "with no good sample, the header alone replaces an old profile" with scenarios {
   with_tool(() => {
-    write_drop(
-      rows_at(sinking(1, 3), offset_twins).map(row => Row { ..row, salinity_2: none }),
-      Sensor.all,
-    )
-    write_plan(top: 1, bottom: 4, max_lost: 5)
+    rows = rows_at(sinking(1, 3), offset_twins).map(row => Row { ..row, salinity_2: none })
     write_file("profile.csv", "{profile_header}\n1,5,5,33,33,1\n")
     report = """
       REPEAT THE DROP: no trustworthy data from 1 to 4 dbar
@@ -734,7 +737,7 @@ test "with no good sample, the header alone replaces an old profile" with scenar
         missing salinity_2  1 to 3 dbar  0 to 2 s  3 samples  rejected
 
       """
-    expect run_command("drop.csv --limits plan.json --profile profile.csv")
+    expect run_on(csv_of(rows), shallow_plan, "--profile profile.csv")
       == CommandResult { exit_code: 1, stdout: report }
     expect read_file("profile.csv") == "{profile_header}\n"
   })
@@ -743,7 +746,7 @@ test "with no good sample, the header alone replaces an old profile" with scenar
 test "neither an ignored reading nor its stand-in is in the profile" with scenarios {
   with_tool(() => {
     ignored = "--ignore salinity_2 --ignore temperature_1::2"
-    expect run_on_cold_cast("--profile profile.csv {ignored}").exit_code == 0
+    expect run_on(cold_cast, shallow_plan, "--profile profile.csv {ignored}").exit_code == 0
     expect read_file("profile.csv") == """
       {profile_header}
       1,,-1.4985,33.0001,,2
@@ -758,7 +761,7 @@ test "neither an ignored reading nor its stand-in is in the profile" with scenar
 test "the profile never replaces an input" with scenarios {
   with_tool(() => {
     for input in ["drop.csv", "./drop.csv", "plan.json"] {
-      expect run_on_cold_cast("--profile {input}")
+      expect run_on(cold_cast, shallow_plan, "--profile {input}")
         == refusal("--profile names one of the input files")
       expect read_file("drop.csv") == cold_cast
       expect run_command("drop.csv --limits plan.json").exit_code == 0
@@ -769,9 +772,9 @@ test "the profile never replaces an input" with scenarios {
 test "nor does it replace the grades, whether or not their file is new" with scenarios {
   name = each("out.csv", "./out.csv")
   with_tool(() => {
-    _ = run_on_cold_cast("--grades alone.csv")
+    _ = run_on(cold_cast, shallow_plan, "--grades alone.csv")
     for _ in 0..2 {
-      expect run_on_cold_cast("--grades out.csv --profile {name}")
+      expect run_on(cold_cast, shallow_plan, "--grades out.csv --profile {name}")
         == refusal("--profile names the same file as --grades")
       expect read_file("out.csv") is some(grades) and read_file("alone.csv") == grades
     }
@@ -782,7 +785,7 @@ test "a profile that can't be saved ends with 3, and the grades are still saved"
   with_tool(() => {
     message = "castcheck: the profile wasn't saved: nowhere/profile.csv: no such file or folder\n"
     for grades in ["", " --grades out.csv"] {
-      expect run_on_cold_cast("--profile nowhere/profile.csv{grades}")
+      expect run_on(cold_cast, shallow_plan, "--profile nowhere/profile.csv{grades}")
         == CommandResult { exit_code: 3, stderr: message }
     }
 
@@ -792,10 +795,10 @@ test "a profile that can't be saved ends with 3, and the grades are still saved"
 
 test "if the grades aren't saved, the message says that the profile wasn't either" with scenarios {
   with_tool(() => {
-    expect run_on_cold_cast("--grades drop.csv --profile drop.csv")
+    expect run_on(cold_cast, shallow_plan, "--grades drop.csv --profile drop.csv")
       == refusal("--grades names one of the input files; the profile wasn't saved either")
 
-    result = run_on_cold_cast("--grades nowhere/out.csv --profile profile.csv")
+    result = run_on(cold_cast, shallow_plan, "--grades nowhere/out.csv --profile profile.csv")
     expect result.exit_code == 3 and result.stdout == ""
     expect result.stderr.ends_with("; the profile wasn't saved either\n")
     expect read_file("profile.csv") is none
@@ -812,13 +815,6 @@ fn thermocline() -> List<Row> {
   var rows = rows_at(sinking(1, 32), layered_water)
   for at, edit row in rows { warm(edit row, Fixed(-0.3) * (at - 9).clamp(0, 15)) }
   rows
-}
-
-// Checks the rows with no soak zone and a plan from 4 dbar, and saves the profile.
-fn run_profiling(rows: [Row], bottom: Int, options: Str = "") -> CommandResult {
-  write_drop(rows, Sensor.all)
-  write_plan(top: 4, bottom, max_lost: 10)
-  run_command("drop.csv --limits plan.json --profile profile.csv {options}".trim())
 }
 
 fn profile_depths() -> List<Fixed> {
@@ -845,7 +841,8 @@ test "a glitch in a thermocline is the blip, and its neighbors are plotted" with
         step in temperature  17 to 25 dbar  16 to 24 s  9 samples  good
 
       """
-    expect run_profiling(rows, 30) == CommandResult { exit_code: 0, stdout: report }
+    expect run_on(csv_of(rows), plan(bottom: 30, soak: no_soak), "--profile profile.csv")
+      == CommandResult { exit_code: 0, stdout: report }
     expect profile_depths() == sinking(1, 15) + sinking(17, 32)
   })
 }
@@ -870,7 +867,8 @@ test "so is a lone sensor's glitch that goes the same way as the thermocline" wi
         unconfirmed step in temperature  17 to 25 dbar  16 to 24 s  9 samples  good
 
       """
-    expect run_profiling(rows, 30, "--ignore temperature_2")
+    options = "--profile profile.csv --ignore temperature_2"
+    expect run_on(csv_of(rows), plan(bottom: 30, soak: no_soak), options)
       == CommandResult { exit_code: 0, stdout: report }
     expect profile_depths() == sinking(1, 15) + sinking(17, 32)
   })
@@ -893,7 +891,8 @@ test "six wild pressures in the soak are six spikes, though one is within reach"
         spike in pressure  depth unknown  10 to 15 s  6 samples  rejected
 
       """
-    expect run_on(rows, 40) == CommandResult { exit_code: 0, stdout: report }
+    expect run_on(csv_of(rows), plan(bottom: 40), "--grades out.csv")
+      == CommandResult { exit_code: 0, stdout: report }
   })
 }
 
@@ -913,7 +912,8 @@ test "a burst on the way up adds no depth to the profile" with scenarios {
         spike in pressure  depth unknown  45 to 52 s  8 samples  rejected
 
       """
-    expect run_profiling(rows, 40) == CommandResult { exit_code: 0, stdout: report }
+    expect run_on(csv_of(rows), plan(bottom: 40, soak: no_soak), "--profile profile.csv")
+      == CommandResult { exit_code: 0, stdout: report }
     expect profile_depths() == sinking(1, 40)
   })
 }
@@ -938,48 +938,39 @@ test "a pressure spike toward the surface, just after a dropout, is one spike" w
         spike in pressure   depth unknown  26 s        1 sample   rejected
 
       """
-    write_drop(rows, Sensor.all)
-    write_file("plan.json", example_limits_json.replace(`"bottom": 200`, `"bottom": 45`))
-    expect run_command("drop.csv --limits plan.json")
-      == CommandResult { exit_code: 0, stdout: report }
+    expect run_on(csv_of(rows), plan(bottom: 45)) == CommandResult { exit_code: 0, stdout: report }
   })
 }
 
-// Writes drop.csv, with a column of remarks. Each comes with its sample's number, counted from 1.
-fn write_with_remarks(rows: [Row], remarks: [(Int, Str)]) {
-  write_drop(rows, Sensor.all)
-  var lines = (read_file("drop.csv") else panic("it was written")).lines().map(line => "{line},")
+// Adds a column of remarks. Each comes with its sample's number, counted from 1.
+fn with_remarks(cast: Str, remarks: [(Int, Str)]) -> Text {
+  var lines = cast.lines().map(line => "{line},")
   lines[0] += "remark"
   for (number, remark) in remarks { lines[number] += remark }
-  write_file("drop.csv", "{lines.join("\n")}\n")
+  "{lines.join("\n")}\n"
 }
 
-fn expect_open_quote_on(line: Int) {
-  write_plan(top: 4, bottom: 30, max_lost: 10)
-  for options in ["", " --ignore salinity_2"] {
-    expect run_command(
-      "drop.csv --limits plan.json --grades out.csv --profile profile.csv{options}"
-    ) == refusal("drop.csv: a quote isn't closed, on line {line}")
+fn expect_open_quote(cast: Str, line: Int) {
+  for ignored in ["", "--ignore salinity_2"] {
+    options = "--grades out.csv --profile profile.csv {ignored}"
+    expect run_on(cast, plan(bottom: 30, soak: no_soak), options)
+      == refusal("drop.csv: a quote isn't closed, on line {line}")
     expect read_file("out.csv") is none and read_file("profile.csv") is none
   }
 }
 
 test "two stray quotes for readings refuse the file, and hide no samples" with scenarios {
   with_tool(() => {
-    write_drop(rows_at(sinking(1, 30), layered_water), Sensor.all)
-    sound = read_file("drop.csv") else panic("it was written")
-    write_file("drop.csv", sound.replace("33.013000\n", "\"\n").replace("33.023000\n", "\"\n"))
-    expect_open_quote_on(12)
+    var cast = csv_of(rows_at(sinking(1, 30), layered_water))
+    for reading in ["33.013000\n", "33.023000\n"] { cast = replace_once(cast, reading, "\"\n") }
+    expect_open_quote(cast, line: 12)
   })
 }
 
 test "so do two in a column that isn't used" with scenarios {
   with_tool(() => {
-    write_with_remarks(rows_at(sinking(1, 30), layered_water), [
-      (11, `"winch slow`),
-      (21, `ice 12"`),
-    ])
-    expect_open_quote_on(12)
+    cast = csv_of(rows_at(sinking(1, 30), layered_water))
+    expect_open_quote(with_remarks(cast, [(11, `"winch slow`), (21, `ice 12"`)]), line: 12)
   })
 }
 
@@ -995,8 +986,7 @@ test "a finding's line ends with its samples' final grades" with scenarios {
 
     for edit row in rows[35..41] { raise(edit row.salinity_2, 0.1) }
     warm(edit rows[37], 1)
-    write_with_remarks(rows, [(4, `"ice, 12"" thick"`)])
-    write_plan(top: 4, bottom: 50, max_lost: 10)
+    cast = with_remarks(csv_of(rows), [(4, `"ice, 12"" thick"`)])
     report = """
       REPEAT THE DROP: 20 dbar lost from 4 to 50 dbar, with 10 allowed
       50 samples: 33 good, 11 suspect, 6 rejected
@@ -1022,7 +1012,7 @@ test "a finding's line ends with its samples' final grades" with scenarios {
         inversion in both pairs  24 to 28 dbar  23 to 27 s  5 samples  suspect
 
       """
-    expect run_command("drop.csv --limits plan.json")
+    expect run_on(cast, plan(bottom: 50, soak: no_soak))
       == CommandResult { exit_code: 1, stdout: report }
   })
 }

@@ -25,6 +25,10 @@ pub data Water {
   twin_offset: Fixed = 0,  // How much higher each second twin reads than the first.
 }
 
+pub const drifting_water = Water { per_sample: 0.001 }
+pub const offset_twins = Water { per_sample: 0.002, twin_offset: 0.001 }
+pub const layered_water = Water { per_decibar: 0.001, twin_offset: 0.002 }
+
 // Faultless readings of the water, at these pressures.
 pub fn rows_at(pressures: [Fixed], water: Water, seconds_apart: Fixed = 1) -> List<Row> {
   List.filled_by(pressures.size, at => {
@@ -49,6 +53,22 @@ pub fn sinking(first: Int, last: Int) -> List<Fixed> {
 // A faultless drop from the surface, in which each row's time and pressure are its position.
 pub fn clean_rows(bottom: Int) -> List<Row> {
   rows_at(sinking(0, bottom), Water { temperature: 2, salinity: 32, per_sample: 0.005 })
+}
+
+pub fn raise(edit reading: Number?, amount: Fixed) {
+  reading = reading.map(value => value + amount)
+}
+
+pub fn warm(edit row: Row, degrees: Fixed) {
+  raise(edit row.temperature_1, degrees)
+  raise(edit row.temperature_2, degrees)
+}
+
+// The water cools by another 0.3 degrees a decibar, from 10 to 25 dbar.
+pub fn thermocline() -> List<Row> {
+  var rows = rows_at(sinking(1, 32), layered_water)
+  for at, edit row in rows { warm(edit row, Fixed(-0.3) * (at - 9).clamp(0, 15)) }
+  rows
 }
 
 // A sample with one finding, for tests in which its time and its water don't matter.

@@ -37,7 +37,7 @@ test "an inversion that only one pair sees names that pair" {
 type Step = Int where 1 <= it <= 4
 type Salt = Int where 0 <= it <= 9
 
-test "it agrees with comparing every two samples" (layers: List<(Step, Salt)>) {
+test "the inversions found agree with comparing every two samples" (layers: List<(Step, Salt)>) {
   depths = List.filled_by(layers.size, at => layers[..at + 1].sum(layer => Int(layer.0)))
   var samples = at_pressures(depths), expected = List.filled(layers.size, Text("."))
   for upper in 0..layers.size {
@@ -70,7 +70,7 @@ test "an inversion is unconfirmed within the span of a sample that's lone in eit
   expect picture(10, marks_in(with_ignored(samples, quantity, "....2....."))) == "....uu...."
 }
 
-test "or next to one, however far off that is" {
+test "an inversion is unconfirmed next to a lone sample, however far off that is" {
   var samples = with_pairs(:salinity, [0, 2, 1, 3], [0, 2, 1, 3])
   for at, edit sample in samples { sample.pressure = Fixed(10 * at) }
   expect picture(4, marks_in(with_ignored(samples, :temperature, "1..."))) == ".ui."
@@ -78,7 +78,7 @@ test "or next to one, however far off that is" {
   expect picture(4, marks_in(with_ignored(samples, :temperature, ".1.."))) == ".uu."
 }
 
-test "so is one that only one pair sees" {
+test "an inversion that only one pair sees is unconfirmed near a lone sample" {
   samples = with_ignored(with_pairs(:salinity, [0, 0], [1, 0]), :temperature, "22")
   expect picture(2, marks_in(samples)) == "uu"
 }

@@ -21,7 +21,7 @@ test "a sensor that holds still while its twin moves is frozen" {
   expect marks_in([1; 10], moving) == run_of(:frozen(:temperature_1), 0, 10)
 }
 
-test "a shorter run isn't" {
+test "a sensor that holds still for too few samples isn't frozen" {
   expect marks_in([0, 1, 1, 1, 1, 1, 1, 1, 8, 9], moving) == []
 }
 
@@ -57,7 +57,7 @@ test "a twin shows a freeze if it's off for more samples in all than a spike las
   expect marks_in([1; 9], [4, 2, 1, 2, 1, 2, 1, 2, 4]) == []
 }
 
-test "so does one that crosses an edge which the sensor never does" {
+test "a twin shows a freeze if it crosses an edge which the sensor never does" {
   expect marks_in([1; 9], [1, 9, 8, 9, 8, 9, 8, 9, 8]) == run_of(:frozen(:temperature_1), 0, 9)
 }
 
@@ -127,7 +127,7 @@ test "a lone sensor that holds still is flat, and never frozen" {
   expect stillness("1111111111", moving, [0, 1, 1, 1, 1, 1, 1, 1, 8, 9]) == ".........."
 }
 
-test "its run counts samples that aren't lone, and passes over those where it's ignored" {
+test "a lone sensor's flat run counts samples that aren't lone, but none where it's ignored" {
   expect stillness(".....22222", [1; 10], moving) == ".....fffff"
   expect stillness("........22", [1; 10], moving) == "11111111ff"
   expect stillness("2222112222", [1; 10], moving) == "ffff..ffff"

@@ -25,7 +25,7 @@ test marked {
   "salinity_2:2.1: salinity_1::2.9 temperature_1" => "111222"
 }
 
-test "any other value is refused" {
+test "an --ignore that isn't SENSOR or SENSOR:FROM:TO is refused" {
   value = each(
     "",
     "salinity",
@@ -48,12 +48,12 @@ test "any other value is refused" {
   expect parse(value) fails Problem.bad_value(value)
 }
 
-test "so are times that hold no sample, even if another value's do" {
+test "times that hold no sample are refused, even if another value's hold one" {
   value = each("salinity_1:6:", "salinity_1::-1", "salinity_1:2.1:2.9", "salinity_1:4:2")
   expect marked("salinity_1 {value}") fails Problem.no_samples(value)
 }
 
-test "so are both twins at one sample" {
+test "ignoring both twins at one sample is refused" {
   expect marked(
     "temperature_1 salinity_1:0:1 salinity_1:3:4 salinity_2:2:"
   ) fails Problem.both_twins("salinity_1:3:4", "salinity_2:2:", 3)

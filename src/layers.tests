@@ -10,7 +10,7 @@ test "a step is marked at its first sample" {
   expect steps([5, 0, 0, 0, 0], [5, 0, 0, 0, 0]) == ".s..."
 }
 
-test "it has to be sharp, lasting and seen by both" {
+test "a step has to be sharp, lasting and seen by both sensors" {
   expect steps([0, 2, 4, 6, 8, 10], [0, 2, 4, 6, 8, 10]) == "......"
   expect steps([0, 3, 3, 3, 0], [0, 3, 3, 3, 0]) == "....."
   expect steps([0, 3, 3, 3], [0, 3, 3, 3]) == "...."

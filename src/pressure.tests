@@ -35,7 +35,7 @@ test "a wide spike is rejected whole, though the probe could have reached its en
   expect faults([10, 11, 12, 13, 20, 21, 22, 17, 18, 19, 20]) == "....sss...."
 }
 
-test "so is one that comes after a break in the record" {
+test "a wide spike that comes after a break in the record is rejected whole" {
   var record = at_pressures([10, 11, 12, 13, 38, 39, 22, 23, 24, 25])
   for edit sample in record[4..] { sample.time += 6 }
   expect picture(record.size, find(record, example_limits())) == "....ss...."
@@ -92,7 +92,7 @@ test "a reading that sticks to the end is frozen if both twins show that the wat
 
 type Tenths = Int where 0 <= it <= 3
 
-test "it's frozen whenever in the run that change comes, and only if there is one" (
+test "a pressure that sticks for good is frozen just if both twins change, however early or late" (
   readings: [(Tenths, Tenths); 10],
 ) {
   quantity = each(Quantity.all)
@@ -190,7 +190,7 @@ test "a stuck reading between spikes is still frozen, though the sensor then cat
   expect faults([7, 8, 9, 10, 10, 10, 10, 10, 10, 90, 10, 10, 21, 22, 23, 24]) == "...ffffffsff...."
 }
 
-test "but one that's repeated too few times for that is a spike like any other" {
+test "a reading in a burst that's repeated too few times for a freeze is a spike like any other" {
   expect faults([10, 10, 10, 10, 900, 11, 800, 19, 700, 19, 600, 10, 10, 10, 10])
     == "....s.s.sss...."
 }
@@ -219,7 +219,7 @@ test "a reading that's on the earlier track isn't blamed for a false run after i
   expect picture(12, find(record, example_limits())).starts_with(".......s")
 }
 
-test "nor is a sensor that sticks briefly and catches up" {
+test "a sensor that sticks briefly and catches up isn't blamed for being off the track" {
   expect faults([2, 4, 6, 8, 10, 10, 10, 16, 18, 20, 22]) == "..........."
   expect faults([6, 8, 10, 10, 10, 10, 900, 20, 22, 24, 26]) == "......s...."
 }

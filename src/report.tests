@@ -64,7 +64,7 @@ test "only a good sample that doesn't rest on a sensor ends that sensor's stretc
   ]
 }
 
-test "that section is left out if no lone sample is good" {
+test "the section for one sensor alone is left out if no lone sample is good" {
   var rows = clean_rows(60)
   rows[30].ignored.salinity = :second
   rows[30].salinity_1 = none

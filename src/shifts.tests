@@ -32,7 +32,7 @@ test "a jump has to be larger than the allowed spacing" {
   expect shifts_in([20, 21, 22, 23, 31, 32, 33, 34], supplied) == "....ssss"
 }
 
-test "and over three times the unevenness of the signed steps on both sides" {
+test "a jump has to be over three times the unevenness of the signed steps on both sides" {
   expect shifts_in([20, 21, 22, 23, 29, 28, 27, 26]) == "........"
   expect shifts_in([20, 21, 22, 23, 30, 29, 28, 27]) == "....ssss"
   expect shifts_in([23, 21, 22, 23, 30, 31, 32, 33]) == "........"
@@ -47,7 +47,7 @@ test "a stuck sensor that catches up begins no shift, even if it spiked meanwhil
   expect shifts_in([20, 20, 20, 900, 20, 20, 20, 20, 37, 38, 39, 40]) == "........ssss"
 }
 
-test "but its jump can end one" {
+test "a stuck sensor that catches up can end a shift" {
   expect shifts_in([30, 31, 32, 33, 25, 25, 25, 25, 38, 39, 40, 41]) == "....ssss...."
 }
 
@@ -58,7 +58,7 @@ test "a jump the same way, or one that lands out of reach, doesn't end a shift" 
   expect shifts_in(away + [3, 4, 5, 6]) == "....ssss...."
 }
 
-test "another shift may follow" {
+test "one shift may follow another" {
   expect shifts_in([20, 21, 22, 23, 30, 31, 32, 33, 28, 29, 30, 31, 26, 27, 28, 29])
     == "....ssss....ssss"
 }
@@ -69,7 +69,7 @@ test "an opening is false if the pressure then jumps into the soak zone for good
   expect shifts_in([90, 91, 92, 93, 1, 2, 3, 4, 98, 99, 100, 101]) == "....ssss...."
 }
 
-test "but not if a long run was in the soak zone before" {
+test "an opening isn't false if a long run was in the soak zone before the jump" {
   expect shifts_in([15, 16, 17, 18, 1, 2, 3, 4]) == "....ssss"
   expect shifts_in([18, 17, 16, 15, 16, 17, 18, 19, 1, 2, 3, 4]) == "........ssss"
   expect shifts_in([90, 90, 90, 90, 1, 2, 3, 4, 90, 90, 90, 90, 9, 10, 11, 12])

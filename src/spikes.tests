@@ -56,7 +56,7 @@ test "a spike just after a step doesn't make a spike of the step" {
   expect spikes([0, 9, 9, 0, 9, 9], [0, 9, 9, 9, 9, 9]) == "...s.."
 }
 
-test "nor does it when one twin reaches the step first" {
+test "a spike just after a step that one twin reaches first doesn't make a spike of the step" {
   expect spikes([0, 9, 9, 9, 0, 9, 9], [0, 0, 9, 9, 9, 9, 9]) == "....s.."
   expect spikes([0, 9, 0, 9, 9, 9, 9], [0, 0, 9, 9, 9, 9, 9]) == "..s...."
   expect spikes([0, 9, -30, 9, 9, 9, 9], [0, 0, 0, 9, 9, 9, 9]) == "..s...."
@@ -144,7 +144,7 @@ test "a lone sensor that jumps and comes back makes a blip" {
   expect spikes_ignoring("222222", [0, 9, 9, 9, 9, 0], [0; 6]) == "......"
 }
 
-test "it does so though its twin is far off just before it's ignored, or just after" {
+test "a lone sensor's blip is found though its twin is far off just before, or just after" {
   expect spikes_ignoring(".22", [0, 9, 0], [each(9, 20, -20), 0, 0]) == ".b."
   expect spikes_ignoring("22.", [0, 9, 0], [0, 0, each(9, 20, -20)]) == ".b."
 }
@@ -160,7 +160,7 @@ test "a spike is a blip if one of the next few samples is lone" {
   expect spikes_ignoring(each(".....2", "2....."), [0, 9, 0, 0, 0, 0], [0; 6]) == ".s...."
 }
 
-test "it's still a spike if they're lone only in the other quantity" {
+test "a spike stays a spike if the next samples are lone only in the other quantity" {
   samples = with_ignored(with_pairs(:temperature, [0, 9, 0], [0; 3]), :salinity, "222")
   expect picture(3, find(samples, example_limits())) == ".s."
 }
@@ -247,7 +247,7 @@ test "a layer's edge isn't taken for a gradient, and stays good in one" {
   }
 }
 
-test "nor are two blips, though the water between them wavers" {
+test "two blips aren't taken for a gradient, though the water between them wavers" {
   readings = [0, 0, 0, 7, 0, 0, 0, 4, 0, -1, -2]
   expect spikes(readings, readings) == "...b...b..."
 }

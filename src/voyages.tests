@@ -146,7 +146,7 @@ test "the water read outside the descent changes nothing" (seed: u16, faults: Li
   expect_other_water_is_ignored(faulty_rows(seed, faults))
 }
 
-test "nor does it when the last usable pressures are stuck" {
+test "the water read outside the descent changes nothing when the last usable pressures are stuck" {
   rows = faulty_rows(0, [Fault { sensor: :pressure, start: 257, length: 12, damage: :stick }])
   expect stuck_since(check(rows[..269], example_limits())) == rows[257].time
   expect_other_water_is_ignored(rows[..269])

@@ -251,7 +251,7 @@ test "a spike just before lone samples is a blip, and a divergence carries on ac
   })
 }
 
-test "so is a lone sensor's glitch that goes the same way as the thermocline" with scenarios {
+test "a lone sensor's glitch that goes the same way as a thermocline is the blip" with scenarios {
   with_tool(() => {
     var rows = thermocline()
     raise(edit rows[15].temperature_1, -0.8)

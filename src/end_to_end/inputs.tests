@@ -85,7 +85,7 @@ test "two stray quotes for readings refuse the file, and hide no samples" with s
   })
 }
 
-test "so do two in a column that isn't used" with scenarios {
+test "two stray quotes in a column that isn't used refuse the file" with scenarios {
   with_tool(() => {
     cast = csv_of(rows_at(sinking(1, 30), layered_water))
     expect_open_quote(with_remarks(cast, [(11, `"winch slow`), (21, `ice 12"`)]), line: 12)

@@ -115,7 +115,7 @@ test "pressure spikes and a freeze aren't shifts" with scenarios {
   })
 }
 
-test "nor is a jump of just the allowed spacing" with scenarios {
+test "a pressure jump of just the allowed spacing isn't a shift" with scenarios {
   with_tool(() => {
     pressures = (sinking(2, 34) + sinking(40, 54)).map(halves => halves.div(2, :down))
     rows = rows_at(pressures, drifting_water, seconds_apart: 0.5)

@@ -135,7 +135,7 @@ test "the profile never replaces an input" with scenarios {
   })
 }
 
-test "nor does it replace the grades, whether or not their file is new" with scenarios {
+test "the profile never replaces the grades, whether or not their file is new" with scenarios {
   name = each("out.csv", "./out.csv")
   with_tool(() => {
     _ = run_on(cold_cast, shallow_plan, "--grades alone.csv")

@@ -31,7 +31,7 @@ test "three glitches in one twin don't cost a mixed layer" with scenarios {
   })
 }
 
-test "a fourth gets its steady twin called frozen" with scenarios {
+test "four glitches in one sensor get its steady twin called frozen" with scenarios {
   with_tool(() => {
     rows = mixed_layer(glitches: [7, 11, 14, 21])
     report = """

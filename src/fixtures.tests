@@ -28,6 +28,7 @@ pub data Water {
 pub const drifting_water = Water { per_sample: 0.001 }
 pub const offset_twins = Water { per_sample: 0.002, twin_offset: 0.001 }
 pub const layered_water = Water { per_decibar: 0.001, twin_offset: 0.002 }
+pub const varied_water = Water { ..layered_water, per_sample: 0.0001 }
 
 // Faultless readings of the water, at these pressures.
 pub fn rows_at(pressures: [Fixed], water: Water, seconds_apart: Fixed = 1) -> List<Row> {

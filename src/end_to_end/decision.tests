@@ -1,6 +1,6 @@
 // The decision, and the lines of the report.
 import server/scenarios { CommandResult, run_command, write_file }
-import ../fixtures { layered_water, raise, rows_at, sinking, warm }
+import ../fixtures { layered_water, raise, rows_at, sinking, varied_water, warm }
 import ../main {
   csv_of, example_cast, example_report, header, no_soak, plan, run_on, with_remarks, with_tool,
 }
@@ -84,5 +84,23 @@ test "a finding's line ends with its samples' final grades" with scenarios {
       """
     expect run_on(cast, plan(bottom: 50, soak: no_soak))
       == CommandResult { exit_code: 1, stdout: report }
+  })
+}
+
+test "a cast that never leaves the soak zone is all soak, and has to be repeated" with scenarios {
+  with_tool(() => {
+    rows = rows_at([1, 4, 7, 10, 12, 15, 12, 9, 6, 3], varied_water)
+    report = """
+      REPEAT THE DROP: no trustworthy data from 4 to 30 dbar
+      10 samples: 0 good, 0 suspect, 10 rejected
+
+      Depths without trustworthy data
+        4 to 30 dbar
+
+      Ship and probe motion
+        soak  1 to 15 dbar  0 to 9 s  10 samples
+
+      """
+    expect run_on(csv_of(rows), plan(bottom: 30)) == CommandResult { exit_code: 1, stdout: report }
   })
 }

@@ -1,10 +1,14 @@
 // Reading the cast and the limits, and refusing those that can't be used.
+import json
 import server/scenarios { CommandResult, read_file, run_command, write_file }
-import ../fixtures { example_limits_json, layered_water, replace_once, rows_at, sinking }
+import ../fixtures {
+  example_limits_json, layered_water, replace_once, rows_at, sinking, varied_water,
+}
 import ../main {
   csv_of, example_cast, example_report, header, no_soak, plan, refusal, run_on, short_cast,
   with_remarks, with_tool,
 }
+import ../samples { Fixed }
 
 test "a byte that isn't UTF-8 costs a reading at most, and never the cast" with scenarios {
   with_tool(() => {
@@ -89,5 +93,63 @@ test "two stray quotes in a column that isn't used refuse the file" with scenari
   with_tool(() => {
     cast = csv_of(rows_at(sinking(1, 30), layered_water))
     expect_open_quote(with_remarks(cast, [(11, `"winch slow`), (21, `ice 12"`)]), line: 12)
+  })
+}
+
+test "a cast with every phase is read, though its columns are reordered and in any case"
+    with scenarios {
+  with_tool(() => {
+    soak: List<Fixed> = [10.1, 10, 10.2, 9.9, 10.1, 10, 7, 4]
+    pause: List<Fixed> = [18, 18]
+    reversal: List<Fixed> = [23, 22.5, 23.5]
+    ascent: List<Fixed> = [29, 26, 23]
+    way_down = sinking(2, 18) + pause + sinking(19, 24) + reversal + sinking(25, 31)
+    var rows = rows_at(soak + way_down + ascent, varied_water)
+    rows[0].pressure = 900
+
+    var cast = "Salinity_2,SALINITY_1,Oxygen,Temperature_2,Temperature_1,Pressure,Time\r\n"
+    for line in csv_of(rows).lines()[1..] {
+      var cells = line.split(',').list().reversed()
+      cells.insert(2, "n/a")
+      cast.add("{cells.join(",")}\r\n")
+    }
+
+    report = """
+      KEEP THE DROP: 0 dbar lost from 4 to 30 dbar, with 10 allowed
+      46 samples: 30 good, 0 suspect, 16 rejected
+
+      Ship and probe motion
+        soak        4 to 10.2 dbar     1 to 7 s    7 samples
+        descent     2 to 31 dbar       8 to 42 s   30 samples
+        1 pause     18 dbar            25 to 26 s  2 samples
+        1 reversal  22.5 to 23.5 dbar  33 to 35 s  3 samples
+        ascent      23 to 29 dbar      43 to 45 s  3 samples
+
+      Likely sensor faults
+        spike in pressure  depth unknown  0 s  1 sample  rejected
+
+      """
+    expect run_on(cast, plan(bottom: 30)) == CommandResult { exit_code: 0, stdout: report }
+  })
+}
+
+test "a repeated time refuses the file" with scenarios {
+  with_tool(() => {
+    var rows = rows_at(sinking(1, 6), varied_water)
+    rows[3].time = 2
+    expect run_on(csv_of(rows), plan(bottom: 30))
+      == refusal("drop.csv: line 5: the time isn't later than the one before it")
+  })
+}
+
+test "a limit with an unknown name is refused" with scenarios {
+  with_tool(() => {
+    write_file("drop.csv", csv_of(rows_at(sinking(1, 6), varied_water)))
+    known = json.encode(plan(bottom: 30))
+    write_file("bad.json", replace_once(known, `"max_lost"`, `"max_gap": 5, "max_lost"`))
+    result = run_command("drop.csv --limits bad.json")
+    expect result.exit_code == 2 and result.stdout == ""
+    expect result.stderr.starts_with(`castcheck: bad.json: "coverage": `)
+    expect result.stderr.contains("isn't allowed here")
   })
 }

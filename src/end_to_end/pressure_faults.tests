@@ -1,6 +1,6 @@
 // Shifts, spikes and freezes in the pressure.
 import server/scenarios { CommandResult }
-import ../fixtures { drifting_water, layered_water, rows_at, sinking }
+import ../fixtures { drifting_water, layered_water, raise, rows_at, sinking, varied_water, warm }
 import ../main { csv_of, no_soak, plan, profile_depths, run_on, with_tool }
 import ../samples { Fixed }
 
@@ -200,6 +200,57 @@ test "a pressure spike toward the surface, just after a dropout, is one spike" w
       Likely sensor faults
         missing salinity_2  21 to 26 dbar  20 to 25 s  6 samples  rejected
         spike in pressure   depth unknown  26 s        1 sample   rejected
+
+      """
+    expect run_on(csv_of(rows), plan(bottom: 45)) == CommandResult { exit_code: 0, stdout: report }
+  })
+}
+
+test "a pressure that sticks for good is frozen, since the water goes on changing" with scenarios {
+  with_tool(() => {
+    var rows = rows_at(sinking(1, 34), varied_water)
+    for count, edit row in rows[21..] {
+      row.pressure = 22
+      warm(edit row, Fixed(-0.03) * count)
+    }
+
+    report = """
+      KEEP THE DROP: 9 dbar lost from 4 to 30 dbar, with 10 allowed
+      34 samples: 21 good, 0 suspect, 13 rejected
+
+      Depths without trustworthy data
+        21 to 30 dbar
+
+      Ship and probe motion
+        descent  1 to 21 dbar  0 to 20 s  21 samples
+
+      Likely sensor faults
+        frozen pressure  depth unknown  21 to 33 s  13 samples  rejected
+
+      """
+    expect run_on(csv_of(rows), plan(bottom: 30)) == CommandResult { exit_code: 0, stdout: report }
+  })
+}
+
+test "a sound pressure inside a burst is kept, and a wide spike after it is found" with scenarios {
+  with_tool(() => {
+    var rows = rows_at(sinking(1, 45), varied_water)
+    for at, burst in [900, 300, 20, 700, 500] { rows[17 + at].pressure = Fixed(burst) }
+    for edit row in rows[31..34] { raise(edit row.pressure, -6) }
+    report = """
+      KEEP THE DROP: 4 dbar lost from 4 to 45 dbar, with 10 allowed
+      45 samples: 38 good, 0 suspect, 7 rejected
+
+      Depths without trustworthy data
+        31 to 35 dbar
+
+      Ship and probe motion
+        descent  1 to 45 dbar  0 to 44 s  38 samples
+
+      Likely sensor faults
+        spike in pressure  depth unknown  17 to 18 s  2 samples  rejected
+        spike in pressure  depth unknown  20 to 21 s  2 samples  rejected
+        spike in pressure  depth unknown  31 to 33 s  3 samples  rejected
 
       """
     expect run_on(csv_of(rows), plan(bottom: 45)) == CommandResult { exit_code: 0, stdout: report }

@@ -27,7 +27,7 @@ pub fn can_reach(from: Sample, to: Sample, limits: Limits) -> Bool {
 }
 
 // Whether the readings go on from here without a jump, for longer than a spike can last.
-fn is_steady(samples: [Sample], at: Size, limits: Limits) -> Bool {
+fn begins_smooth_run(samples: [Sample], at: Size, limits: Limits) -> Bool {
   claim result == runs_smoothly(samples, at, limits)
 
   if samples.size - at <= limits.samples.spike { return false }
@@ -102,7 +102,7 @@ fn is_odd_one_out(samples: [Sample], track: [Size], at: Size, limits: Limits) ->
   }
 
   end = next_jump(samples, at, limits) else return false
-  if not is_steady(samples, end, limits) { return false }
+  if not begins_smooth_run(samples, end, limits) { return false }
   is_detour(samples, samples[track[track.size - 1]], at, end, limits)
     or leaves_track(samples, track, at, end, limits)
 }
@@ -111,26 +111,26 @@ fn is_odd_one_out(samples: [Sample], track: [Size], at: Size, limits: Limits) ->
 // the smooth run after it too, which begins at `end`. If that directly follows another smooth run,
 // there's no burst, and either might be the false one.
 fn is_stranded(samples: [Sample], before: Size, at: Size, end: Size, limits: Limits) -> Bool {
-  proved require before < at < samples.size and is_next_run(samples, at, end, limits)
+  proved require before < at < samples.size and is_next_smooth_run(samples, at, end, limits)
   claim result == is_dead_end(samples, before, at, limits)
 
   at < end < samples.size
     and not can_reach(samples[at], samples[end], limits)
     and can_reach(samples[before], samples[end], limits)
     and not (end > limits.samples.spike
-      and is_steady(samples, end - 1 - limits.samples.spike, limits))
+      and begins_smooth_run(samples, end - 1 - limits.samples.spike, limits))
 }
 
 // Whether the jump at `end` is a stuck sensor's catching up, and this reading is one of its
 // repeats. In the burst itself, that takes enough of them for a freeze.
-fn is_left_stuck(samples: [Sample], level: [Size], at: Size, end: Size, limits: Limits) -> Bool {
-  pressure = samples[level[level.size - 1]].pressure
+fn is_left_stuck(samples: [Sample], repeats: [Size], at: Size, end: Size, limits: Limits) -> Bool {
+  pressure = samples[repeats[repeats.size - 1]].pressure
   if samples[at].pressure != pressure { return false }
-  if at >= limits.samples.spike and is_steady(samples, at - limits.samples.spike, limits) {
+  if at >= limits.samples.spike and begins_smooth_run(samples, at - limits.samples.spike, limits) {
     return true
   }
 
-  needed = limits.samples.frozen - level.size
+  needed = limits.samples.frozen - repeats.size
   needed <= 0 or samples[at..end].count(sample => sample.pressure == pressure) >= needed
 }
 
@@ -142,17 +142,17 @@ fn is_other_water(first: Sample, later: Sample, limits: Limits) -> Bool {
   }))
 }
 
-fn frozen_marks(level: [Size], limits: Limits) -> List<Mark> {
-  if level.size < limits.samples.frozen { return [] }
-  level.map(at => Mark { at, finding: :frozen(:pressure) })
+fn frozen_marks(repeats: [Size], limits: Limits) -> List<Mark> {
+  if repeats.size < limits.samples.frozen { return [] }
+  repeats.map(at => Mark { at, finding: :frozen(:pressure) })
 }
 
-fn first_steady(samples: [Sample], from: Size, limits: Limits) -> Size? {
+fn next_smooth_run(samples: [Sample], from: Size, limits: Limits) -> Size? {
   claim if result is some(start) { from <= start and runs_smoothly(samples, start, limits) }
   claim every at in from..(result else samples.size) { not runs_smoothly(samples, at, limits) }
 
   for at in from..samples.size {
-    if is_steady(samples, at, limits) { return at }
+    if begins_smooth_run(samples, at, limits) { return at }
   }
 
   none
@@ -226,48 +226,49 @@ pub fn find(samples: [Sample], limits: Limits) -> List<Mark> {
   }
 
   if samples.is_empty() { return [] }
-  start = first_steady(samples, 0, limits) else longest_run(samples, limits)
+  start = next_smooth_run(samples, 0, limits) else longest_run(samples, limits)
   var marks = opening_spikes(samples, start, limits)
 
   // The latest accepted sample, after those just before it that have the same reading.
-  var level: List<Size> = [start]
+  var repeats: List<Size> = [start]
   var track: List<Size> = [start]  // All that were accepted since the sensor last caught up.
   var next_run = start             // Where the next smooth run begins, or the size if there's none.
   for at in start + 1..samples.size {
-    // Each mark so far had its evidence, and `level` holds no rejected sample.
+    // Each mark so far had its evidence, and `repeats` holds no rejected sample.
     invariant are_shown(samples, marks, limits)
-    invariant is_run(samples, marks, level, at)
+    invariant lists_repeats(samples, marks, repeats, at)
     invariant every earlier in 0..at, done in earlier + 1..at {
       is_spike(marks, earlier)
         or is_spike(marks, done)
         or is_reachable(samples, marks, done, limits)
     }
 
-    invariant track.size > 0 and track[track.size - 1] == level[level.size - 1]
+    invariant track.size > 0 and track[track.size - 1] == repeats[repeats.size - 1]
     invariant every place in track {
-      place <= level[level.size - 1] and not is_marked(marks, place)
+      place <= repeats[repeats.size - 1] and not is_marked(marks, place)
     }
 
-    invariant next_run < at or is_next_run(samples, at, next_run, limits)
+    invariant next_run < at or is_next_smooth_run(samples, at, next_run, limits)
     invariant has_no_dead_end(samples, marks, start, at, limits)
 
     if next_run < at {
-      next_run = first_steady(samples, at, limits) else samples.size
+      next_run = next_smooth_run(samples, at, limits) else samples.size
     }
 
     sample = samples[at]
-    before = level[level.size - 1]
+    before = repeats[repeats.size - 1]
     latest = samples[before]
     is_jump = not can_reach(latest, sample, limits)
 
     // A sensor that was stuck jumps to where the probe has got to in the meantime.
-    is_catching_up =
-      is_jump and can_reach(samples[level[0]], sample, limits) and is_steady(samples, at, limits)
+    is_catching_up = is_jump
+      and can_reach(samples[repeats[0]], sample, limits)
+      and begins_smooth_run(samples, at, limits)
 
     // So the run after a burst need only be within reach of where the sensor stuck.
     is_astray = (is_stranded(samples, before, at, next_run, limits)
-        or is_stranded(samples, level[0], at, next_run, limits))
-      and not is_left_stuck(samples, level, at, next_run, limits)
+        or is_stranded(samples, repeats[0], at, next_run, limits))
+      and not is_left_stuck(samples, repeats, at, next_run, limits)
     if (is_jump and not is_catching_up) or is_astray or is_odd_one_out(samples, track, at, limits) {
       prove is_astray
         or is_false_after(samples, before, at, limits)
@@ -281,25 +282,25 @@ pub fn find(samples: [Sample], limits: Limits) -> List<Mark> {
     prove is_reachable(samples, marks, at, limits)
     proof track_goes_on(samples, marks, start, before, at, limits)
     if is_catching_up {
-      frozen = frozen_marks(level, limits)
-      proof freeze_is_added(samples, marks, level, at, frozen, limits)
+      frozen = frozen_marks(repeats, limits)
+      proof freeze_is_added(samples, marks, repeats, at, frozen, limits)
       proof freeze_is_no_dead_end(samples, marks, frozen, start, at + 1, limits)
       marks += frozen
       track.clear()
     }
 
-    if sample.pressure != latest.pressure { level.clear() }
-    level.push(at)
+    if sample.pressure != latest.pressure { repeats.clear() }
+    repeats.push(at)
     track.push(at)
   }
 
-  // In the soak zone, the probe may be lying on deck while the air warms it. Below it, the whole
-  // run is searched, since the probe may end up in the water that it began in.
-  stopped = samples[level[0]]
+  // In the soak zone, the probe may be lying on deck while the air warms it. Below it, all the
+  // repeats are searched, since the probe may end up in the water that it began in.
+  stopped = samples[repeats[0]]
   if stopped.pressure > limits.soak.max_pressure
-      and level.any(at => is_other_water(stopped, samples[at], limits)) {
-    frozen = frozen_marks(level, limits)
-    proof freeze_is_added(samples, marks, level, samples.size, frozen, limits)
+      and repeats.any(at => is_other_water(stopped, samples[at], limits)) {
+    frozen = frozen_marks(repeats, limits)
+    proof freeze_is_added(samples, marks, repeats, samples.size, frozen, limits)
     proof freeze_is_no_dead_end(samples, marks, frozen, start, samples.size, limits)
     marks += frozen
   }

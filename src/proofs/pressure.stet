@@ -21,7 +21,7 @@ pub spec fn runs_smoothly(samples: [Sample], at: Int, limits: Limits) -> Bool {
 }
 
 // The reading comes before any smooth run, and is out of reach of the next that isn't rejected.
-spec fn is_false_opening(samples: [Sample], rejected: [Mark], at: Int, limits: Limits) -> Bool {
+spec fn is_opening_spike(samples: [Sample], rejected: [Mark], at: Int, limits: Limits) -> Bool {
   0 <= at and any after in at + 1..samples.size {
     not is_marked(rejected, after)
       and (every between in at + 1..after { is_marked(rejected, between) })
@@ -86,7 +86,7 @@ spec fn is_spike(marks: [Mark], at: Int) -> Bool {
 }
 
 // From `first` up to `end`, the readings that aren't spikes are all the same.
-spec fn is_level(samples: [Sample], marks: [Mark], first: Int, end: Int) -> Bool {
+spec fn are_repeats(samples: [Sample], marks: [Mark], first: Int, end: Int) -> Bool {
   0 <= first < end <= samples.size and not is_spike(marks, first) and every at in first..end {
     is_spike(marks, at) or samples[at].pressure == samples[first].pressure
   }
@@ -131,7 +131,7 @@ spec fn is_stuck(
   limits: Limits,
 ) -> Bool {
   first <= at <= last
-    and is_level(samples, rejected, first, end)
+    and are_repeats(samples, rejected, first, end)
     and not is_spike(rejected, last)
     and (every each in rejected { each.at < end })
     and has_moved(samples, rejected, first, last, end, limits)
@@ -148,7 +148,7 @@ spec fn is_shown(samples: [Sample], rejected: [Mark], mark: Mark, limits: Limits
   }
 
   mark.finding == :spike(:pressure)
-    and (is_false_opening(samples, rejected, mark.at, limits) or any before in 0..mark.at {
+    and (is_opening_spike(samples, rejected, mark.at, limits) or any before in 0..mark.at {
       (every each in rejected { each.at < mark.at })
         and is_last_unmarked(rejected, before, mark.at)
         and (is_false_after(samples, before, mark.at, limits) or any earlier in 0..before + 1 {
@@ -168,12 +168,12 @@ spec fn are_shown(samples: [Sample], marks: [Mark], limits: Limits) -> Bool {
 // sensor gave that reading.
 spec fn is_reachable(samples: [Sample], marks: [Mark], at: Int, limits: Limits) -> Bool {
   at < samples.size and any from in 0..at {
-    is_level(samples, marks, from, at) and not is_too_fast(samples[from], samples[at], limits)
+    are_repeats(samples, marks, from, at) and not is_too_fast(samples[from], samples[at], limits)
   }
 }
 
 // The first smooth run from `at` on begins at `end`, which is the size if there's none.
-spec fn is_next_run(samples: [Sample], at: Int, end: Int, limits: Limits) -> Bool {
+spec fn is_next_smooth_run(samples: [Sample], at: Int, end: Int, limits: Limits) -> Bool {
   at <= end
     and (end == samples.size or runs_smoothly(samples, end, limits))
     and every between in at..end { not runs_smoothly(samples, between, limits) }
@@ -184,7 +184,7 @@ spec fn is_next_run(samples: [Sample], at: Int, end: Int, limits: Limits) -> Boo
 spec fn is_dead_end(samples: [Sample], before: Int, at: Int, limits: Limits) -> Bool {
   opaque
   0 <= before < at and any end in at + 1..samples.size {
-    is_next_run(samples, at, end, limits)
+    is_next_smooth_run(samples, at, end, limits)
       and not runs_smoothly(samples, end - 1 - limits.samples.spike, limits)
       and not is_too_fast(samples[before], samples[end], limits)
       and is_too_fast(samples[at], samples[end], limits)
@@ -216,35 +216,43 @@ proof fn mark_is_added(samples: [Sample], marks: [Mark], mark: Mark, limits: Lim
   claim are_shown(samples, marks + [mark], limits)
 }
 
-// What `find` knows of its `level` once it has judged the samples before `end`.
-spec fn is_run(samples: [Sample], marks: [Mark], level: [Size], end: Int) -> Bool {
-  level.size > 0
-    and (every i in 0..level.size, j in i + 1..level.size { level[i] < level[j] })
-    and (every each in level { not is_marked(marks, each) })
+// What `find` knows of its `repeats` once it has judged the samples before `end`.
+spec fn lists_repeats(samples: [Sample], marks: [Mark], repeats: [Size], end: Int) -> Bool {
+  repeats.size > 0
+    and (every i in 0..repeats.size, j in i + 1..repeats.size { repeats[i] < repeats[j] })
+    and (every each in repeats { not is_marked(marks, each) })
     and (every each in marks { each.at < end })
-    and level[level.size - 1] < end
-    and is_level(samples, marks, level[0], end)
-    and is_last_unmarked(marks, level[level.size - 1], end)
+    and repeats[repeats.size - 1] < end
+    and are_repeats(samples, marks, repeats[0], end)
+    and is_last_unmarked(marks, repeats[repeats.size - 1], end)
 }
 
 proof fn freeze_is_added(
   samples: [Sample],
   marks: [Mark],
-  level: [Size],
+  repeats: [Size],
   end: Int,
   added: [Mark],
   limits: Limits,
 ) {
-  require are_shown(samples, marks, limits) and is_run(samples, marks, level, end)
-  require has_moved(samples, marks, level[0], level[level.size - 1], end, limits)
-  require added.size <= level.size
-  require every i, mark in added { mark.at == level[i] and mark.finding == :frozen(:pressure) }
+  require are_shown(samples, marks, limits) and lists_repeats(samples, marks, repeats, end)
+  require has_moved(samples, marks, repeats[0], repeats[repeats.size - 1], end, limits)
+  require added.size <= repeats.size
+  require every i, mark in added { mark.at == repeats[i] and mark.finding == :frozen(:pressure) }
   claim are_shown(samples, marks + added, limits)
 
   if added.last() is some(mark) {
     most = added[..added.size - 1]
-    freeze_is_added(samples, marks, level, end, most, limits)
-    prove is_stuck(samples, marks + most, mark.at, level[0], level[level.size - 1], end, limits)
+    freeze_is_added(samples, marks, repeats, end, most, limits)
+    prove is_stuck(
+      samples,
+      marks + most,
+      mark.at,
+      repeats[0],
+      repeats[repeats.size - 1],
+      end,
+      limits,
+    )
   }
 }
 

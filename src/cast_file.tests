@@ -44,7 +44,7 @@ table Remark | cell: Str           | fault: csv.ErrorKind? {
   quoted     | `"ice, 12"" thick"` | none
   opening    | `"winch slow`       | :unclosed_quote
   escaped    | `"ice 12""`         | :unclosed_quote
-  lone       | `"`                 | :unclosed_quote
+  only_quote | `"`                 | :unclosed_quote
   inches     | `ice 12"`           | :bare_quote
 }
 

@@ -126,10 +126,10 @@ test "each quantity is judged by its own limits, and never by the other's" {
   var rows = clean_rows(90)
   for at, edit row in rows {
     shared_rise: Fixed = if at == 30 or at >= 70 { 1 } else { 0 }
-    lone_rise: Fixed = if at == 20 { 1 } else { 0 }
+    unshared_rise: Fixed = if at == 20 { 1 } else { 0 }
     drift: Fixed = if 40 <= at < 48 { 0.1 } else { 0 }
     stuck = if 54 <= at < 62 { 54 } else { at }
-    first = Fixed(10) + Fixed.units(5000 * stuck) + shared_rise + lone_rise + drift
+    first = Fixed(10) + Fixed.units(5000 * stuck) + shared_rise + unshared_rise + drift
     second = Fixed(10) + Fixed.units(5000 * at) + shared_rise
     row = Row {
       ..row,

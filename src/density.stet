@@ -49,8 +49,8 @@ fn inverted(samples: [Sample], side: Side, limits: DensityLimits) -> List<Bool> 
 
 table finding_for(in_first: Bool, in_second: Bool) -> Finding? {
   true  | true  => :inversion
-  true  | false => :lone_inversion(:first)
-  false | true  => :lone_inversion(:second)
+  true  | false => :one_pair_inversion(:first)
+  false | true  => :one_pair_inversion(:second)
   false | false => none
 }
 

@@ -30,8 +30,8 @@ test "a gradual inversion is found, and reaches no further than the span" {
 }
 
 test "an inversion that only one pair sees names that pair" {
-  expect marks_in(with_pairs(:salinity, [0, 0], [1, 0]))[0].finding == :lone_inversion(:second)
-  expect marks_in(with_pairs(:salinity, [1, 0], [0, 0]))[1].finding == :lone_inversion(:first)
+  expect marks_in(with_pairs(:salinity, [0, 0], [1, 0]))[0].finding == :one_pair_inversion(:second)
+  expect marks_in(with_pairs(:salinity, [1, 0], [0, 0]))[1].finding == :one_pair_inversion(:first)
 }
 
 type Step = Int where 1 <= it <= 4
@@ -56,8 +56,10 @@ test "the inversions found agree with comparing every two samples" (layers: List
 }
 
 test "each pair's density comes from its own temperature" {
-  expect marks_in(with_pairs(:temperature, [0, 0], [0, 7]))[0].finding == :lone_inversion(:second)
-  expect marks_in(with_pairs(:temperature, [0, 7], [0, 0]))[0].finding == :lone_inversion(:first)
+  expect marks_in(with_pairs(:temperature, [0, 0], [0, 7]))[0].finding
+    == :one_pair_inversion(:second)
+  expect marks_in(with_pairs(:temperature, [0, 7], [0, 0]))[0].finding
+    == :one_pair_inversion(:first)
 }
 
 test "an inversion is unconfirmed within the span of a sample that's lone in either quantity" {

@@ -9,18 +9,18 @@ pub type Phase = soak | descent | pause | reversal | ascent
 
 pub type Finding =
   | motion(Phase)
-  | missing(Sensor)       // The cell held no number.
-  | out_of_range(Sensor)  // The reading is outside the supplied range.
-  | shifted_pressure      // The pressure jumped, and stayed off.
-  | spike(Sensor)         // One sensor jumped away and came back.
-  | frozen(Sensor)        // One sensor kept its reading while the truth moved on.
-  | blip(Quantity)        // A brief jump that no twin rules out: a thin layer, or a glitch.
-  | flat(Quantity)        // No sensor in use changed its reading: uniform water, or a freeze.
-  | diverging(Quantity)   // The twins disagreed for a long time.
-  | mismatch(Quantity)    // The twins disagreed briefly.
-  | inversion             // Both pairs saw heavy water over light.
-  | lone_inversion(Side)  // Only one pair did.
-  | step(Quantity)        // Both sensors entered a new layer.
+  | missing(Sensor)           // The cell held no number.
+  | out_of_range(Sensor)      // The reading is outside the supplied range.
+  | shifted_pressure          // The pressure jumped, and stayed off.
+  | spike(Sensor)             // One sensor jumped away and came back.
+  | frozen(Sensor)            // One sensor kept its reading while the truth moved on.
+  | blip(Quantity)            // A brief jump that no twin rules out: a thin layer, or a glitch.
+  | flat(Quantity)            // No sensor in use changed its reading: uniform water, or a freeze.
+  | diverging(Quantity)       // The twins disagreed for a long time.
+  | mismatch(Quantity)        // The twins disagreed briefly.
+  | inversion                 // Both pairs saw heavy water over light.
+  | one_pair_inversion(Side)  // Only one pair did.
+  | step(Quantity)            // Both sensors entered a new layer.
 
   // These rest on a stand-in, or are near enough to one that they may.
   | unconfirmed_inversion
@@ -54,7 +54,7 @@ pub spec fn Finding.source(self) -> Test? {
     :flat(_) => Test.freezes
     :diverging(_) | :mismatch(_) => Test.twins
     :step(_) | :unconfirmed_step(_) => Test.layers
-    :inversion | :lone_inversion(_) | :unconfirmed_inversion => Test.density
+    :inversion | :one_pair_inversion(_) | :unconfirmed_inversion => Test.density
   }
 }
 
@@ -162,7 +162,7 @@ pub fn Finding.grade(self) -> Grade {
     :missing(_) | :out_of_range(_) => :rejected
     :shifted_pressure | :spike(_) | :frozen(_) | :diverging(_) => :rejected
     :blip(_) | :flat(_) | :mismatch(_) => :suspect
-    :inversion | :lone_inversion(_) | :unconfirmed_inversion => :suspect
+    :inversion | :one_pair_inversion(_) | :unconfirmed_inversion => :suspect
     :step(_) | :unconfirmed_step(_) => :good
   }
 }
@@ -180,7 +180,7 @@ pub fn Finding.label(self) -> Text {
     :diverging(quantity) => "diverging {quantity.name}"
     :mismatch(quantity) => "mismatched {quantity.name}"
     :inversion => "inversion in both pairs"
-    :lone_inversion(side) => "inversion in the {side.name} pair only"
+    :one_pair_inversion(side) => "inversion in the {side.name} pair only"
     :step(quantity) => "step in {quantity.name}"
     :unconfirmed_inversion => "unconfirmed inversion"
     :unconfirmed_step(quantity) => "unconfirmed step in {quantity.name}"

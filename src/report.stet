@@ -18,7 +18,7 @@ fn cause_of(finding: Finding) -> Cause {
   match finding {
     :missing(_) | :out_of_range(_) => :sensor
     :shifted_pressure | :spike(_) | :frozen(_) | :diverging(_) => :sensor
-    :blip(_) | :flat(_) | :mismatch(_) | :lone_inversion(_) => :unclear
+    :blip(_) | :flat(_) | :mismatch(_) | :one_pair_inversion(_) => :unclear
     :unconfirmed_step(_) | :unconfirmed_inversion => :unclear
     :step(_) | :inversion => :water
     :motion(_) => :motion

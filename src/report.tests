@@ -21,7 +21,7 @@ test listing {
   :blip(:salinity)             => "Could be the sensors or the water: blip in salinity, suspect"
   :flat(:temperature)          => "Could be the sensors or the water: flat temperature, suspect"
   :mismatch(:salinity)         => "Could be the sensors or the water: mismatched salinity, suspect"
-  :lone_inversion(:second)     => "Could be the sensors or the water: inversion in the second pair only, suspect"
+  :one_pair_inversion(:second) => "Could be the sensors or the water: inversion in the second pair only, suspect"
   :unconfirmed_inversion       => "Could be the sensors or the water: unconfirmed inversion, suspect"
   :unconfirmed_step(:salinity) => "Could be the sensors or the water: unconfirmed step in salinity, good"
   :inversion                   => "Seen by both sensors, so likely real: inversion in both pairs, suspect"

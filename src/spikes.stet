@@ -45,7 +45,7 @@ fn Window.twin_saw(self, quantity: Quantity, side: Side) -> Bool {
   if own > 0 { twin * 2 >= own } else { twin * 2 <= own }
 }
 
-fn Window.jumps_alone(self, quantity: Quantity, side: Side, limit: Fixed) -> Bool {
+fn Window.jumps_without_twin(self, quantity: Quantity, side: Side, limit: Fixed) -> Bool {
   @jump(quantity, side).abs() > limit
     and @lead(quantity, side, @now.reading(quantity, side.other())) > limit
     and not @twin_saw(quantity, side)
@@ -61,40 +61,41 @@ fn Window.twin_agrees(self, quantity: Quantity, side: Side, later: Sample, limit
     or not @stands_out(quantity, side, twin, limit)
 }
 
-// Whether the later reading jumps alone the other way, and so is no better than this one.
+// Whether the later reading jumps the other way without its twin, and so is no better than this
+// one.
 fn Window.overshoots(self, quantity: Quantity, side: Side, later: Sample, limit: Fixed) -> Bool {
   other = Window { ..self, now: later }
   (other.jump(quantity, side) > 0) != (@jump(quantity, side) > 0)
-    and other.jumps_alone(quantity, side, limit)
+    and other.jumps_without_twin(quantity, side, limit)
 }
 
 // A jump that one sensor makes by itself is `joined` if its twin follows before it's over.
-type BriefJump = alone | joined
+type BriefJump = unshared | joined
 
 // A sensor that comes back may just be spiking again, so it takes both twins to end a jump.
 fn Window.brief_jump(self, quantity: Quantity, side: Side, limit: Fixed) -> BriefJump? {
-  claim if result == :alone {
-    @jumps_alone(quantity, side, limit) and any end, later in @after {
+  claim if result == :unshared {
+    @jumps_without_twin(quantity, side, limit) and any end, later in @after {
       @stands_out(quantity, side, later.reading(quantity, side), limit)
         and not @twin_agrees(quantity, side, later, limit)
         and every held in 0..end { not @is_shared(quantity, side, @after[held], limit) }
     }
   }
 
-  claim if @jumps_alone(quantity, side, limit)
+  claim if @jumps_without_twin(quantity, side, limit)
       and @after.size > 0
       and @stands_out(quantity, side, @after[0].reading(quantity, side), limit)
       and not @twin_agrees(quantity, side, @after[0], limit)
       and not @overshoots(quantity, side, @after[0], limit) {
-    result == :alone
+    result == :unshared
   }
 
-  if not @jumps_alone(quantity, side, limit) { return none }
+  if not @jumps_without_twin(quantity, side, limit) { return none }
 
   is_followed = @after.any(later => @twin_agrees(quantity, side, later, limit))
-  var kind: BriefJump = :alone
+  var kind: BriefJump = :unshared
   for at, later in @after {
-    invariant if kind == :alone {
+    invariant if kind == :unshared {
       every held in 0..at { not @is_shared(quantity, side, @after[held], limit) }
     }
 
@@ -115,7 +116,7 @@ fn Window.is_witnessed(self, quantity: Quantity) -> Bool {
 }
 
 fn Window.is_spike(self, quantity: Quantity, side: Side, limit: Fixed) -> Bool {
-  @brief_jump(quantity, side, limit) == :alone and @is_witnessed(quantity)
+  @brief_jump(quantity, side, limit) == :unshared and @is_witnessed(quantity)
 }
 
 // The later sample has to be nearer the old level than this one is. Otherwise, in a steep gradient,
@@ -150,7 +151,7 @@ fn Window.all_come_back(
 
 fn Window.is_blip(self, quantity: Quantity, tracker: Tracker, limits: Limits) -> Bool {
   claim every side: Side {
-    if @brief_jump(quantity, side, limits.of(quantity).spike) == :alone
+    if @brief_jump(quantity, side, limits.of(quantity).spike) == :unshared
         and not @is_witnessed(quantity) {
       result
     }

@@ -23,7 +23,7 @@ spec fn is_most_of(part: Int, whole: Int) -> Bool {
 
 // From `before` to `at`, the reading changed by more than the limit, and its twin by less than half
 // as much in that direction. At one of the next few samples, neither had over half of the change.
-spec fn is_sharp_lone_and_brief(
+spec fn is_sharp_unshared_and_brief(
   samples: [Sample],
   before: Int,
   at: Int,
@@ -95,7 +95,7 @@ spec fn lone_follows(samples: [Sample], at: Int, quantity: Quantity, limits: Lim
 spec fn is_fair(samples: [Sample], before: Int, mark: Mark, limits: Limits) -> Bool {
   every quantity: Quantity, side: Side {
     if mark.finding == :spike(quantity.sensor(side)) {
-      is_sharp_lone_and_brief(samples, before, mark.at, quantity, side, limits)
+      is_sharp_unshared_and_brief(samples, before, mark.at, quantity, side, limits)
     }
   }
 }
@@ -110,7 +110,7 @@ spec fn is_judged(
 ) -> Bool {
   every quantity: Quantity, side: Side {
     if found.has(:spike(quantity.sensor(side))) {
-      is_sharp_lone_and_brief(samples, before, at, quantity, side, limits)
+      is_sharp_unshared_and_brief(samples, before, at, quantity, side, limits)
         and not is_borne_out(samples, at, quantity, side, limits)
         and not lone_follows(samples, at, quantity, limits)
     } else {

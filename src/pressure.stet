@@ -1,6 +1,9 @@
 // The test for faults in the pressure sensor. It has no twin, so its witness is that a probe can
 // only move so fast. This runs before the motion is worked out, since one false deep reading would
 // make a reversal of everything after it.
+//
+// Each rule is a function with README.md's name for it, and so is any term that states it in
+// proofs/pressure.stet.
 part proofs/pressure
 
 import ./grades { Mark, is_last_unmarked, is_marked }
@@ -36,115 +39,6 @@ fn begins_smooth_run(samples: [Sample], at: Size, limits: Limits) -> Bool {
   }
 
   true
-}
-
-// Returns the first reading that's out of reach of the one before it, looking no further than a
-// spike that begins here can last.
-fn next_jump(samples: [Sample], at: Size, limits: Limits) -> Size? {
-  claim if result is some(end) { ends_in_jump(samples, at, end, limits) }
-
-  for end in at + 1..samples.size {
-    if end - at > limits.samples.spike { break }
-    if not can_reach(samples[end - 1], samples[end], limits) { return end }
-  }
-
-  none
-}
-
-// Of the two sides of the jump at `end`, the one to blame is the one that the probe would have had
-// to move faster to get to. A reading that's not right at the jump has to be farther off too, and
-// by more than one step could take the probe, or it may just be on its way.
-fn is_detour(samples: [Sample], from: Sample, at: Size, end: Size, limits: Limits) -> Bool {
-  out = speed(from, samples[at])
-  direct = speed(from, samples[end])
-  if end == at + 1 { return out.exceeds(direct) }
-
-  in_one_step = Speed { ..speed(samples[end - 1], samples[end]), distance: out.distance }
-  out.distance > direct.distance and in_one_step.exceeds(top_speed(limits))
-}
-
-// How far a reading is from the straight track through two others, times the time between those.
-fn offset(earlier: Sample, latest: Sample, sample: Sample) -> i128 {
-  claim result == scaled_offset(earlier, latest, sample)
-
-  i128((sample.pressure - latest.pressure).units) * (latest.time - earlier.time).units
-    - i128((latest.pressure - earlier.pressure).units) * (sample.time - latest.time).units
-}
-
-// A spike against the probe's motion makes no detour, since it stays near the last trusted reading.
-// But it's farther from the earlier track than the smooth run at `end` is. That track is measured
-// over as long a time as it has to bridge, so that swell evens out. A reading that's not right at
-// the jump has to be off both the track and the run by over half of it.
-fn leaves_track(samples: [Sample], track: [Size], at: Size, end: Size, limits: Limits) -> Bool {
-  // A reading that hasn't changed is left to the rule for a stuck sensor.
-  latest = samples[track[track.size - 1]]
-  if samples[at].pressure == latest.pressure or not can_reach(latest, samples[end], limits) {
-    return false
-  }
-
-  ahead = samples[end].time - latest.time
-  earlier =
-    samples[track.last_where(place => latest.time - samples[place].time >= ahead) else track[0]]
-  own = offset(earlier, latest, samples[at])
-  run = offset(earlier, latest, samples[end])
-  jump = (offset(earlier, latest, samples[end - 1]) - run).abs()
-  own.abs() > run.abs() and 2 * min(own.abs(), (own - run).abs()) > jump
-}
-
-// A spike may be within reach itself, if it's small or some time has passed, and put the smooth run
-// after it out of reach. `track` has the places of the readings that were trusted before it.
-fn is_odd_one_out(samples: [Sample], track: [Size], at: Size, limits: Limits) -> Bool {
-  proved require track.size > 0 and track[track.size - 1] < at
-  claim if result {
-    is_false_after(samples, track[track.size - 1], at, limits) or any earlier in track {
-      is_off_track(samples, earlier, track[track.size - 1], at, limits)
-    }
-  }
-
-  end = next_jump(samples, at, limits) else return false
-  if not begins_smooth_run(samples, end, limits) { return false }
-  is_detour(samples, samples[track[track.size - 1]], at, end, limits)
-    or leaves_track(samples, track, at, end, limits)
-}
-
-// Time brings wild readings within reach of the last trusted one, so those in a burst are judged by
-// the smooth run after it too, which begins at `end`. If that directly follows another smooth run,
-// there's no burst, and either might be the false one.
-fn is_stranded(samples: [Sample], before: Size, at: Size, end: Size, limits: Limits) -> Bool {
-  proved require before < at < samples.size and is_next_smooth_run(samples, at, end, limits)
-  claim result == is_dead_end(samples, before, at, limits)
-
-  at < end < samples.size
-    and not can_reach(samples[at], samples[end], limits)
-    and can_reach(samples[before], samples[end], limits)
-    and not (end > limits.samples.spike
-      and begins_smooth_run(samples, end - 1 - limits.samples.spike, limits))
-}
-
-// Whether the jump at `end` is a stuck sensor's catching up, and this reading is one of its
-// repeats. In the burst itself, that takes enough of them for a freeze.
-fn is_left_stuck(samples: [Sample], repeats: [Size], at: Size, end: Size, limits: Limits) -> Bool {
-  pressure = samples[repeats[repeats.size - 1]].pressure
-  if samples[at].pressure != pressure { return false }
-  if at >= limits.samples.spike and begins_smooth_run(samples, at - limits.samples.spike, limits) {
-    return true
-  }
-
-  needed = limits.samples.frozen - repeats.size
-  needed <= 0 or samples[at..end].count(sample => sample.pressure == pressure) >= needed
-}
-
-// A sensor that never recovers has no jump to give it away, but the water does.
-fn is_other_water(first: Sample, later: Sample, limits: Limits) -> Bool {
-  Quantity.all.any(quantity => Side.all.all(side => {
-    change = later.reading(quantity, side) - first.reading(quantity, side)
-    change.abs() > limits.of(quantity).spike
-  }))
-}
-
-fn frozen_marks(repeats: [Size], limits: Limits) -> List<Mark> {
-  if repeats.size < limits.samples.frozen { return [] }
-  repeats.map(at => Mark { at, finding: :frozen(:pressure) })
 }
 
 fn next_smooth_run(samples: [Sample], from: Size, limits: Limits) -> Size? {
@@ -206,6 +100,198 @@ fn opening_spikes(samples: [Sample], start: Size, limits: Limits) -> List<Mark> 
   marks
 }
 
+// How far the test has got on its way forward through the record, and what it has trusted so far.
+data Walk {
+  samples: [Sample],
+  limits: read Limits,
+  at: Size,             // The place of the reading that's being judged.
+  repeats: List<Size>,  // The last trusted reading, after the equal ones that led up to it.
+  track: List<Size>,    // All the trusted readings since a stuck sensor last caught up.
+  run_start: Size,      // Where the next smooth run begins, or the size if there's none.
+}
+
+// Trusts the reading at `start`, and begins at the one after it.
+fn Walk.new(samples: [Sample], start: Size, limits: read Limits) -> Walk {
+  run_start = next_smooth_run(samples, start + 1, limits) else samples.size
+  Walk { samples, limits, at: start + 1, repeats: [start], track: [start], run_start }
+}
+
+fn Walk.last_trusted(self) -> Size { @repeats[@repeats.size - 1] }
+
+// Where the sensor began giving the last trusted pressure.
+fn Walk.first_repeat(self) -> Size { @repeats[0] }
+
+fn Walk.is_repeat(self, at: Size) -> Bool {
+  @samples[at].pressure == @samples[@last_trusted()].pressure
+}
+
+fn Walk.can_reach(self, from: Size, to: Size) -> Bool {
+  can_reach(@samples[from], @samples[to], @limits)
+}
+
+// The four rules for spikes.
+
+fn Walk.is_out_of_reach(self) -> Bool { not @can_reach(@last_trusted(), @at) }
+
+// Time brings wild readings within reach of the last trusted one, so those in a burst are judged by
+// the smooth run after it too. The sensor may have been stuck, so that run need only be within
+// reach of its first repeat.
+fn Walk.is_burst_spike(self) -> Bool {
+  proved require @is_in_order()
+  claim result
+    == ((is_burst_spike(@samples, @last_trusted(), @at, @limits)
+        or is_burst_spike(@samples, @first_repeat(), @at, @limits))
+      and not @is_still_stuck())
+
+  @is_in_burst()
+    and not @can_reach(@at, @run_start)
+    and (@can_reach(@last_trusted(), @run_start) or @can_reach(@first_repeat(), @run_start))
+    and not @is_still_stuck()
+}
+
+// If the next smooth run directly follows another, there's no burst, and either might be false.
+fn Walk.is_in_burst(self) -> Bool {
+  width = @limits.samples.spike
+  @at < @run_start < @samples.size
+    and not (@run_start > width and begins_smooth_run(@samples, @run_start - 1 - width, @limits))
+}
+
+// Whether this reading is a stuck sensor's repeat, and the next smooth run is its catching up. In
+// the burst itself, that takes enough repeats for a freeze.
+fn Walk.is_still_stuck(self) -> Bool {
+  if not @is_repeat(@at) { return false }
+
+  width = @limits.samples.spike
+  if @at >= width and begins_smooth_run(@samples, @at - width, @limits) { return true }
+
+  pressure = @samples[@at].pressure
+  needed = @limits.samples.frozen - @repeats.size
+  needed <= 0 or @samples[@at..@run_start].count(sample => sample.pressure == pressure) >= needed
+}
+
+// A spike may be within reach itself, if it's small or some time has passed, and put the smooth run
+// after it out of reach. This returns where that run begins, for the next two rules. It looks for
+// the first jump, and no further than a spike that begins here can last.
+fn Walk.jump_to_run(self) -> Size? {
+  claim if result is some(end) { jumps_to_run(@samples, @at, end, @limits) }
+
+  for end in @at + 1..@samples.size {
+    if end - @at > @limits.samples.spike { break }
+    if @can_reach(end - 1, end) { continue }
+    return if begins_smooth_run(@samples, end, @limits) { end } else { none }
+  }
+
+  none
+}
+
+// A spike against the probe's motion stays near the last trusted reading, but it's farther from the
+// earlier track than the smooth run at `end` is. That track is measured over as long a time as it
+// has to bridge, so that swell evens out. A reading that's not right at the jump has to be off both
+// the track and the run by over half of it.
+fn Walk.is_off_track(self, end: Size) -> Bool {
+  proved require @is_in_order() and jumps_to_run(@samples, @at, end, @limits)
+  claim if result {
+    any earlier in @track {
+      is_off_track(@samples, earlier, @last_trusted(), @at, @limits)
+    }
+  }
+
+  // A reading that hasn't changed is left to the rules for freezes.
+  if @is_repeat(@at) or not @can_reach(@last_trusted(), end) { return false }
+
+  latest = @samples[@last_trusted()]
+  ahead = @samples[end].time - latest.time
+  from = @track.last_where(place => latest.time - @samples[place].time >= ahead) else @track[0]
+  earlier = @samples[from]
+  own = offset(earlier, latest, @samples[@at])
+  run = offset(earlier, latest, @samples[end])
+  jump = (offset(earlier, latest, @samples[end - 1]) - run).abs()
+  own.abs() > run.abs() and 2 * min(own.abs(), (own - run).abs()) > jump
+}
+
+// How far a reading is from the straight track through two others, times the time between those.
+fn offset(earlier: Sample, latest: Sample, sample: Sample) -> i128 {
+  claim result == scaled_offset(earlier, latest, sample)
+
+  i128((sample.pressure - latest.pressure).units) * (latest.time - earlier.time).units
+    - i128((latest.pressure - earlier.pressure).units) * (sample.time - latest.time).units
+}
+
+// Of the two sides of the jump at `end`, the one to blame is the one that the probe would have had
+// to move faster to get to. A reading that's not right at the jump has to be farther off too, and
+// by more than one step could take the probe, or it may just be on its way.
+fn Walk.is_detour(self, end: Size) -> Bool {
+  proved require @is_in_order() and jumps_to_run(@samples, @at, end, @limits)
+  claim if result { is_detour(@samples, @last_trusted(), @at, @limits) }
+
+  latest = @samples[@last_trusted()]
+  out = speed(latest, @samples[@at])
+  direct = speed(latest, @samples[end])
+  if end == @at + 1 { return out.exceeds(direct) }
+
+  in_one_step = Speed { ..speed(@samples[end - 1], @samples[end]), distance: out.distance }
+  out.distance > direct.distance and in_one_step.exceeds(top_speed(@limits))
+}
+
+// The two rules for freezes.
+
+// A sensor that was stuck jumps to where the probe has got to in the meantime.
+fn Walk.is_catching_up(self) -> Bool {
+  @is_out_of_reach()
+    and @can_reach(@first_repeat(), @at)
+    and begins_smooth_run(@samples, @at, @limits)
+}
+
+// A sensor that never recovers has no jump to give it away, but the water does. In the soak zone,
+// the probe may be lying on deck while the air warms it. Below it, all the repeats are searched,
+// since the probe may end up in the water that it began in.
+fn Walk.is_stuck_for_good(self) -> Bool {
+  stopped = @samples[@first_repeat()]
+  stopped.pressure > @limits.soak.max_pressure
+    and @repeats.any(at => is_other_water(stopped, @samples[at], @limits))
+}
+
+fn is_other_water(first: Sample, later: Sample, limits: Limits) -> Bool {
+  Quantity.all.any(quantity => Side.all.all(side => {
+    change = later.reading(quantity, side) - first.reading(quantity, side)
+    change.abs() > limits.of(quantity).spike
+  }))
+}
+
+// Under either rule, it takes enough repeats to make a freeze.
+fn Walk.frozen_marks(self) -> List<Mark> {
+  if @repeats.size < @limits.samples.frozen { return [] }
+  @repeats.map(at => Mark { at, finding: :frozen(:pressure) })
+}
+
+// The rules put together.
+
+// A reading that's catching up is trusted, like a sound one.
+type Judgment = sound | catching_up | spike
+
+fn Walk.judge(self) -> Judgment {
+  proved require @is_in_order()
+
+  is_catching_up = @is_catching_up()
+  if (@is_out_of_reach() and not is_catching_up) or @is_burst_spike() { return :spike }
+  if @jump_to_run() is some(end) and (@is_detour(end) or @is_off_track(end)) { return :spike }
+  if is_catching_up { :catching_up } else { :sound }
+}
+
+fn Walk.advance(edit self, judgment: Judgment) {
+  if judgment == :catching_up { @track.clear() }
+  if judgment != :spike {
+    if not @is_repeat(@at) { @repeats.clear() }
+    @repeats.push(@at)
+    @track.push(@at)
+  }
+
+  @at += 1
+  if @run_start < @at {
+    @run_start = next_smooth_run(@samples, @at, @limits) else @samples.size
+  }
+}
+
 // The marks are in the order that they were made.
 pub fn find(samples: [Sample], limits: Limits) -> List<Mark> {
   claim every mark in result { mark.finding.source() == :pressure }
@@ -221,87 +307,56 @@ pub fn find(samples: [Sample], limits: Limits) -> List<Mark> {
   // After a smooth run, that track goes nowhere in a burst that it couldn't get back from in time.
   claim every first in 0..samples.size {
     if runs_smoothly(samples, first, limits) {
-      has_no_dead_end(samples, result, first, samples.size, limits)
+      misses_no_burst_spike(samples, result, first, samples.size, limits)
     }
   }
 
   if samples.is_empty() { return [] }
   start = next_smooth_run(samples, 0, limits) else longest_run(samples, limits)
   var marks = opening_spikes(samples, start, limits)
+  var walk = Walk.new(samples, start, limits)
+  while walk.at < samples.size {
+    invariant walk.samples == samples and walk.limits == limits and walk.is_in_order()
 
-  // The latest accepted sample, after those just before it that have the same reading.
-  var repeats: List<Size> = [start]
-  var track: List<Size> = [start]  // All that were accepted since the sensor last caught up.
-  var next_run = start             // Where the next smooth run begins, or the size if there's none.
-  for at in start + 1..samples.size {
-    // Each mark so far had its evidence, and `repeats` holds no rejected sample.
+    // Each mark so far had its evidence, and the walk trusts no rejected sample.
     invariant are_shown(samples, marks, limits)
-    invariant lists_repeats(samples, marks, repeats, at)
-    invariant every earlier in 0..at, done in earlier + 1..at {
+    invariant lists_repeats(samples, marks, walk.repeats, walk.at)
+    invariant every place in walk.track {
+      place <= walk.last_trusted() and not is_marked(marks, place)
+    }
+
+    invariant every earlier in 0..walk.at, done in earlier + 1..walk.at {
       is_spike(marks, earlier)
         or is_spike(marks, done)
         or is_reachable(samples, marks, done, limits)
     }
 
-    invariant track.size > 0 and track[track.size - 1] == repeats[repeats.size - 1]
-    invariant every place in track {
-      place <= repeats[repeats.size - 1] and not is_marked(marks, place)
-    }
+    invariant misses_no_burst_spike(samples, marks, start, walk.at, limits)
 
-    invariant next_run < at or is_next_smooth_run(samples, at, next_run, limits)
-    invariant has_no_dead_end(samples, marks, start, at, limits)
-
-    if next_run < at {
-      next_run = next_smooth_run(samples, at, limits) else samples.size
-    }
-
-    sample = samples[at]
-    before = repeats[repeats.size - 1]
-    latest = samples[before]
-    is_jump = not can_reach(latest, sample, limits)
-
-    // A sensor that was stuck jumps to where the probe has got to in the meantime.
-    is_catching_up = is_jump
-      and can_reach(samples[repeats[0]], sample, limits)
-      and begins_smooth_run(samples, at, limits)
-
-    // So the run after a burst need only be within reach of where the sensor stuck.
-    is_astray = (is_stranded(samples, before, at, next_run, limits)
-        or is_stranded(samples, repeats[0], at, next_run, limits))
-      and not is_left_stuck(samples, repeats, at, next_run, limits)
-    if (is_jump and not is_catching_up) or is_astray or is_odd_one_out(samples, track, at, limits) {
-      prove is_astray
-        or is_false_after(samples, before, at, limits)
-        or any earlier in track { is_off_track(samples, earlier, before, at, limits) }
-      proof spike_is_no_dead_end(samples, marks, start, at, limits)
+    at = walk.at
+    judgment = walk.judge()
+    if judgment == :spike {
+      proof spike_is_no_miss(samples, marks, start, at, limits)
       proof mark_is_added(samples, marks, Mark { at, finding: :spike(:pressure) }, limits)
       marks.push(Mark { at, finding: :spike(:pressure) })
-      continue
+    } else {
+      prove is_reachable(samples, marks, at, limits)
+      proof track_goes_on(samples, marks, start, walk.last_trusted(), at, limits)
+      if judgment == :catching_up {
+        frozen = walk.frozen_marks()
+        proof freeze_is_added(samples, marks, walk.repeats, at, frozen, limits)
+        proof freeze_is_no_miss(samples, marks, frozen, start, at + 1, limits)
+        marks += frozen
+      }
     }
 
-    prove is_reachable(samples, marks, at, limits)
-    proof track_goes_on(samples, marks, start, before, at, limits)
-    if is_catching_up {
-      frozen = frozen_marks(repeats, limits)
-      proof freeze_is_added(samples, marks, repeats, at, frozen, limits)
-      proof freeze_is_no_dead_end(samples, marks, frozen, start, at + 1, limits)
-      marks += frozen
-      track.clear()
-    }
-
-    if sample.pressure != latest.pressure { repeats.clear() }
-    repeats.push(at)
-    track.push(at)
+    walk.advance(judgment)
   }
 
-  // In the soak zone, the probe may be lying on deck while the air warms it. Below it, all the
-  // repeats are searched, since the probe may end up in the water that it began in.
-  stopped = samples[repeats[0]]
-  if stopped.pressure > limits.soak.max_pressure
-      and repeats.any(at => is_other_water(stopped, samples[at], limits)) {
-    frozen = frozen_marks(repeats, limits)
-    proof freeze_is_added(samples, marks, repeats, samples.size, frozen, limits)
-    proof freeze_is_no_dead_end(samples, marks, frozen, start, samples.size, limits)
+  if walk.is_stuck_for_good() {
+    frozen = walk.frozen_marks()
+    proof freeze_is_added(samples, marks, walk.repeats, samples.size, frozen, limits)
+    proof freeze_is_no_miss(samples, marks, frozen, start, samples.size, limits)
     marks += frozen
   }
 

@@ -35,26 +35,28 @@ spec fn is_quicker(from: Sample, one: Sample, other: Sample) -> Bool {
   distance(from, one) * duration(from, other) > distance(from, other) * duration(from, one)
 }
 
-// The readings from `at` up to `end` are few enough to be a spike, and there's a jump after them.
-spec fn ends_in_jump(samples: [Sample], at: Int, end: Int, limits: Limits) -> Bool {
+// The readings from `at` up to `end` are few enough to be a spike, and then jump to a smooth run.
+spec fn jumps_to_run(samples: [Sample], at: Int, end: Int, limits: Limits) -> Bool {
   0 <= at < end < samples.size
     and end - at <= limits.samples.spike
     and is_too_fast(samples[end - 1], samples[end], limits)
+    and runs_smoothly(samples, end, limits)
 }
 
-// The reading is out of reach of `before`, or it's the odd one out between that and a smooth run
-// that begins with a jump.
-spec fn is_false_after(samples: [Sample], before: Int, at: Int, limits: Limits) -> Bool {
-  0 <= before < at < samples.size
-    and (is_too_fast(samples[before], samples[at], limits) or any end in at + 1..samples.size {
-      ends_in_jump(samples, at, end, limits)
-        and runs_smoothly(samples, end, limits)
-        and if end == at + 1 {
-          is_quicker(samples[before], samples[at], samples[end])
-        } else {
-          distance(samples[before], samples[at]) > distance(samples[before], samples[end])
-        }
-    })
+spec fn is_out_of_reach(samples: [Sample], before: Int, at: Int, limits: Limits) -> Bool {
+  0 <= before < at < samples.size and is_too_fast(samples[before], samples[at], limits)
+}
+
+// From `before`, the reading is harder to get to than a smooth run that begins with a jump.
+spec fn is_detour(samples: [Sample], before: Int, at: Int, limits: Limits) -> Bool {
+  0 <= before < at < samples.size and any end in at + 1..samples.size {
+    jumps_to_run(samples, at, end, limits)
+      and if end == at + 1 {
+        is_quicker(samples[before], samples[at], samples[end])
+      } else {
+        distance(samples[before], samples[at]) > distance(samples[before], samples[end])
+      }
+  }
 }
 
 spec fn scaled_offset(earlier: Sample, latest: Sample, sample: Sample) -> Int {
@@ -73,8 +75,7 @@ spec fn is_off_track(
   limits: Limits,
 ) -> Bool {
   0 <= earlier < samples.size and 0 <= before < samples.size and any end in at + 1..samples.size {
-    ends_in_jump(samples, at, end, limits)
-      and runs_smoothly(samples, end, limits)
+    jumps_to_run(samples, at, end, limits)
       and not is_too_fast(samples[before], samples[end], limits)
       and scaled_offset(samples[earlier], samples[before], samples[at]).abs()
         > scaled_offset(samples[earlier], samples[before], samples[end]).abs()
@@ -151,12 +152,14 @@ spec fn is_shown(samples: [Sample], rejected: [Mark], mark: Mark, limits: Limits
     and (is_opening_spike(samples, rejected, mark.at, limits) or any before in 0..mark.at {
       (every each in rejected { each.at < mark.at })
         and is_last_unmarked(rejected, before, mark.at)
-        and (is_false_after(samples, before, mark.at, limits) or any earlier in 0..before + 1 {
-          not is_marked(rejected, earlier)
-            and (is_off_track(samples, earlier, before, mark.at, limits)
-              or (samples[earlier].pressure == samples[before].pressure
-                and is_dead_end(samples, earlier, mark.at, limits)))
-        })
+        and (is_out_of_reach(samples, before, mark.at, limits)
+          or is_detour(samples, before, mark.at, limits)
+          or any earlier in 0..before + 1 {
+            not is_marked(rejected, earlier)
+              and (is_off_track(samples, earlier, before, mark.at, limits)
+                or (samples[earlier].pressure == samples[before].pressure
+                  and is_burst_spike(samples, earlier, mark.at, limits)))
+          })
     })
 }
 
@@ -181,7 +184,7 @@ spec fn is_next_smooth_run(samples: [Sample], at: Int, end: Int, limits: Limits)
 
 // The probe could have got from `before` to the next smooth run, but not by way of `at`. That's in
 // a burst, since the run doesn't directly follow another.
-spec fn is_dead_end(samples: [Sample], before: Int, at: Int, limits: Limits) -> Bool {
+spec fn is_burst_spike(samples: [Sample], before: Int, at: Int, limits: Limits) -> Bool {
   opaque
   0 <= before < at and any end in at + 1..samples.size {
     is_next_smooth_run(samples, at, end, limits)
@@ -191,9 +194,9 @@ spec fn is_dead_end(samples: [Sample], before: Int, at: Int, limits: Limits) -> 
   }
 }
 
-// From `first` up to `end`, no reading that isn't a spike is a dead end from the previous such one.
-// One that only repeats it may be a stuck sensor's.
-spec fn has_no_dead_end(
+// From `first` up to `end`, no reading that's let through is a burst spike, judged from the
+// previous such one. One that only repeats it may be a stuck sensor's.
+spec fn misses_no_burst_spike(
   samples: [Sample],
   marks: [Mark],
   first: Int,
@@ -202,7 +205,7 @@ spec fn has_no_dead_end(
 ) -> Bool {
   opaque
   0 <= first and end <= samples.size and every before in first..end, at in before + 1..end {
-    if is_dead_end(samples, before, at, limits)
+    if is_burst_spike(samples, before, at, limits)
         and samples[at].pressure != samples[before].pressure {
       is_spike(marks, before)
         or is_spike(marks, at)
@@ -211,12 +214,20 @@ spec fn has_no_dead_end(
   }
 }
 
+// The trusted readings are behind the walk, and it knows of the next smooth run ahead.
+spec fn Walk.is_in_order(self) -> Bool {
+  @repeats.size > 0
+    and @track.size > 0
+    and (every place in @repeats { place < @at })
+    and is_next_smooth_run(@samples, @at, @run_start, @limits)
+}
+
 proof fn mark_is_added(samples: [Sample], marks: [Mark], mark: Mark, limits: Limits) {
   require are_shown(samples, marks, limits) and is_shown(samples, marks, mark, limits)
   claim are_shown(samples, marks + [mark], limits)
 }
 
-// What `find` knows of its `repeats` once it has judged the samples before `end`.
+// What `find` knows of the walk's `repeats` once it has judged the samples before `end`.
 spec fn lists_repeats(samples: [Sample], marks: [Mark], repeats: [Size], end: Int) -> Bool {
   repeats.size > 0
     and (every i in 0..repeats.size, j in i + 1..repeats.size { repeats[i] < repeats[j] })
@@ -256,15 +267,9 @@ proof fn freeze_is_added(
   }
 }
 
-proof fn spike_is_no_dead_end(
-  samples: [Sample],
-  marks: [Mark],
-  first: Int,
-  at: Size,
-  limits: Limits,
-) {
-  require has_no_dead_end(samples, marks, first, at, limits) and at < samples.size
-  claim has_no_dead_end(
+proof fn spike_is_no_miss(samples: [Sample], marks: [Mark], first: Int, at: Size, limits: Limits) {
+  require misses_no_burst_spike(samples, marks, first, at, limits) and at < samples.size
+  claim misses_no_burst_spike(
     samples,
     marks + [Mark { at, finding: :spike(:pressure) }],
     first,
@@ -281,15 +286,16 @@ proof fn track_goes_on(
   at: Int,
   limits: Limits,
 ) {
-  require has_no_dead_end(samples, marks, first, at, limits) and 0 <= before < at < samples.size
+  require misses_no_burst_spike(samples, marks, first, at, limits)
+    and 0 <= before < at < samples.size
   require not is_spike(marks, before)
     and every between in before + 1..at { is_spike(marks, between) }
   require samples[at].pressure == samples[before].pressure
-    or not is_dead_end(samples, before, at, limits)
-  claim has_no_dead_end(samples, marks, first, at + 1, limits)
+    or not is_burst_spike(samples, before, at, limits)
+  claim misses_no_burst_spike(samples, marks, first, at + 1, limits)
 }
 
-proof fn freeze_is_no_dead_end(
+proof fn freeze_is_no_miss(
   samples: [Sample],
   marks: [Mark],
   added: [Mark],
@@ -297,7 +303,7 @@ proof fn freeze_is_no_dead_end(
   end: Int,
   limits: Limits,
 ) {
-  require has_no_dead_end(samples, marks, first, end, limits)
+  require misses_no_burst_spike(samples, marks, first, end, limits)
   require every mark in added { mark.finding == :frozen(:pressure) }
-  claim has_no_dead_end(samples, marks + added, first, end, limits)
+  claim misses_no_burst_spike(samples, marks + added, first, end, limits)
 }

@@ -1,7 +1,6 @@
 // Finds glitches in a gradient, for the spike test. The readings there never come back to their old
 // level, and a sound one that's next to a glitch stands out from its neighbors too. So the false
 // ones are those without which the gradient is straightest.
-import ./grades { Finding }
 import ./limits { Limits }
 import ./samples { Fixed, Quantity, Sample, Sensor, Side }
 
@@ -19,13 +18,20 @@ fn slope(from: Point, to: Point) -> F64 {
   F64((to.reading - from.reading).units) / F64((to.pressure - from.pressure).units)
 }
 
-// One sensor's readings. Place 0 is the first of `below`, and -1 is the last of `above`.
-data Trace { above: [Sample], below: [Sample], quantity: Quantity, side: Side, limits: read Limits }
+// One sensor's readings. Place 0 is the sample that's being judged, and -1 is the last sound one.
+pub data Trace {
+  samples: [Sample],
+  at: Size,       // Which of the samples is being judged.
+  sound: [Size],  // Which of those before it the spike test found nothing wrong with.
+  quantity: Quantity,
+  side: Side,
+  limits: read Limits,
+}
 
-fn Trace.has(self, at: Int) -> Bool { -@above.size <= at < @below.size }
+fn Trace.has(self, at: Int) -> Bool { -@sound.size <= at < @samples.size - @at }
 
 fn Trace.point(self, at: Int) -> Point {
-  sample = if at < 0 { @above[@above.size + at] } else { @below[at] }
+  sample = @samples[if at < 0 { @sound[@sound.size + at] } else { @at + at }]
   Point { pressure: sample.pressure, reading: sample.reading(@quantity, @side) }
 }
 
@@ -105,7 +111,7 @@ fn Trace.glitch_from(self, start: Size) -> Glitch? {
   if heading == 0 or @is_in_line(start, start - 2, start - 1) { return none }
 
   var best: Glitch? = none, turns = 0
-  for end in start + 1..@below.size {
+  for end in start + 1..@samples.size - @at {
     jump = @jump(end - 1, end)
     if jump * heading < 0 { turns += 1 }
     if jump != 0 { heading = jump }
@@ -122,7 +128,7 @@ fn Trace.glitch_from(self, start: Size) -> Glitch? {
 
 // Returns how many readings are false from place 0 on. None is if a rival that begins among them,
 // or at the reading that they'd be judged by, leaves the gradient straighter.
-fn Trace.false_readings(self) -> Size {
+pub fn Trace.false_readings(self) -> Size {
   glitch = @glitch_from(0) else return 0
   for start in 1..=glitch.end {
     if @glitch_from(start) is some(rival) and rival.bend < glitch.bend { return 0 }
@@ -131,67 +137,17 @@ fn Trace.false_readings(self) -> Size {
   glitch.end
 }
 
-// Follows the spike test down the cast.
-pub type Tracker {
-  above: List<Sample>,            // The latest samples that the test found nothing wrong with.
-  below: [Sample],                // The sample that's being judged, and all after it.
-  left: [Size; Sensor.all.size],  // How many of those are in each sensor's present glitch.
-}
-
-// Begins at the second sample, since the first has no evidence before it.
-pub fn Tracker.new(samples: [Sample]) -> Tracker {
-  Tracker { above: [samples[0]], below: samples[1..], left: [0; Sensor.all.size] }
-}
-
-fn Tracker.trace(self, quantity: Quantity, side: Side, limits: Limits) -> Trace {
-  Trace { above: @above, below: @below, quantity, side, limits }
-}
-
-// Looks for glitches that begin at the sample that's being judged.
-pub fn Tracker.search(edit self, limits: Limits) {
-  for quantity in Quantity.all {
-    for side in Side.all {
-      if @is_in_glitch(quantity, side) { continue }
-      @left[Int(quantity.sensor(side))] = @trace(quantity, side, limits).false_readings()
-    }
-  }
-}
-
-// Moves on from a sample with these findings. If it's rejected, it's no evidence against the rest
-// of its glitch, which has to be found again without it.
-pub fn Tracker.advance(edit self, found: [Finding]) {
-  if found.is_empty() { @above.push(@below[0]) }
-  if @above.size > steps_beside + 1 { _ = @above.remove(0) }
-  @below = @below[1..]
-
-  is_rejected = found.any(finding => finding.grade() == :rejected)
-  for edit count in @left {
-    count = if is_rejected or count == 0 { 0 } else { count - 1 }
-  }
-}
-
-pub fn Tracker.is_in_glitch(self, quantity: Quantity, side: Side) -> Bool {
-  @left[Int(quantity.sensor(side))] > 0
-}
-
 // Whether the reading this many samples on is likelier to be false than those that lead up to it.
-pub fn Tracker.foresees_glitch(
-  self,
-  ahead: Size,
-  quantity: Quantity,
-  side: Side,
-  limits: Limits,
-) -> Bool {
-  trace = @trace(quantity, side, limits)
+pub fn Trace.foresees_glitch(self, ahead: Size) -> Bool {
   for start in 1..=ahead {
-    if trace.glitch_from(start) is some(glitch)
+    if @glitch_from(start) is some(glitch)
         and glitch.end > ahead
-        and glitch.bend < trace.bend(0, ahead) {
+        and glitch.bend < @bend(0, ahead) {
       return true
     }
 
     // A later glitch couldn't explain a turn that the readings have already made.
-    if trace.jump(start - 1, start) == -trace.jump(-1, 0) { break }
+    if @jump(start - 1, start) == -@jump(-1, 0) { break }
   }
 
   false

@@ -2,23 +2,15 @@
 part proofs/spikes
 
 import ./grades { Finding, Mark, is_last_unmarked, is_marked }
-import ./gradients { Tracker }
+import ./gradients { Trace }
 import ./limits { Limits }
-import ./samples { Fixed, Quantity, Sample, Side }
+import ./samples { Fixed, Quantity, Sample, Sensor, Side }
 
 // A sample, with the evidence on each side of it.
 data Window {
   before: Sample,  // The latest sample that this test found nothing wrong with.
   now: Sample,
   after: [Sample],  // A change that keeps over half its size through all of these has lasted.
-}
-
-fn window(samples: [Sample], before: Size, at: Size, limits: Limits) -> Window {
-  Window {
-    before: samples[before],
-    now: samples[at],
-    after: samples[at + 1..].first_items(limits.samples.spike),
-  }
 }
 
 fn Window.jump(self, quantity: Quantity, side: Side) -> Fixed {
@@ -127,21 +119,69 @@ fn Window.comes_back(self, quantity: Quantity, side: Side, later: Sample, limit:
     and remaining.abs() < @jump(quantity, side).abs()
 }
 
+// How far the test has got on its way down the cast, and what it has found so far.
+data Walk {
+  samples: [Sample],
+  limits: read Limits,
+  at: Size,                              // The place of the sample that's being judged.
+  sound: List<Size>,                     // The places of the earlier ones that have no finding.
+  glitch_ends: [Size; Sensor.all.size],  // The place just after each sensor's latest glitch.
+}
+
+// Begins at the second sample, since the first has no evidence before it.
+fn Walk.new(samples: [Sample], limits: read Limits) -> Walk {
+  var walk = Walk { samples, limits, at: 1, sound: [0], glitch_ends: [0; Sensor.all.size] }
+  walk.find_glitches()
+  walk
+}
+
+// Moves on from a sample with these findings. If it's rejected, it's no evidence against the rest
+// of its glitch, which has to be found again without it.
+fn Walk.advance(edit self, found: [Finding]) {
+  if found.is_empty() { @sound.push(@at) }
+  if found.any(finding => finding.grade() == :rejected) { @glitch_ends = [0; Sensor.all.size] }
+  @at += 1
+  @find_glitches()
+}
+
+// Looks for glitches in a gradient that begin at the sample that's being judged.
+fn Walk.find_glitches(edit self) {
+  if @at == @samples.size { return }
+  for quantity in Quantity.all {
+    for side in Side.all {
+      if @is_in_glitch(quantity, side) { continue }
+      @glitch_ends[Int(quantity.sensor(side))] = @at + @trace(quantity, side).false_readings()
+    }
+  }
+}
+
+fn Walk.is_in_glitch(self, quantity: Quantity, side: Side) -> Bool {
+  @at < @glitch_ends[Int(quantity.sensor(side))]
+}
+
+fn Walk.last_sound(self) -> Size { @sound[@sound.size - 1] }
+
+fn Walk.trace(self, quantity: Quantity, side: Side) -> Trace {
+  Trace { samples: @samples, at: @at, sound: @sound, quantity, side, limits: @limits }
+}
+
+fn Walk.window(self) -> Window {
+  Window {
+    before: @samples[@last_sound()],
+    now: @samples[@at],
+    after: @samples[@at + 1..].first_items(@limits.samples.spike),
+  }
+}
+
 // Whether these sensors all jump and come back together. A reading that's only back because it's a
 // glitch in a gradient doesn't count.
-fn Window.all_come_back(
-  self,
-  quantity: Quantity,
-  sides: [Side],
-  tracker: Tracker,
-  limits: Limits,
-) -> Bool {
-  limit = limits.of(quantity).spike
+fn Window.all_come_back(self, quantity: Quantity, sides: [Side], walk: Walk) -> Bool {
+  limit = walk.limits.of(quantity).spike
   if sides.any(side => @jump(quantity, side).abs() <= limit) { return false }
 
   for count, later in @after {
     if sides.all(side => @comes_back(quantity, side, later, limit))
-        and not sides.any(side => tracker.foresees_glitch(count + 1, quantity, side, limits)) {
+        and not sides.any(side => walk.trace(quantity, side).foresees_glitch(count + 1)) {
       return true
     }
   }
@@ -149,9 +189,9 @@ fn Window.all_come_back(
   false
 }
 
-fn Window.is_blip(self, quantity: Quantity, tracker: Tracker, limits: Limits) -> Bool {
+fn Window.is_blip(self, quantity: Quantity, walk: Walk) -> Bool {
   claim every side: Side {
-    if @brief_jump(quantity, side, limits.of(quantity).spike) == :unshared
+    if @brief_jump(quantity, side, walk.limits.of(quantity).spike) == :unshared
         and not @is_witnessed(quantity) {
       result
     }
@@ -159,41 +199,38 @@ fn Window.is_blip(self, quantity: Quantity, tracker: Tracker, limits: Limits) ->
 
   // A lone sensor is judged by itself, or a twin that's far off just before or after would hide it.
   if @now.ignored.side(quantity) is some(ignored) {
-    return tracker.is_in_glitch(quantity, ignored.other())
-      or @all_come_back(quantity, [ignored.other()], tracker, limits)
+    return walk.is_in_glitch(quantity, ignored.other())
+      or @all_come_back(quantity, [ignored.other()], walk)
   }
 
-  limit = limits.of(quantity).spike
+  limit = walk.limits.of(quantity).spike
   for side in Side.all {
     kind = @brief_jump(quantity, side, limit) else continue
     if kind == :joined or not @is_witnessed(quantity) { return true }
   }
 
   if Side.all.all(
-    side => tracker.is_in_glitch(quantity, side) and not @is_spike(quantity, side, limit)
+    side => walk.is_in_glitch(quantity, side) and not @is_spike(quantity, side, limit)
   ) {
     return true
   }
 
-  Side.all.all(side => @twin_saw(quantity, side))
-    and @all_come_back(quantity, Side.all, tracker, limits)
+  Side.all.all(side => @twin_saw(quantity, side)) and @all_come_back(quantity, Side.all, walk)
 }
 
-fn Window.findings(self, tracker: Tracker, limits: Limits) -> List<Finding> {
+fn Window.findings(self, walk: Walk) -> List<Finding> {
   claim every finding in result { finding.source() == :spikes }
   claim every quantity: Quantity, side: Side {
     result.has(:spike(quantity.sensor(side)))
-      == @is_spike(quantity, side, limits.of(quantity).spike)
+      == @is_spike(quantity, side, walk.limits.of(quantity).spike)
   }
 
-  claim every quantity: Quantity {
-    result.has(:blip(quantity)) == @is_blip(quantity, tracker, limits)
-  }
+  claim every quantity: Quantity { result.has(:blip(quantity)) == @is_blip(quantity, walk) }
 
   var found = List<Finding>()
   for quantity in Quantity.all {
-    limit = limits.of(quantity).spike
-    if @is_blip(quantity, tracker, limits) { found.push(:blip(quantity)) }
+    limit = walk.limits.of(quantity).spike
+    if @is_blip(quantity, walk) { found.push(:blip(quantity)) }
     for side in Side.all {
       if @is_spike(quantity, side, limit) { found.push(:spike(quantity.sensor(side))) }
     }
@@ -202,17 +239,11 @@ fn Window.findings(self, tracker: Tracker, limits: Limits) -> List<Finding> {
   found
 }
 
-fn findings_at(
-  samples: [Sample],
-  before: Size,
-  at: Size,
-  tracker: Tracker,
-  limits: Limits,
-) -> List<Finding> {
-  proved require before < at < samples.size
-  claim is_judged(samples, before, at, result, limits)
+fn Walk.judge(self) -> List<Finding> {
+  proved require @sound.size > 0 and @last_sound() < @at < @samples.size
+  claim is_judged(@samples, @last_sound(), @at, result, @limits)
 
-  window(samples, before, at, limits).findings(tracker, limits)
+  @window().findings(self)
 }
 
 // The first and last samples have evidence on only one side, so they're never marked.
@@ -253,16 +284,15 @@ pub fn find(samples: [Sample], limits: Limits) -> List<Mark> {
   }
 
   if samples.is_empty() { return [] }
-  var marks = List<Mark>(), before: Size = 0, tracker = Tracker.new(samples)
-  for at in 1..samples.size {
-    invariant before < at and is_last_unmarked(marks, before, at)
-    invariant every mark in marks { mark.at < at }
+  var marks = List<Mark>(), walk = Walk.new(samples, limits)
+  while walk.at < samples.size {
+    invariant walk.samples == samples and walk.limits == limits and walk.sound.size > 0
+    invariant walk.last_sound() < walk.at and is_last_unmarked(marks, walk.last_sound(), walk.at)
+    invariant every mark in marks { mark.at < walk.at }
 
-    tracker.search(limits)
-    found = findings_at(samples, before, at, tracker, limits)
-    marks += found.map(finding => Mark { at, finding })
-    if found.is_empty() { before = at }
-    tracker.advance(found)
+    found = walk.judge()
+    marks += found.map(finding => Mark { at: walk.at, finding })
+    walk.advance(found)
   }
 
   marks

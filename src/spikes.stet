@@ -189,6 +189,31 @@ fn Window.all_come_back(self, quantity: Quantity, sides: [Side], walk: Walk) -> 
   false
 }
 
+// A lone sensor is judged by itself, or a twin that's far off just before or after would hide it.
+fn Window.is_lone_blip(self, quantity: Quantity, side: Side, walk: Walk) -> Bool {
+  walk.is_in_glitch(quantity, side) or @all_come_back(quantity, [side], walk)
+}
+
+// One sensor jumped and came back, but its twin doesn't show that the water stayed the same. Either
+// the twin joined it late, or one of them is ignored just afterward.
+fn Window.is_unproven_spike(self, quantity: Quantity, side: Side, limit: Fixed) -> Bool {
+  kind = @brief_jump(quantity, side, limit) else return false
+  kind == :joined or not @is_witnessed(quantity)
+}
+
+// In a gradient the twins never come back to their old level, so it's enough that both are off its
+// line. But if one of them has spiked, that sensor is blamed instead.
+fn Window.is_shared_glitch(self, quantity: Quantity, walk: Walk) -> Bool {
+  limit = walk.limits.of(quantity).spike
+  Side.all.all(side => walk.is_in_glitch(quantity, side) and not @is_spike(quantity, side, limit))
+}
+
+// Both twins jumped at once and came back together, as they would in a thin layer.
+fn Window.is_shared_jump(self, quantity: Quantity, walk: Walk) -> Bool {
+  Side.all.all(side => @twin_saw(quantity, side)) and @all_come_back(quantity, Side.all, walk)
+}
+
+// A blip is a brief change that can't be blamed on one sensor, and so may be a thin layer.
 fn Window.is_blip(self, quantity: Quantity, walk: Walk) -> Bool {
   claim every side: Side {
     if @brief_jump(quantity, side, walk.limits.of(quantity).spike) == :unshared
@@ -197,25 +222,14 @@ fn Window.is_blip(self, quantity: Quantity, walk: Walk) -> Bool {
     }
   }
 
-  // A lone sensor is judged by itself, or a twin that's far off just before or after would hide it.
   if @now.ignored.side(quantity) is some(ignored) {
-    return walk.is_in_glitch(quantity, ignored.other())
-      or @all_come_back(quantity, [ignored.other()], walk)
+    return @is_lone_blip(quantity, ignored.other(), walk)
   }
 
   limit = walk.limits.of(quantity).spike
-  for side in Side.all {
-    kind = @brief_jump(quantity, side, limit) else continue
-    if kind == :joined or not @is_witnessed(quantity) { return true }
-  }
-
-  if Side.all.all(
-    side => walk.is_in_glitch(quantity, side) and not @is_spike(quantity, side, limit)
-  ) {
-    return true
-  }
-
-  Side.all.all(side => @twin_saw(quantity, side)) and @all_come_back(quantity, Side.all, walk)
+  Side.all.any(side => @is_unproven_spike(quantity, side, limit))
+    or @is_shared_glitch(quantity, walk)
+    or @is_shared_jump(quantity, walk)
 }
 
 fn Window.findings(self, walk: Walk) -> List<Finding> {

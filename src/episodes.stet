@@ -5,16 +5,16 @@ import ./samples { Ignored, Number, Quantity, Sensor, Side }
 
 pub data Span { low: Number, high: Number }
 
-pub data Episode {
-  finding: Finding,
+// What a line of the report says about some samples.
+pub data Summary {
   count: Size,
   times: Span,
   depths: Span?,  // This is none if the pressure itself was at fault throughout.
-  has_grade: [Bool; Grade.all.size],  // Whether any of its samples has each grade.
+  has_grade: [Bool; Grade.all.size],  // Whether any of the samples has each grade.
 }
 
-// The final grades of its samples, best first. Another test may have given worse than its finding.
-pub fn Episode.grades(self) -> List<Grade> { Grade.all.filter(grade => @has_grade[Int(grade)]) }
+// The samples' final grades, best first.
+pub fn Summary.grades(self) -> List<Grade> { Grade.all.filter(grade => @has_grade[Int(grade)]) }
 
 fn widened(span: Span?, value: Number) -> Span {
   known = span else return Span { low: value, high: value }
@@ -29,44 +29,47 @@ fn known_depth(graded: Graded) -> Number? {
   if is_faulty { none } else { graded.row.pressure }
 }
 
-fn extended(episode: Episode?, finding: Finding, graded: Graded) -> Episode {
-  depths = episode?.depths
-  var has_grade = episode?.has_grade else [false; Grade.all.size]
+fn extended(summary: Summary?, graded: Graded) -> Summary {
+  depths = summary?.depths
+  var has_grade = summary?.has_grade else [false; Grade.all.size]
   has_grade[Int(graded.assessment.grade)] = true
-  Episode {
-    finding,
-    count: (episode?.count else 0) + 1,
-    times: widened(episode?.times, graded.row.time),
+  Summary {
+    count: (summary?.count else 0) + 1,
+    times: widened(summary?.times, graded.row.time),
     depths: if known_depth(graded) is some(depth) { widened(depths, depth) } else { depths },
     has_grade,
   }
 }
 
-// Returns one episode for all the samples that have this finding, however far apart they are.
-pub fn overall(cast: [Graded], finding: Finding) -> Episode? {
-  var episode: Episode? = none
+// Sums up all the samples that have this finding, however far apart they are.
+pub fn overall(cast: [Graded], finding: Finding) -> Summary? {
+  var summary: Summary? = none
   for graded in cast {
-    if graded.assessment.findings.has(finding) { episode = extended(episode, finding, graded) }
+    if graded.assessment.findings.has(finding) { summary = extended(summary, graded) }
   }
 
-  episode
+  summary
 }
+
+// Neighboring samples with one finding. Another test may have given them a worse grade than it
+// does.
+pub data Episode { finding: Finding, summary: Summary }
 
 // Once the motion is known, only a sample of the descent ends an episode, so that swell doesn't cut
 // one fault into many.
 pub fn of_finding(cast: [Graded], finding: Finding) -> List<Episode> {
-  var found = List<Episode>(), open: Episode? = none, has_phase = false
+  var found = List<Episode>(), open: Summary? = none, has_phase = false
   for graded in cast {
     phase = graded.assessment.phase()
     if graded.assessment.findings.has(finding) {
-      open = extended(open, finding, graded)
+      open = extended(open, graded)
       has_phase = phase is not none
     } else if phase == :descent or not has_phase {
-      if open.take() is some(ended) { found.push(ended) }
+      if open.take() is some(summary) { found.push(Episode { finding, summary }) }
     }
   }
 
-  if open is some(ended) { found.push(ended) }
+  if open is some(summary) { found.push(Episode { finding, summary }) }
   found
 }
 
@@ -77,19 +80,20 @@ pub fn flagged(cast: [Graded]) -> List<Episode> {
     for finding in graded.assessment.flags() { _ = kinds.push_unique(finding) }
   }
 
-  kinds.flat_map(finding => of_finding(cast, finding)).sorted_by(episode => episode.times.low)
+  kinds
+    .flat_map(finding => of_finding(cast, finding))
+    .sorted_by(episode => episode.summary.times.low)
 }
 
-// Good samples that rest on this sensor, because its twin is ignored. Like all good samples,
-// they're part of the descent, so that's the episode's finding.
-pub data LoneStretch { sensor: Sensor, episode: Episode }
+// Good samples that rest on this sensor, because its twin is ignored.
+pub data LoneStretch { sensor: Sensor, summary: Summary }
 
 spec fn rests_on(graded: Graded, quantity: Quantity, side: Side) -> Bool {
   graded.assessment.grade == :good and graded.row.ignored.has(quantity.sensor(side.other()))
 }
 
 spec fn counted(stretches: [LoneStretch], sensor: Sensor) -> Int {
-  stretches.sum(stretch => if stretch.sensor == sensor { Int(stretch.episode.count) } else { 0 })
+  stretches.sum(stretch => if stretch.sensor == sensor { Int(stretch.summary.count) } else { 0 })
 }
 
 fn stretches_on(cast: [Graded], quantity: Quantity, side: Side) -> List<LoneStretch> {
@@ -103,7 +107,7 @@ fn stretches_on(cast: [Graded], quantity: Quantity, side: Side) -> List<LoneStre
   }
 
   sensor = quantity.sensor(side)
-  var found = List<LoneStretch>(), open: Episode? = none
+  var found = List<LoneStretch>(), open: Summary? = none
   for at, graded in cast {
     invariant every other: Sensor { other == sensor or counted(found, other) == 0 }
     invariant counted(found, sensor) + (open?.count else 0)
@@ -111,13 +115,13 @@ fn stretches_on(cast: [Graded], quantity: Quantity, side: Side) -> List<LoneStre
 
     if graded.assessment.grade != :good { continue }
     if graded.row.ignored.side(quantity) == side.other() {
-      open = extended(open, :motion(:descent), graded)
-    } else if open.take() is some(episode) {
-      found.push(LoneStretch { sensor, episode })
+      open = extended(open, graded)
+    } else if open.take() is some(summary) {
+      found.push(LoneStretch { sensor, summary })
     }
   }
 
-  if open is some(episode) { found.push(LoneStretch { sensor, episode }) }
+  if open is some(summary) { found.push(LoneStretch { sensor, summary }) }
   found
 }
 
@@ -136,5 +140,5 @@ pub fn lone_stretches(cast: [Graded]) -> List<LoneStretch> {
     for side in Side.all { found += stretches_on(cast, quantity, side) }
   }
 
-  found.sorted_by(stretch => stretch.episode.times.low)
+  found.sorted_by(stretch => stretch.summary.times.low)
 }

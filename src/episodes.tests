@@ -3,13 +3,9 @@ import ./fixtures { clean_rows, example_limits }
 
 // An episode of rejected samples.
 fn episode(finding: Finding, count: Size, low: Number, high: Number) -> Episode {
-  Episode {
-    finding,
-    count,
-    times: Span { low, high },
-    depths: Span { low, high },
-    has_grade: [false, false, true],
-  }
+  span = Span { low, high }
+  summary = Summary { count, times: span, depths: span, has_grade: [false, false, true] }
+  Episode { finding, summary }
 }
 
 test "neighbors with the same finding are one episode, and episodes are in order of time" {
@@ -36,5 +32,5 @@ test "a reversal doesn't cut a fault in two" {
 test "a false pressure isn't given as a depth" {
   var rows = clean_rows(60)
   rows[30].pressure = each(900, 9000)
-  expect flagged(check(rows, example_limits()))[0].depths is none
+  expect flagged(check(rows, example_limits()))[0].summary.depths is none
 }

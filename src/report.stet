@@ -2,7 +2,7 @@
 import unicode
 import ./checker { Graded }
 import ./coverage { Coverage }
-import ./episodes { Episode, Span }
+import ./episodes { Span, Summary }
 import ./grades { Finding, Grade, Phase }
 import ./limits { CoverageLimits }
 import ./samples { number_text }
@@ -62,22 +62,23 @@ fn totals(cast: [Graded]) -> Text {
   "{cast.size.with_noun("sample", "samples")}: {counts.join(", ")}\n"
 }
 
-fn cells(label: Str, episode: Episode) -> List<Text> {
+fn cells(label: Str, summary: Summary) -> List<Text> {
   [
     label,
-    episode.depths.map(depths => span_text(depths, "dbar")) else "depth unknown",
-    span_text(episode.times, "s"),
-    episode.count.with_noun("sample", "samples"),
+    summary.depths.map(depths => span_text(depths, "dbar")) else "depth unknown",
+    span_text(summary.times, "s"),
+    summary.count.with_noun("sample", "samples"),
   ]
 }
 
 // A long cast has hundreds of reversals, so each phase gets just one line.
 fn phase_rows(cast: [Graded]) -> List<List<Text>> {
   Phase.all.filter_map(phase => {
-    whole = try episodes.overall(cast, :motion(phase))
+    finding = Finding.motion(phase)
+    whole = try episodes.overall(cast, finding)
     label: Text = match phase {
-      :reversal => episodes.of_finding(cast, whole.finding).size.with_noun("reversal", "reversals")
-      :pause => episodes.of_finding(cast, whole.finding).size.with_noun("pause", "pauses")
+      :reversal => episodes.of_finding(cast, finding).size.with_noun("reversal", "reversals")
+      :pause => episodes.of_finding(cast, finding).size.with_noun("pause", "pauses")
       :soak | :descent | :ascent => phase.name
     }
 
@@ -93,7 +94,7 @@ pub fn text(cast: [Graded], found: Coverage, plan: CoverageLimits) -> Text {
     gaps.push([span_text(Span { low: gap.top, high: gap.bottom }, "dbar")])
   }
 
-  lone = episodes.lone_stretches(cast).map(stretch => cells(stretch.sensor.name, stretch.episode))
+  lone = episodes.lone_stretches(cast).map(stretch => cells(stretch.sensor.name, stretch.summary))
 
   var report = decision(found, plan) + totals(cast)
   report += section("Depths without trustworthy data", gaps)
@@ -103,8 +104,8 @@ pub fn text(cast: [Graded], found: Coverage, plan: CoverageLimits) -> Text {
   flagged = episodes.flagged(cast)
   for cause in Cause.all {
     rows = flagged.filter(episode => cause_of(episode.finding) == cause).map(episode => {
-      grades = episode.grades().map(grade => grade.name).join(" and ")
-      cells(episode.finding.label(), episode) + [grades]
+      grades = episode.summary.grades().map(grade => grade.name).join(" and ")
+      cells(episode.finding.label(), episode.summary) + [grades]
     })
 
     report += section(cause.heading, rows)

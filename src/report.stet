@@ -11,17 +11,17 @@ table Cause | heading: Str {
   sensor    | "Likely sensor faults"
   unclear   | "Could be the sensors or the water"
   water     | "Seen by both sensors, so likely real"
-  motion    | "Ship and probe motion"
 }
 
-fn cause_of(finding: Finding) -> Cause {
+// Returns none for a phase, which isn't a flag, and has a section of its own.
+fn cause_of(finding: Finding) -> Cause? {
   match finding {
     :missing(_) | :out_of_range(_) => :sensor
     :shifted_pressure | :spike(_) | :frozen(_) | :diverging(_) => :sensor
     :blip(_) | :flat(_) | :mismatch(_) | :one_pair_inversion(_) => :unclear
     :unconfirmed_step(_) | :unconfirmed_inversion => :unclear
     :step(_) | :inversion => :water
-    :motion(_) => :motion
+    :motion(_) => none
   }
 }
 
@@ -99,7 +99,7 @@ pub fn text(cast: [Graded], found: Coverage, plan: CoverageLimits) -> Text {
   var report = decision(found, plan) + totals(cast)
   report += section("Depths without trustworthy data", gaps)
   report += section("Trusted on one sensor alone", lone)
-  report += section(Cause.motion.heading, phase_rows(cast))
+  report += section("Ship and probe motion", phase_rows(cast))
 
   flagged = episodes.flagged(cast)
   for cause in Cause.all {

@@ -1,7 +1,7 @@
 // Finds glitches in a gradient, for the spike test. The readings there never come back to their old
 // level, and a sound one that's next to a glitch stands out from its neighbors too. So the false
 // ones are those without which the gradient is straightest.
-import ./limits { Limits }
+import ./limits { PairLimits }
 import ./samples { Fixed, Quantity, Sample, Sensor, Side }
 
 // A gradient is judged by this many steps on each side of a glitch.
@@ -18,31 +18,30 @@ fn slope(from: Point, to: Point) -> F64 {
   F64((to.reading - from.reading).units) / F64((to.pressure - from.pressure).units)
 }
 
-// One sensor's readings. Place 0 is the sample that's being judged, and -1 is the last sound one.
+// One sensor's readings. Place 0 is the first of `below`, and -1 is the last of `sound`.
 pub data Trace {
   samples: [Sample],
-  at: Size,       // Which of the samples is being judged.
-  sound: [Size],  // Which of those before it the spike test found nothing wrong with.
+  sound: [Size],    // Which of the earlier samples the spike test found nothing wrong with.
+  below: [Sample],  // The sample that's being judged, and all after it.
   quantity: Quantity,
   side: Side,
-  limits: read Limits,
+  limits: PairLimits,
+  max_width: Int,  // How many readings a glitch can last.
 }
 
-fn Trace.has(self, at: Int) -> Bool { -@sound.size <= at < @samples.size - @at }
+fn Trace.has(self, at: Int) -> Bool { -@sound.size <= at < @below.size }
 
 fn Trace.point(self, at: Int) -> Point {
-  sample = @samples[if at < 0 { @sound[@sound.size + at] } else { @at + at }]
+  sample = if at < 0 { @samples[@sound[@sound.size + at]] } else { @below[at] }
   Point { pressure: sample.pressure, reading: sample.reading(@quantity, @side) }
 }
-
-fn Trace.limit(self) -> Fixed { @limits.of(@quantity).spike }
 
 fn Trace.change(self, from: Int, to: Int) -> Fixed { @point(to).reading - @point(from).reading }
 
 // Returns 1 for a rise of more than the limit, -1 for such a fall, and otherwise 0.
 fn Trace.jump(self, from: Int, to: Int) -> Int {
   change = @change(from, to)
-  if change.abs() > @limit() { change.units.sign() } else { 0 }
+  if change.abs() > @limits.spike { change.units.sign() } else { 0 }
 }
 
 // The slope from this reading to the next. Beyond the ends of the descent, no gradient is assumed.
@@ -56,7 +55,7 @@ fn Trace.is_in_line(self, at: Int, from: Int, to: Int) -> Bool {
   depth = i128((@point(at).pressure - @point(from).pressure).units)
   span = i128((@point(to).pressure - @point(from).pressure).units)
   (span * @change(from, at).units - depth * @change(from, to).units).abs()
-    <= span.abs() * @limit().units
+    <= span.abs() * @limits.spike.units
 }
 
 // Whether the water around a run rises, for a direction of 1, or else falls. It takes two steps to
@@ -69,14 +68,14 @@ fn Trace.is_in_gradient(self, start: Size, end: Size, direction: Int) -> Bool {
   for count in 0..steps_beside {
     for at in [start - 2 - count, end + count] {
       if not (@has(at) and @has(at + 1)) { continue }
-      if @change(at, at + 1) * direction > @limits.of(@quantity).noise
-          and @step(at).abs() >= least {
+      if @change(at, at + 1) * direction > @limits.noise and @step(at).abs() >= least {
         steep += 1
+        if steep == 2 { return true }
       }
     }
   }
 
-  steep >= 2
+  false
 }
 
 // Whether a run begins or ends with a jump against the gradient. So water that only changes one way
@@ -111,11 +110,11 @@ fn Trace.glitch_from(self, start: Size) -> Glitch? {
   if heading == 0 or @is_in_line(start, start - 2, start - 1) { return none }
 
   var best: Glitch? = none, turns = 0
-  for end in start + 1..@samples.size - @at {
+  for end in start + 1..@below.size {
     jump = @jump(end - 1, end)
     if jump * heading < 0 { turns += 1 }
     if jump != 0 { heading = jump }
-    if end - start > @limits.samples.spike or turns > max_turns { break }
+    if end - start > @max_width or turns > max_turns { break }
     if not @turns_back(start, end) or @is_in_line(end - 1, end, end + 1) { continue }
 
     bend = @bend(start, end)

@@ -162,7 +162,15 @@ fn Walk.is_in_glitch(self, quantity: Quantity, side: Side) -> Bool {
 fn Walk.last_sound(self) -> Size { @sound[@sound.size - 1] }
 
 fn Walk.trace(self, quantity: Quantity, side: Side) -> Trace {
-  Trace { samples: @samples, at: @at, sound: @sound, quantity, side, limits: @limits }
+  Trace {
+    samples: @samples,
+    sound: @sound,
+    below: @samples[@at..],
+    quantity,
+    side,
+    limits: @limits.of(quantity),
+    max_width: @limits.samples.spike,
+  }
 }
 
 fn Walk.window(self) -> Window {

@@ -41,11 +41,11 @@
 - A sample that the range test rejected is never called shifted. In the report it splits a shift into two lines, and is listed at the pressure that it read, if that's in range.
 
 ### Pressure spikes and freezes
-- Pressure is judged forward and backward from the first smooth run. If a cast has none, it's judged from its longest run, or the first of several.
-- Pressure is called frozen if it then jumps to catch up, or if it stays stuck to the end of the file, below the soak zone, and at any time while it's stuck both twins have changed by more than `spike`. Otherwise it's a pause. A stand-in counts as a twin here, so a lone sensor can show the change.
+- If a cast has no smooth run, its pressure is judged forward and backward from its longest run, or the first of several.
+- A stand-in counts as a twin in showing that a pressure is stuck for good, so a lone sensor's change is enough.
 - A pressure that sticks for good in the soak zone isn't frozen, since the probe may be on deck. The cast is all soak and is to be repeated, but no fault is named.
 - If a spike comes within `samples.spike` samples of a stuck sensor's catching up, the freeze may be called a pause, and up to that many sound readings spikes. That can tip a drop over `max_lost`.
-- A pressure that repeats the last trusted one is never blamed for being off the earlier track. That track goes back no further than the first smooth run, or a stuck sensor's catching up. Before the first smooth run, only reach counts.
+- A pressure that repeats the last trusted one is never blamed for being off the earlier track. That track goes back no further than the first smooth run, or a stuck sensor's catching up.
 - A pressure spike that's been rejected still breaks a smooth run, and so puts its neighbors in a burst. They're compared only with the last trusted pressure and the next smooth run.
 - In a burst, a pressure that repeats the last trusted one, and is out of reach of the run that follows, is frozen and not a spike if there are `samples.frozen` such readings in all. Either way it's rejected.
 

@@ -2,8 +2,8 @@
 // only move so fast. This runs before the motion is worked out, since one false deep reading would
 // make a reversal of everything after it.
 //
-// Each rule is a function with README.md's name for it, and so is any term that states it in
-// proofs/pressure.stet.
+// Each rule is one function, under README.md's name for it. For the claims, proofs/pressure.stet
+// states the rules for spikes separately, under the same names.
 part proofs/pressure
 
 import ./grades { Mark, is_last_unmarked, is_marked }

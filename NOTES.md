@@ -44,15 +44,12 @@
 - If a cast has no smooth run, its pressure is judged forward and backward from its longest run, or the first of several.
 - A stand-in counts as a twin in showing that a pressure is stuck for good, so a lone sensor's change is enough.
 - A pressure that sticks for good in the soak zone isn't frozen, since the probe may be on deck. The cast is all soak and is to be repeated, but no fault is named.
-- If a spike comes within `samples.spike` samples of a stuck sensor's catching up, the freeze may be called a pause, and up to that many sound readings spikes. That can tip a drop over `max_lost`.
 - A pressure that repeats the last trusted one is never blamed for being off the earlier track. That track goes back no further than the first smooth run, or a stuck sensor's catching up.
 - A pressure spike that's been rejected still breaks a smooth run, and so puts its neighbors in a burst. They're compared only with the last trusted pressure and the next smooth run.
 - In a burst, a pressure that repeats the last trusted one, and is out of reach of the run that follows, is frozen and not a spike if there are `samples.frozen` such readings in all. Either way it's rejected.
 
 ### Motion
 - A short or missing soak isn't a fault. A cast that never leaves the soak zone is all soak.
-- A soak isn't recognized if the probe goes straight down from it, and either sank steadily all through it or had all its samples rejected. The first lowering is then trusted as descent.
-- If the deepest samples were all rejected for range or pressure, the first usable one on the way up can pass as descent.
 - A file holds one drop. If the probe goes down twice, only water deeper than the first drop counts as descent.
 
 ### Temperature and salinity
@@ -60,7 +57,7 @@
 - Both sensors have seen a change if the later one follows within `samples.spike` samples. But a sensor that's halfway back before its twin has moved has spiked, even if both change just afterward.
 - A jump isn't a spike if the twin then stays nearer to the new reading than to the old. So a jump toward a twin that's far off, or one just before a step in the same direction, may only be a mismatch.
 - Where the twin follows a jump, one sensor's swing past the old level doesn't count as coming back.
-- The first and last samples of the descent can't be spikes or blips. One twin's jump there is a mismatch, but a glitch in both, or in a lone sensor, stays good unless it makes an inversion. After a false first sample, a step is reported.
+- The first and last samples of the descent can't be spikes or blips. One twin's jump there is a mismatch.
 - A gradient is measured against pressure, and not time. If one sample of a wide glitch in a gradient is rejected as a spike, even in the other quantity, the rest are blips only if they're a glitch without it.
 - Whether a lone sensor jumped and came back is judged by its own readings, even if its twin isn't ignored at the samples around it and reads something else there.
 - A twin's samples that are set aside in the test for a freeze are still seen by the Twins test.

@@ -180,23 +180,62 @@ Density is a constant + `per_degree` × temperature + `per_salinity` × salinity
 sensors. The constant cancels, so it isn't asked for.
 
 ## What it can get wrong
-- A glitch that's too small to turn a gradient back by more than `spike` stays good. A real layer that
-  does turn it back, and is thin enough, is a blip.
-- Within a few samples of a gradient's end, or of a step, a glitch or part of one can be missed, and
-  sound samples next to it can be called blips.
+The readings can't always settle what happened, and these are the known ways in which the program is misled.
+It has only been tried on simulated casts, and never on a real instrument's.
+
+**The file**
+- A file that's cut off in its last cell is read as whole. So a salinity of 33.02 that's cut to `33` can be
+  good, and be in the profile.
+
+**The soak and the descent**
+- Overshooting the soak zone gets the first lowering trusted as descent, though the sensors haven't settled.
+  The soak, and the real descent as far as that depth, are then taken for a reversal.
+- The first lowering is also trusted if the probe goes straight down from its soak, and either sank steadily
+  all through the soak or had all its samples there rejected.
+- If the deepest samples were all rejected for range or pressure, the first usable one on the way up can pass
+  as descent.
+
+**Shifted pressures**
 - A shift that's small, or hidden by heavy swell, can be missed.
 - If only one of a shift's ends is seen, the rest of the cast is lost.
+- After exactly equal pressures in the soak, a shift can pass as a stuck sensor catching up, and the drop can
+  be kept on false depths. If that shift ends, the return to the truth can be taken for a shift instead.
+- A stale or flickering pressure can get the rest of the cast rejected as shifted, since only a sensor whose
+  readings were exactly equal can be catching up.
+
+**Pressure spikes and freezes**
 - A false pressure that's within reach of both sides of its burst can be trusted, and so can one in a burst
   that no smooth run follows. If the run after a burst is itself false, sound readings before it can be
   called spikes.
 - After a long dropout, or where the winch changes speed, the earlier track is a poor guide. A false
   pressure can then still pass as swell, and get sound ones called spikes. One that's near the last
   trusted pressure can be taken for a pause, or the return from it for a shift.
-- More than `samples.spike` glitches in one sensor can still get its steady twin called frozen.
+- If a spike comes within `samples.spike` samples of a stuck sensor's catching up, the freeze may be called a
+  pause, and up to that many sound readings spikes. That can tip a drop over `max_lost`.
+
+**Temperature and salinity**
+- A glitch that's too small to turn a gradient back by more than `spike` stays good. A real layer that
+  does turn it back, and is thin enough, is a blip.
+- Within a few samples of a gradient's end, or of a step, a glitch or part of one can be missed, and
+  sound samples next to it can be called blips.
+- A glitch in both twins at the first or last sample of the descent can't be told from a layer, so it stays
+  good unless it makes an inversion. After a false first sample, a step is reported.
+- More than `samples.spike` glitches in one sensor can get its steady twin called frozen.
+
+**Density**
+- Opposite errors in the twins can be listed as an inversion in both pairs, and so as likely real. The samples
+  are suspect either way.
+- A thick layer of water that's too light is suspect only near its top, within `span`. The rest of it is
+  trusted, even if it comes from a fault that both twins share, such as a blockage.
+
+**With `--ignore`**
+- Ignoring the wrong one of two diverging twins can keep a drop on bad data.
+- A lone sensor's glitch can stay good and reach the profile if it's just before a step the other way, or at
+  either end of the descent.
 
 ## What's proved and what's tested
-The proofs hold for every cast and all limits. They begin once the files and the options have been
-read, and cover the runs that finish.
+Stet's compiler proves the statements below, down to "Only tested", for every cast and all limits. The proofs
+begin once the files and the options have been read, and cover the runs that finish.
 
 **Grades**
 - Every sample that was read is graded once, with its readings unchanged. Its findings are exactly those
@@ -253,40 +292,39 @@ in for an ignored one.
 - The report and the saved grades are made from those same grades and that verdict. The report begins
   with KEEP just if the drop is kept, and a check exits with 0 only then.
 
-**The profile,** as it's worked out. Writing it to the file is only tested.
+**The profile.** These rules cover how it's worked out. Writing it to the file is only tested.
 - Every good sample is counted in exactly one row, that of its nearest decibar, or the deeper in a tie.
   No row has a suspect or rejected sample, or is empty, and the rows only get deeper.
 - A sensor's mean is the exact mean over the row's samples where it isn't ignored, rounded once to four
   places, halves away from zero. It has none just if it's ignored at all of them.
 - The profile is made from the same grades as the report, the saved grades and the decision.
 
-**Only tested**
-- That other spikes, and blips, freezes, steps and inversions, are found, and that sound water is
-  otherwise left good. That includes which readings are blamed in a gradient.
-- That a pressure spike is blamed on the false reading, that one the probe couldn't come back from is
-  found if it's outside a burst or repeats the reading before, and that a frozen pressure has lasted long
-  enough.
-- Whether an inversion is in one pair or both.
-- That catching up, or the jump that ends a shift, begins no shift, and that a false opening is
-  rejected in place of the descent.
-- Which of a twin's samples can be set aside in the test for a freeze. This and the whole rule for
-  shifts are compared with slow models.
-- Blips and flat readings of a lone sensor, and that runs carry on across lone samples.
-- Where a stretch on one sensor ends, its depths and times, and the order of the stretches.
-- That an ignored reading changes nothing in the text of the report or the profile, and only its own cell
-  in the saved grades.
-- That the profile's file has every row, with each mean in its own column, that it never replaces an input
-  or the grades, and that asking for it leaves the text of the report and the saved grades as they were.
-- That there's no report if the profile can't be saved. The proof only shows that the step which saves
-  it comes first, and gave no error.
-- Whether a fault makes a sample suspect or rejected, and where the soak ends.
-- That every line of an accepted file, but for the header and empty ones, is read as a sample.
-- Reading the files and the options, the rest of the report's text, including its lists of ranges and
-  stretches and each finding's heading and grades, and the text of the saved grades.
-- That no input crashes the program. Overflow and indexes are checked as it runs.
+**Only tested.** Nothing in this list is proved.
+- Other spikes, and blips, freezes, steps and inversions, are found, and sound water is otherwise left
+  good. That includes which readings are blamed in a gradient.
+- A pressure spike is blamed on the false reading. One that the probe couldn't come back from is found if
+  it's outside a burst or repeats the reading before. A frozen pressure has lasted long enough.
+- An inversion is put down to one pair or to both.
+- Neither catching up nor the jump that ends a shift begins a shift, and a false opening is rejected in
+  place of the descent.
+- The right samples of a twin are set aside in the test for a freeze. This and the whole rule for shifts are
+  compared with slow models.
+- A lone sensor's blips and flat readings are found, and runs carry on across lone samples.
+- The stretches on one sensor end in the right places, have the right depths and times, and are in order.
+- An ignored reading changes nothing in the text of the report or the profile, and only its own cell in the
+  saved grades.
+- The profile's file has every row, with each mean in its own column, and never replaces an input or the
+  grades. Asking for it leaves the text of the report and the saved grades as they were.
+- There's no report if the profile can't be saved. The proof only shows that the step which saves it comes
+  first, and gave no error.
+- Each fault makes a sample suspect or rejected as the table of tests says, and the soak ends where it says.
+- Every line of an accepted file, but for the header and empty ones, is read as a sample.
+- The files and the options are read correctly. The saved grades and the rest of the report are written
+  correctly, including the lists of ranges and stretches, and each finding's heading and grades.
+- No input crashes the program. Overflow and indexes are checked as it runs.
 
 The tests include simulated casts with swell and random faults, and a cast of 292,800 samples, which
-takes about 0.2 s and 80 MB. No real instrument's cast has been tried.
+takes about 0.2 s and 80 MB.
 
 ## The rules in detail
 
